@@ -1,0 +1,57 @@
+// redirector --listen HOST:PORT
+//
+// A stateless SIP server on UDP, which tells phones where to try a call.
+
+import cli
+import io
+import net
+import serving
+import tasks
+import ./redirector
+import ./request
+
+const max_datagram_size = 65_536
+
+data Options is cli.Cli {
+  listen: net.Address,  // where phones send their requests
+}
+
+data Datagram { sender: net.Peer, bytes: List<u8> }
+
+fn next_datagram(socket: net.Socket) -> tasks.Next<Datagram> {
+  var bytes = List<u8>()
+  match Udp.receive(socket, edit bytes, max_datagram_size) {
+    :ok(_, sender) => :ok(Datagram { sender, bytes })
+    :refused | :timed_out => :not_yet
+    :closed | :canceled | :malformed => :done
+  }
+}
+
+fn handle_datagram(socket: net.Socket, datagram: Datagram) {
+  received = request.parse(datagram.bytes) else return
+  response = redirector.answer(received) else return
+
+  // A phone that hears nothing sends its request again.
+  _ = Udp.reply(socket, datagram.sender, response.encode())
+}
+
+// Gives each datagram a task of its own, so that a panic would lose only that reply. Returns true
+// if it was canceled, and false if the socket failed.
+fn serve(socket: net.Socket) -> Bool {
+  tasks.workers<Datagram>(
+    limits: tasks.request_limits,
+    () => next_datagram(socket),
+    datagram => handle_datagram(socket, datagram),
+  )
+  tasks.is_canceled()
+}
+
+// The exit code is 2 for a bad option, and 1 for any other failure.
+fn main() -> u8 {
+  Options { listen: address } = cli.read<Options>("redirector")
+  _serving = serving.begin()
+  socket = net.listen_udp(address.host, address.port)
+  Console.line("listening on {address}")
+  was_told_to_stop = tasks.cancel_when(() => serve(socket), () => { _ = Signal.wait_for_term() })
+  if was_told_to_stop { 0 } else { io.report(1, "the socket failed") }
+}
