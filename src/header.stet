@@ -11,6 +11,9 @@ pub table Field  | title: Str       | letter: Str | is_routing: Bool {
   content_length | "Content-Length" | "l"         | false
 }
 
+// A request has exactly one of each of these, and its response repeats them.
+pub const identifying_fields: [Field; 4] = [:from, :to, :call_id, :cseq]
+
 // The value is bytes, since older phones don't always write a caller's name in UTF-8.
 pub data Header { field: Field, value: List<u8> }
 

@@ -1,30 +1,48 @@
 // Reads a SIP request from a datagram (RFC 3261, section 7).
-import ./header { Field, Header, field_named, is_token }
+import ./header { Field, Header, field_named, identifying_fields, is_token }
 
 pub data Request {
   method: List<u8>,
   uri: List<u8>,
   version: List<u8>,
   headers: List<Header>,  // in the order that they were sent
+  has_bad_line: Bool,     // whether a line among the headers isn't one
+  body_size: Int?,        // none if the blank line that ends the headers is missing
 }
 
 // Returns none for anything that isn't a request, such as a response or a keep-alive.
 pub fn parse(datagram: [u8]) -> Request? {
-  lines = datagram.trim_start().lines()
-  head = lines[..lines.find_where(line => line.is_empty()) else lines.size]
+  (head, body) = split_head(datagram.trim_start())
 
   // A lone carriage return could pass for the end of a line once it's copied into the reply.
   if head.any(line => line.has('\r')) { return none }
   [method, uri, version] = (try head.first()).words().list()[..] else return none
   if not is_token(method) or not version.starts_with_no_case_ascii("SIP/") { return none }
 
-  var headers = List<Header>()
+  var headers = List<Header>(), has_bad_line = false
   for line in unfold(head[1..]) {
-    (name, value) = split_header(line) else continue
-    if field_named(name) is some(field) { headers.push(Header { field, value }) }
+    if split_header(line) is some((name, value)) {
+      if field_named(name) is some(field) { headers.push(Header { field, value }) }
+    } else {
+      has_bad_line = true
+    }
   }
 
-  Request { method, uri, version, headers }
+  Request { method, uri, version, headers, has_bad_line, body_size: body?.size }
+}
+
+// Returns the lines before the first blank one, and the body that follows it.
+fn split_head(message: [u8]) -> (List<[u8]>, [u8]?) {
+  var lines = List<[u8]>(), rest = message
+  while not rest.is_empty() {
+    (raw_line, after) = rest.cut('\n')
+    line = raw_line.strip_suffix("\r") else raw_line
+    if line.is_empty() { return (lines, after) }
+    lines.push(line)
+    rest = after else break
+  }
+
+  (lines, none)
 }
 
 // A line that begins with a space or a tab continues the one before it.
@@ -51,4 +69,26 @@ fn split_header(line: [u8]) -> ([u8], [u8])? {
 // Returns the value of the first header with this name.
 pub fn Request.value(self, field: Field) -> [u8]? {
   (try @headers.first_where(header => header.field == field)).value[..]
+}
+
+pub fn Request.is_well_formed(self) -> Bool {
+  not @has_bad_line
+    and identifying_fields.all(field => @headers.count(header => header.field == field) == 1)
+    and @headers.all(header => not header.value.is_empty())
+    and @has_matching_cseq()
+    and @has_whole_body()
+}
+
+// A CSeq is a 32-bit number and the request's own method.
+fn Request.has_matching_cseq(self) -> Bool {
+  [number, method] = (@value(:cseq) else return false).words().list()[..] else return false
+  number.parse_digits_max(10, u32.max_value()) is not none and method == @method
+}
+
+// On UDP the length is optional, and any bytes beyond it are ignored (RFC 3261, section 18.3).
+fn Request.has_whole_body(self) -> Bool {
+  body_size = @body_size else return false
+  @headers.all(header => {
+    header.field != :content_length or header.value.parse_digits_max(10, body_size) is not none
+  })
 }

@@ -1,16 +1,15 @@
 // Builds a SIP response, and writes it as a datagram (RFC 3261, section 8.2.6).
-import ./header { Field, Header }
+import ./header { Header, identifying_fields }
 import ./request { Request }
 
-pub table Status     | code: Int | reason: Str {
-  ok                 | 200       | "OK"
-  method_not_allowed | 405       | "Method Not Allowed"
+pub table Status      | code: Int | reason: Str {
+  ok                  | 200       | "OK"
+  bad_request         | 400       | "Bad Request"
+  method_not_allowed  | 405       | "Method Not Allowed"
+  unsupported_version | 505       | "Version Not Supported"
 }
 
 pub data Response { status: Status, headers: List<Header> }
-
-// A phone matches a response to its request by these.
-const identifying_fields: [Field; 4] = [:from, :to, :call_id, :cseq]
 
 pub fn response_to(request: Request, status: Status) -> Response {
   var headers = request.headers.filter(header => header.field.is_routing)
@@ -27,7 +26,7 @@ pub fn Response.encode(self) -> List<u8> {
     bytes.append(concat([header.field.title, ": ", header.value, "\r\n"]))
   }
 
-  bytes.extend("Allow: OPTIONS\r\n")
+  if @status is :ok | :method_not_allowed { bytes.extend("Allow: OPTIONS\r\n") }
   bytes.extend("Content-Length: 0\r\n\r\n")
   bytes
 }
