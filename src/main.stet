@@ -29,7 +29,8 @@ fn next_datagram(socket: net.Socket) -> tasks.Next<Datagram> {
 
 fn handle_datagram(socket: net.Socket, datagram: Datagram) {
   received = request.parse(datagram.bytes) else return
-  response = redirector.answer(received) else return
+  source = datagram.sender.endpoint() else panic("a UDP sender has an address")
+  response = redirector.answer(received, source) else return
 
   // A phone that hears nothing sends its request again.
   _ = Udp.reply(socket, datagram.sender, response.encode())

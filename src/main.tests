@@ -1,6 +1,6 @@
 // These tests run the real main on a simulated network and clock.
 import server/scenarios { checkpoint, send_sigterm, udp_connect_to, write_bytes }
-import ./samples { message, sample_request, via }
+import ./samples { message, sample_request, to_tag, via }
 
 with scenarios
 
@@ -16,11 +16,12 @@ fn send(phone: Str, datagram: [u8]) -> Text {
 
 test "a phone can ask whether the server is there" {
   with_server(() => {
-    expect send("phone", sample_request("OPTIONS", "sip:office")) == message([
+    reply = send("phone", sample_request("OPTIONS", "sip:office"))
+    expect reply == message([
       "SIP/2.0 200 OK",
       via,
       "From: <sip:caller@office>;tag=1",
-      "To: <sip:called@office>",
+      "To: <sip:called@office>;tag={to_tag(reply)}",
       "Call-ID: call-1",
       "CSeq: 7 OPTIONS",
       "Allow: OPTIONS",

@@ -1,4 +1,5 @@
 // Decides how to answer a request. Nothing is remembered from one request to the next.
+import addr
 import ./request { Request }
 import ./response { Response, Status, response_to }
 
@@ -14,7 +15,7 @@ fn status_of(request: Request) -> Status {
   if request.method == "OPTIONS" { :ok } else { :method_not_allowed }
 }
 
-pub fn answer(request: Request) -> Response? {
+pub fn answer(request: Request, source: addr.Endpoint) -> Response? {
   if not needs_answer(request) { return none }
-  response_to(request, status_of(request))
+  response_to(request, source, status_of(request))
 }

@@ -1,6 +1,11 @@
 // Builds a SIP response, and writes it as a datagram (RFC 3261, section 8.2.6).
+import addr
+import codec
+import xxh
 import ./header { Header, identifying_fields }
+import ./parameters
 import ./request { Request }
+import ./via
 
 pub table Status      | code: Int | reason: Str {
   ok                  | 200       | "OK"
@@ -9,20 +14,51 @@ pub table Status      | code: Int | reason: Str {
   unsupported_version | 505       | "Version Not Supported"
 }
 
-pub data Response { status: Status, headers: List<Header> }
+pub data Response { status: Status, routing: List<Header>, identity: List<Header> }
 
-pub fn response_to(request: Request, status: Status) -> Response {
+pub fn response_to(request: Request, source: addr.Endpoint, status: Status) -> Response {
+  Response {
+    status,
+    routing: routing_headers(request, source),
+    identity: identity_headers(request),
+  }
+}
+
+fn routing_headers(request: Request, source: addr.Endpoint) -> List<Header> {
   var headers = request.headers.filter(header => header.field.is_routing)
-  for field in identifying_fields {
-    if request.value(field) is some(value) { headers.push(Header { field, value }) }
+  if headers.find_where(header => header.field == :via) is some(top) {
+    headers[top].value = via.stamped(headers[top].value, source)
   }
 
-  Response { status, headers }
+  headers
+}
+
+fn identity_headers(request: Request) -> List<Header> {
+  var headers = List<Header>()
+  for field in identifying_fields {
+    var value = copy request.value(field) else continue
+    if field == :to and not has_tag(value) { value.extend(";tag={tag_for(request)}") }
+    headers.push(Header { field, value })
+  }
+
+  headers
+}
+
+fn has_tag(to: [u8]) -> Bool {
+  parameters.split(to).1.any(parameter => parameters.is_named(parameter, "tag"))
+}
+
+// A request that's sent again has to get the same tag (RFC 3261, section 8.2.7). The tag needn't be
+// secret, since no response from here starts a dialog.
+fn tag_for(request: Request) -> Text {
+  var hash = xxh.Xxh64.new()
+  for header in request.headers { hash.add(header.value) }
+  codec.hex(hash.digest().be_bytes())
 }
 
 pub fn Response.encode(self) -> List<u8> {
   var bytes = concat(["SIP/2.0 {@status.code} {@status.reason}\r\n"])
-  for header in @headers {
+  for header in @routing + @identity {
     bytes.append(concat([header.field.title, ": ", header.value, "\r\n"]))
   }
 

@@ -1,8 +1,10 @@
 // Sample messages that several modules' tests share.
+import addr
 
 // Ends each line as SIP does, and adds the blank line that follows the headers.
 pub fn message(lines: [Str]) -> Text { lines.join("\r\n") + "\r\n\r\n" }
 
+pub const source: addr.Endpoint = addr.Endpoint { address: :v4(0x7f00_0001), port: 5070 }
 pub const via = "Via: SIP/2.0/UDP 127.0.0.1:5070;branch=z9hG4bK1"
 
 pub fn sample_request(method: Str, uri: Str) -> Text {
@@ -16,4 +18,9 @@ pub fn sample_request(method: Str, uri: Str) -> Text {
     "CSeq: 7 {method}",
     "Content-Length: 0",
   ])
+}
+
+pub fn to_tag(reply: Str) -> Text {
+  to = reply.lines().first_where(line => line.starts_with("To: ")) else panic("there's no To")
+  to.cut_last('=').1 else panic("there's no tag")
 }

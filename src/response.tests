@@ -1,0 +1,58 @@
+import ./request as requests
+import ./samples { message, sample_request, source, to_tag }
+
+fn reply_to(datagram: [u8]) -> List<u8> {
+  request = requests.parse(datagram) else panic("not a request")
+  response_to(request, source, :ok).encode()
+}
+
+fn reply_with_to(to: Str) -> Text {
+  reply_to(sample_request("OPTIONS", "sip:office").replace("<sip:called@office>", to)).utf8_lossy()
+}
+
+test "the same request gets the same tag, and another call gets another" {
+  request = sample_request("OPTIONS", "sip:office")
+  tag = to_tag(reply_to(request).utf8_lossy())
+  expect tag.size == 16 and tag == to_tag(reply_to(request).utf8_lossy())
+  expect tag != to_tag(reply_to(request.replace("call-1", "call-2")).utf8_lossy())
+}
+
+test "a To that has a tag keeps it" {
+  to = each("<sip:a@b>;tag=9", "sip:a@b ; TAG = 9", `"A \" <" <sip:a@b>;x;tag=9`)
+  expect reply_with_to(to).contains("\r\nTo: {to}\r\n")
+}
+
+test "a tag inside a name or a URI isn't the To's own" {
+  to = each("<sip:a@b;tag=9>", `"A;tag=9" <sip:a@b>`, "<sip:a@b>;tagged")
+  expect reply_with_to(to).contains("\r\nTo: {to};tag=")
+}
+
+test "a name that isn't UTF-8 comes back as it was" {
+  from = concat(["From: \"Ren", [0xe9], "\" "])
+  expect reply_to(sample_request("OPTIONS", "sip:office").bytes.replace("From: ", from))
+    .contains(from)
+}
+
+type Line = long_via | short_via | folded_via | two_hops | record_route | route | other
+
+test "routing headers come back in their order, however they're written" (kinds: List<Line>) {
+  var sent = "v: SIP/2.0/UDP desk\r\n", expected = "Via: SIP/2.0/UDP desk;received=127.0.0.1\r\n"
+  for at, kind in kinds {
+    hop = "SIP/2.0/UDP proxy{at};rport"
+    (line, echo) = match kind {
+      :long_via => ("VIA : {hop}\r\n", "Via: {hop}\r\n")
+      :short_via => ("v:{hop}\n", "Via: {hop}\r\n")
+      :folded_via => ("Via:\r\n\t{hop}\r\n ;x\r\n", "Via: {hop} ;x\r\n")
+      :two_hops => ("Via: {hop}, {hop};x\r\n", "Via: {hop}, {hop};x\r\n")
+      :record_route => ("record-route: <sip:{at}>\r\n", "Record-Route: <sip:{at}>\r\n")
+      :route => ("Route: <sip:{at}>\r\n", "")
+      :other => ("Subject: Via: {at}\r\n", "")
+    }
+
+    sent += line
+    expected += echo
+  }
+
+  expect reply_to(message(["OPTIONS sip:office SIP/2.0", "{sent}i: 1"]))
+    .starts_with("SIP/2.0 200 OK\r\n{expected}Call-ID: 1\r\n")
+}
