@@ -1,0 +1,72 @@
+// SIP URIs, such as `sip:ann@10.0.0.11:5060;transport=tcp` (RFC 3261, section 19.1).
+import addr
+
+// The parts are in a standard form, so that two spellings of one URI are equal.
+pub type Uri {
+  is_secure: Bool,
+  user: List<u8>,  // with any password, and empty if there's no user
+  host: Text,
+  port: u16?,
+  parameters: List<List<u8>>,
+  headers: List<u8>,
+}
+
+pub fn parse(text: [u8]) -> Uri? {
+  (scheme, after_scheme) = text.cut(':')
+  is_secure = scheme.equals_no_case_ascii("sips")
+  if not is_secure and not scheme.equals_no_case_ascii("sip") { return none }
+
+  (user, after_user) = split_user(try after_scheme)
+  (before_headers, headers) = after_user.cut('?')
+  parts = before_headers.split(';').list()
+  (host, port) = try addr.split_host_port(try (try parts.first()).utf8())
+
+  var parameters = List<List<u8>>()
+  for part in parts[1..] { parameters.push((try part.percent_decode()).lower_ascii()) }
+  parameters.sort()
+
+  var uri = Uri {
+    is_secure,
+    user: try user.percent_decode(),
+    host: host.lower_ascii(),
+    port,
+    parameters,
+    headers: headers else "",
+  }
+
+  if addr.parse(host) is some(ip) { uri.set_ip(ip) }
+  uri
+}
+
+fn split_user(text: [u8]) -> ([u8], [u8]) {
+  (before, after) = text.cut('@')
+  if after is some(rest) { (before, rest) } else { ("", before) }
+}
+
+// With an IP address, the default port and transport mean the same as none. With a host's name they
+// don't, since DNS can give others (RFC 3263).
+fn Uri.set_ip(edit self, ip: addr.Addr) {
+  @host = "{ip.unmapped()}"
+  uses_tls = @is_secure or @parameters.has("transport=tls")
+  if @port == (if uses_tls { 5061 } else { 5060 }) { @port = none }
+  @parameters.retain(parameter => parameter != "transport=udp")
+}
+
+// Returns the name that was dialed, without a password or a suffix such as `;phone-context=office`.
+pub fn Uri.name(self) -> [u8] { @user.cut_in(name_ends).0 }
+
+pub const name_ends = ascii_set(":;")
+
+// Somewhere that a call can be tried. `text` is how the directory spells it.
+pub type Address { pub readonly text: Text, pub readonly uri: Uri }
+
+// None of these could end the angle brackets or the line of a Contact header.
+const address_symbols = ascii_set("-_.!~*'()%;/?:@&=+$,[]")
+
+pub fn parse_address(text: Str) -> Address? {
+  if not text.bytes.all(c => c.is_letter() or c.is_digit() or address_symbols.has(c)) {
+    return none
+  }
+
+  Address { text, uri: try parse(text) }
+}
