@@ -1,4 +1,4 @@
-// redirector --listen HOST:PORT
+// redirector --listen HOST:PORT --directory FILE
 //
 // A stateless SIP server on UDP, which tells phones where to try a call.
 
@@ -7,6 +7,8 @@ import io
 import net
 import serving
 import tasks
+import ./directory { Directory }
+import ./directory_file
 import ./redirector
 import ./request
 
@@ -14,6 +16,7 @@ const max_datagram_size = 65_536
 
 data Options is cli.Cli {
   listen: net.Address,  // where phones send their requests
+  directory: cli.File,  // the JSON file of names and rules
 }
 
 data Datagram { sender: net.Peer, bytes: List<u8> }
@@ -27,10 +30,10 @@ fn next_datagram(socket: net.Socket) -> tasks.Next<Datagram> {
   }
 }
 
-fn handle_datagram(socket: net.Socket, datagram: Datagram) {
+fn handle_datagram(socket: net.Socket, directory: Directory, datagram: Datagram) {
   received = request.parse(datagram.bytes) else return
   source = datagram.sender.endpoint() else panic("a UDP sender has an address")
-  response = redirector.answer(received, source) else return
+  response = redirector.answer(directory, received, source) else return
 
   // A phone that hears nothing sends its request again.
   _ = Udp.reply(socket, datagram.sender, response.encode())
@@ -38,21 +41,23 @@ fn handle_datagram(socket: net.Socket, datagram: Datagram) {
 
 // Gives each datagram a task of its own, so that a panic would lose only that reply. Returns true
 // if it was canceled, and false if the socket failed.
-fn serve(socket: net.Socket) -> Bool {
+fn serve(socket: net.Socket, directory: Directory) -> Bool {
   tasks.workers<Datagram>(
     limits: tasks.request_limits,
     () => next_datagram(socket),
-    datagram => handle_datagram(socket, datagram),
+    datagram => handle_datagram(socket, directory, datagram),
   )
   tasks.is_canceled()
 }
 
-// The exit code is 2 for a bad option, and 1 for any other failure.
+// The exit code is 2 for a bad option or directory, and 1 for any other failure.
 fn main() -> u8 {
-  Options { listen: address } = cli.read<Options>("redirector")
+  Options { listen: address, directory: file } = cli.read<Options>("redirector")
+  directory = directory_file.load(file.path())
   _serving = serving.begin()
   socket = net.listen_udp(address.host, address.port)
   Console.line("listening on {address}")
-  was_told_to_stop = tasks.cancel_when(() => serve(socket), () => { _ = Signal.wait_for_term() })
+  was_told_to_stop =
+    tasks.cancel_when(() => serve(socket, directory), () => { _ = Signal.wait_for_term() })
   if was_told_to_stop { 0 } else { io.report(1, "the socket failed") }
 }

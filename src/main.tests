@@ -1,11 +1,18 @@
 // These tests run the real main on a simulated network and clock.
-import server/scenarios { checkpoint, send_sigterm, udp_connect_to, write_bytes }
+import server/scenarios { checkpoint, run_command, send_sigterm, udp_connect_to, write_bytes }
 import ./samples { message, sample_request, to_tag, via }
 
 with scenarios
 
+const office = `{"names": {"ann": {"ring": ["sip:ann@10.0.0.11", "sip:ann@10.0.0.21"]}, "bob": {}}}`
+
 fn with_server(scenario: fn()) {
-  scenarios.run(main, settings: ["--listen", "127.0.0.1:8090"], scenario)
+  scenarios.run(
+    main,
+    settings: ["--listen", "127.0.0.1:8090", "--directory", "office.json"],
+    files: [("office.json", office)],
+    scenario,
+  )
 }
 
 // Sends a datagram, and returns the one that comes back, or "" if none does.
@@ -24,10 +31,51 @@ test "a phone can ask whether the server is there" {
       "To: <sip:called@office>;tag={to_tag(reply)}",
       "Call-ID: call-1",
       "CSeq: 7 OPTIONS",
-      "Allow: OPTIONS",
+      "Allow: INVITE, ACK, CANCEL, OPTIONS",
       "Content-Length: 0",
     ])
   })
+}
+
+test "a call is redirected to a ranked list, and gets the same reply if it's sent again" {
+  with_server(() => {
+    invite = sample_request("INVITE", "sip:ann@office")
+    reply = send("phone", invite)
+    expect reply == message([
+      "SIP/2.0 302 Moved Temporarily",
+      via,
+      "From: <sip:caller@office>;tag=1",
+      "To: <sip:called@office>;tag={to_tag(reply)}",
+      "Call-ID: call-1",
+      "CSeq: 7 INVITE",
+      "Contact: <sip:ann@10.0.0.11>;q=1.000;expires=0",
+      "Contact: <sip:ann@10.0.0.21>;q=0.999;expires=0",
+      "Content-Length: 0",
+    ])
+    expect send("phone", invite) == reply
+  })
+}
+
+fn call(name: Str) -> Text { send("phone", sample_request("INVITE", "sip:{name}@office")) }
+
+test "an unknown name and an unavailable person get different refusals" {
+  with_server(() => {
+    expect call("zoe").starts_with("SIP/2.0 404 Not Found\r\n")
+    expect call("bob").starts_with("SIP/2.0 480 Temporarily Unavailable\r\n")
+  })
+}
+
+test "the server doesn't start with a directory that's missing or has a mistake" {
+  scenarios.run(
+    main,
+    autostart: false,
+    files: [("typo.json", office.replace("ring", "rnig"))],
+    () => {
+      (file, problem) = each(("typo.json", "rnig"), ("missing.json", "missing.json"))
+      result = run_command("--listen 127.0.0.1:8090 --directory {file}")
+      expect result.exit_code == 2 and result.stderr.contains(problem)
+    },
+  )
 }
 
 test "other methods are refused" {

@@ -1,7 +1,24 @@
 // Decides how to answer a request. Nothing is remembered from one request to the next.
 import addr
+import ./directory { Directory }
 import ./request { Request }
-import ./response { Response, Status, response_to }
+import ./response { Response, Status, max_contacts, response_to }
+import ./uri { Uri }
+
+pub fn answer(directory: Directory, request: Request, source: addr.Endpoint) -> Response? {
+  if not needs_answer(request) { return none }
+  dialed = dialed_uri(request) catch status { return response_to(request, source, status) }
+
+  // With no name, OPTIONS asks about the server. Otherwise it's answered as a call would be.
+  if request.method == "OPTIONS" and dialed.name().is_empty() {
+    return response_to(request, source, :ok)
+  }
+
+  start = directory.find(dialed.name()) else return response_to(request, source, :not_found)
+  ranked = directory.entries[start].ring
+  if ranked.is_empty() { return response_to(request, source, :unavailable) }
+  Response { ..response_to(request, source, :moved), contacts: ranked.first_items(max_contacts) }
+}
 
 // A stateless server ignores ACK and CANCEL (RFC 3261, section 8.2.7), and without a Via a response
 // has no way back.
@@ -9,13 +26,13 @@ fn needs_answer(request: Request) -> Bool {
   request.method != "ACK" and request.method != "CANCEL" and request.value(:via) is not none
 }
 
-fn status_of(request: Request) -> Status {
-  if not request.version.equals_no_case_ascii("SIP/2.0") { return :unsupported_version }
-  if not request.is_well_formed() { return :bad_request }
-  if request.method == "OPTIONS" { :ok } else { :method_not_allowed }
-}
+// Fails with the refusal for a request that can't be served, whoever it's for.
+fn dialed_uri(request: Request) -> Uri fails Status {
+  if not request.version.equals_no_case_ascii("SIP/2.0") { fail :unsupported_version }
+  if not request.is_well_formed() { fail :bad_request }
+  if request.method != "INVITE" and request.method != "OPTIONS" { fail :method_not_allowed }
 
-pub fn answer(request: Request, source: addr.Endpoint) -> Response? {
-  if not needs_answer(request) { return none }
-  response_to(request, source, status_of(request))
+  // That rules out sips: too, which asks for an encrypted path.
+  if not request.uri.starts_with_no_case_ascii("sip:") { fail :unsupported_scheme }
+  uri.parse(request.uri) else fail :bad_request
 }

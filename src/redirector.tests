@@ -1,7 +1,32 @@
 import ./request as requests
-import ./samples { sample_request, source }
+import ./samples { directory_of, sample_request, source }
 
-fn status_for(datagram: [u8]) -> Status? { answer(try requests.parse(datagram), source)?.status }
+const names = `"Ann": {"ring": ["sip:ann@desk"]}, "josé": {"ring": ["sip:jose@desk"]}, "bob": {}`
+
+fn status_for(datagram: [u8]) -> Status? {
+  answer(directory_of(names), try requests.parse(datagram), source)?.status
+}
+
+fn status_of(method: Str, target: Str) -> Status? { status_for(sample_request(method, target)) }
+
+test status_of {
+  "INVITE", "sip:ann@office"                   => :moved
+  "INVITE", "SIP:ANN@10.0.0.1:5060;user=phone" => :moved
+  "INVITE", "sip:JOS%C3%89@office"             => :moved
+  "INVITE", "sip:bob@office"                   => :unavailable
+  "INVITE", "sip:zoe@office"                   => :not_found
+  "INVITE", "sip:%ff@office"                   => :not_found
+  "INVITE", "sip:office"                       => :not_found
+  "INVITE", "sip:ann@"                         => :bad_request
+  "INVITE", "sips:ann@office"                  => :unsupported_scheme
+  "INVITE", "tel:5550100"                      => :unsupported_scheme
+  "OPTIONS", "sip:office"                      => :ok
+  "OPTIONS", "sip:ann@office"                  => :moved
+  "OPTIONS", "sip:zoe@office"                  => :not_found
+  "BYE", "sip:ann@office"                      => :method_not_allowed
+  "invite", "sip:ann@office"                   => :method_not_allowed
+  "ACK", "sip:ann@office"                      => none
+}
 
 // Returns the status for a good OPTIONS request, once `part` has been replaced in it.
 fn status_with(part: Str, replacement: Str) -> Status? {

@@ -5,16 +5,29 @@ import xxh
 import ./header { Header, identifying_fields }
 import ./parameters
 import ./request { Request }
+import ./uri { Address }
 import ./via
 
 pub table Status      | code: Int | reason: Str {
   ok                  | 200       | "OK"
+  moved               | 302       | "Moved Temporarily"
   bad_request         | 400       | "Bad Request"
+  not_found           | 404       | "Not Found"
   method_not_allowed  | 405       | "Method Not Allowed"
+  unsupported_scheme  | 416       | "Unsupported URI Scheme"
+  unavailable         | 480       | "Temporarily Unavailable"
   unsupported_version | 505       | "Version Not Supported"
 }
 
-pub data Response { status: Status, routing: List<Header>, identity: List<Header> }
+// A rank is written as a q-value, which has three decimal places, and is at most 1.
+pub const max_contacts = 1000
+
+pub data Response {
+  status: Status,
+  routing: List<Header>,
+  identity: List<Header>,
+  contacts: List<Address> = [],  // the best first
+}
 
 pub fn response_to(request: Request, source: addr.Endpoint, status: Status) -> Response {
   Response {
@@ -62,7 +75,19 @@ pub fn Response.encode(self) -> List<u8> {
     bytes.append(concat([header.field.title, ": ", header.value, "\r\n"]))
   }
 
-  if @status is :ok | :method_not_allowed { bytes.extend("Allow: OPTIONS\r\n") }
+  for rank, address in @contacts { bytes.extend(contact_line(address, rank)) }
+  if @status is :ok | :method_not_allowed {
+    bytes.extend("Allow: INVITE, ACK, CANCEL, OPTIONS\r\n")
+  }
+
   bytes.extend("Content-Length: 0\r\n\r\n")
   bytes
+}
+
+// The list may be different for the next call, so `expires=0` tells the phone not to keep it.
+fn contact_line(address: Address, rank: Size) -> Text {
+  require rank < max_contacts
+
+  thousandths = 1000 - rank
+  "Contact: <{address.text}>;q={thousandths / 1000}.{(thousandths % 1000).zero_pad(3)};expires=0\r\n"
 }

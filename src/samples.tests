@@ -1,5 +1,8 @@
-// Sample messages that several modules' tests share.
+// Sample messages and directories that several modules' tests share.
 import addr
+import json
+import ./directory { Directory }
+import ./directory_file { File }
 
 // Ends each line as SIP does, and adds the blank line that follows the headers.
 pub fn message(lines: [Str]) -> Text { lines.join("\r\n") + "\r\n\r\n" }
@@ -23,4 +26,9 @@ pub fn sample_request(method: Str, uri: Str) -> Text {
 pub fn to_tag(reply: Str) -> Text {
   to = reply.lines().first_where(line => line.starts_with("To: ")) else panic("there's no To")
   to.cut_last('=').1 else panic("there's no tag")
+}
+
+// `names` is what goes between the braces of the file's "names".
+pub fn directory_of(names: Str) -> Directory {
+  directory_file.to_directory(json.decode_strict<File>("\{\"names\": \{{names}}}"))
 }

@@ -1,0 +1,19 @@
+// Returns what the operator is told about a file.
+fn problem_in(text: Str) -> Text {
+  _ = to_directory(json.decode_strict<File>(text) catch e { return "{e}" }) catch e {
+    return "{e}".trim_prefix("--directory: ")
+  }
+
+  "nothing"
+}
+
+fn problem_with_names(names: Str) -> Text { problem_in("\{\"names\": \{{names}}}") }
+
+test problem_with_names {
+  `"ann": {"ring": ["sip:ann@desk"]}, "bob": {}` => "nothing"
+  `"ann": {}, "Ann": {}`                         => "the names ann and Ann are dialed the same way"
+  `" ": {}`                                      => `the name " " is blank, or has a colon or a semicolon`
+  `"a:b": {}`                                    => "the name a:b is blank, or has a colon or a semicolon"
+  `"ann": {"ring": ["tel:5550100"]}`             => "in ann, tel:5550100 isn't a SIP address"
+  `"ann": {"ring": ["sip:a>@desk"]}`             => `in ann, "sip:a>@desk" isn't a SIP address`
+}
