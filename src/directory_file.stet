@@ -2,10 +2,15 @@
 import json { Json }
 import settings
 import unicode
-import ./directory { Directory, Entry }
-import ./uri { Address }
+import ./directory { Directory, Entry, Target }
+import ./uri
 
-data FileEntry is Json { ring: List<Text> = [] }
+data FileEntry is Json {
+  ring: List<Text> = [],
+  forward: List<Text> = [],
+  backup: List<Text> = [],
+  away: Bool = false,
+}
 
 pub data File is Json { names: Map<Text, FileEntry> }
 
@@ -17,7 +22,13 @@ fn invalid(reason: LogLine) -> settings.Invalid { settings.invalid("--directory"
 
 pub fn to_directory(file: File) -> Directory fails settings.Invalid {
   positions = number_names(file.names.keys())
-  entries = file.names.map((name, entry) => Entry { ring: to_addresses(name, entry.ring) })
+  entries = file.names.map((name, entry) => Entry {
+    ring: to_targets(name, entry.ring, positions),
+    forward: to_targets(name, entry.forward, positions),
+    backup: to_targets(name, entry.backup, positions),
+    is_away: entry.away,
+  })
+
   Directory { entries, positions }
 }
 
@@ -39,8 +50,14 @@ fn number_names(names: [Text]) -> Map<Text, Size> {
   positions
 }
 
-fn to_addresses(owner: Str, texts: [Text]) -> List<Address> {
+// An address has a colon, and a name never does.
+fn to_targets(owner: Str, texts: [Text], positions: Map<Text, Size>) -> List<Target> {
   texts.map(text => {
-    uri.parse_address(text) else fail invalid("in {owner}, {text} isn't a SIP address")
+    if text.has(':') {
+      :address(uri.parse_address(text) else fail invalid("in {owner}, {text} isn't a SIP address"))
+    } else {
+      position = positions.get(unicode.name_key(text))
+      :name(position else fail invalid("in {owner}, {text} isn't a known name"))
+    }
   })
 }

@@ -11,6 +11,8 @@ fn problem_with_names(names: Str) -> Text { problem_in("\{\"names\": \{{names}}}
 
 test problem_with_names {
   `"ann": {"ring": ["sip:ann@desk"]}, "bob": {}` => "nothing"
+  `"ann": {"backup": ["BOB"]}, "bob": {"forward": ["ann"]}` => "nothing"
+  `"ann": {"forward": ["bob"]}`                  => "in ann, bob isn't a known name"
   `"ann": {}, "Ann": {}`                         => "the names ann and Ann are dialed the same way"
   `" ": {}`                                      => `the name " " is blank, or has a colon or a semicolon`
   `"a:b": {}`                                    => "the name a:b is blank, or has a colon or a semicolon"

@@ -3,6 +3,7 @@ import addr
 import ./directory { Directory }
 import ./request { Request }
 import ./response { Response, Status, max_contacts, response_to }
+import ./routing
 import ./uri { Uri }
 
 pub fn answer(directory: Directory, request: Request, source: addr.Endpoint) -> Response? {
@@ -15,7 +16,7 @@ pub fn answer(directory: Directory, request: Request, source: addr.Endpoint) -> 
   }
 
   start = directory.find(dialed.name()) else return response_to(request, source, :not_found)
-  ranked = directory.entries[start].ring
+  ranked = routing.ranked_addresses(directory, start, dialed)
   if ranked.is_empty() { return response_to(request, source, :unavailable) }
   Response { ..response_to(request, source, :moved), contacts: ranked.first_items(max_contacts) }
 }

@@ -1,0 +1,129 @@
+import ./directory { Entry }
+import ./samples { directory_of }
+
+fn uri_of(text: Str) -> Uri { uri.parse(text) else panic("not a URI") }
+
+// Dials "a", and returns the addresses without their "sip:".
+fn dial(names: Str) -> Text {
+  office = directory_of(names)
+  ranked_addresses(office, office.find("a") else panic("there's no a"), uri_of("sip:a@office"))
+    .map(address => address.text.trim_prefix("sip:"))
+    .join(" ")
+}
+
+test "a team expands in its order, through the teams inside it" {
+  names = `
+    "a": {"ring": ["B", "sip:x", "c"]},
+    "b": {"ring": ["c", "sip:b"]},
+    "c": {"ring": ["sip:c"]}
+    `
+  expect dial(names) == "c b x"
+}
+
+test "backups come after every first choice, and a team's after its members'" {
+  names = `
+    "a": {"ring": ["b", "c"], "backup": ["d", "sip:voicemail"]},
+    "b": {"ring": ["sip:b"], "backup": ["sip:b-mobile"]},
+    "c": {"ring": ["sip:c"]},
+    "d": {"ring": ["sip:d"], "backup": ["sip:d-mobile"]}
+    `
+  expect dial(names) == "b c b-mobile d voicemail d-mobile"
+}
+
+test "a name that's both a backup and a first choice ranks as a first choice" {
+  names = `
+    "a": {"ring": ["b", "c"]},
+    "b": {"ring": ["sip:b"], "backup": ["sip:b-mobile", "c"]},
+    "c": {"ring": ["sip:c"]}
+    `
+  expect dial(names) == "b c b-mobile"
+}
+
+test "forwarding takes the place of a person's own phones, even while they're away" {
+  names = `
+    "a": {"ring": ["sip:a"], "forward": ["b"], "away": false, "backup": ["sip:mail"]},
+    "b": {"ring": ["sip:b"]}
+    `
+  expect dial(names) == "b mail"
+  expect dial(names.replace("false", "true")) == "b mail"
+}
+
+test "the backup of someone who's away doesn't jump ahead of the rest of the team" {
+  names = `
+    "a": {"ring": ["b", "sip:c"]},
+    "b": {"ring": ["sip:b"], "away": true, "backup": ["sip:mail"]}
+    `
+  expect dial(names) == "c mail"
+}
+
+test dial {
+  `"a": {"forward": ["a"]}`                       => ""
+  `"a": {"ring": ["sip:a"], "forward": ["b"]}, "b": {"ring": ["sip:b"], "forward": ["a"]}` => ""
+  `"a": {"forward": ["b"]}, "b": {"forward": ["a"], "backup": ["sip:mail"]}` => "mail"
+  `"a": {"ring": ["sip:a"], "backup": ["b"]}, "b": {"ring": ["sip:b"], "backup": ["a"]}` => "a b"
+  `"a": {"ring": ["sip:a@OFFICE", "sip:a@desk"]}` => "a@desk"
+  `"a": {"ring": ["sip:10.0.0.1", "sip:y", "sip:10.0.0.1:5060"], "backup": ["sip:Y"]}` => "10.0.0.1 y"
+}
+
+fn address_of(text: Str) -> Target {
+  :address(uri.parse_address(text) else panic("not an address"))
+}
+
+test "a long chain in which every name is reached twice is followed to its end" {
+  count = 20_000
+  var entries =
+    List.filled_by(count, at => Entry { ring: [:name(at + 1), :name(at + 1), :name(0)] })
+  entries.push(Entry { ring: [address_of("sip:last")] })
+  office = Directory { entries, positions: Map() }
+  expect ranked_addresses(office, 0, uri_of("sip:a@office")).map(address => address.text)
+    == ["sip:last"]
+}
+
+// Targets 0 to 4 are names, and the others are phones. With so few, loops and repeats are common.
+type SmallTarget = Int where 0 <= it <= 9
+
+data SmallEntry {
+  ring: List<SmallTarget>,
+  forward: List<SmallTarget>,
+  backup: List<SmallTarget>,
+  is_forwarded: Bool,
+  is_away: Bool,
+}
+
+// A plain, recursive version of the ranking, from README.md's words.
+type Model { seen: List<Int> = [], phones: List<Text> = [], next_round: List<Int> = [] }
+
+fn Model.visit(edit self, entries: [SmallEntry], target: Int) {
+  if @seen.has(target) { return }
+  @seen.push(target)
+  if target >= 5 { return @phones.push("sip:phone{target}") }
+  entry = entries[target]
+  if entry.is_forwarded and not entry.forward.is_empty() {
+    for next in entry.forward { @visit(entries, next) }
+  } else if not entry.is_away {
+    for next in entry.ring { @visit(entries, next) }
+  }
+
+  for next in entry.backup { @next_round.push(next) }
+}
+
+fn to_targets(targets: [SmallTarget]) -> List<Target> {
+  targets.map(n => if n < 5 { :name(n) } else { address_of("sip:phone{n}") })
+}
+
+test "the ranking agrees with a plain version" (small: [SmallEntry; 5]) {
+  var model = Model { next_round: [0] }
+  while not model.next_round.is_empty() {
+    for target in replace(edit model.next_round, []) { model.visit(small, target) }
+  }
+
+  entries = small.map(entry => Entry {
+    ring: to_targets(entry.ring),
+    forward: if entry.is_forwarded { to_targets(entry.forward) } else { [] },
+    backup: to_targets(entry.backup),
+    is_away: entry.is_away,
+  })
+
+  ranked = ranked_addresses(Directory { entries, positions: Map() }, 0, uri_of("sip:a@office"))
+  expect ranked.map(address => address.text) == model.phones
+}
