@@ -1,5 +1,7 @@
 // The office's names, and where the calls to each should go.
 import unicode
+import zone { LocalTime, Zone }
+import ./hours { Hours }
 import ./uri { Address }
 
 // A name is given by its place in the directory's entries.
@@ -11,18 +13,25 @@ pub data Entry {
   forward: List<Target> = [],  // replaces `ring`, unless it's empty
   backup: List<Target> = [],   // for when nobody answers
   is_away: Bool = false,
+  hours: Frozen<Hours>? = none,  // none for a name that never closes
+  after_hours: List<Target> = [],
 }
 
 // Where an entry sends its calls at the moment.
 pub data Route { first: [Target], fallbacks: [Target] }
 
-pub fn Entry.route(self) -> Route {
+pub fn Entry.route(self, now: LocalTime) -> Route {
+  if @is_closed(now) { return Route { first: [], fallbacks: @after_hours } }
   if not @forward.is_empty() { return Route { first: @forward, fallbacks: @backup } }
   Route { first: if @is_away { [] } else { @ring[..] }, fallbacks: @backup }
 }
 
+pub fn Entry.is_closed(self, now: LocalTime) -> Bool {
+  @hours is some(hours) and not hours.is_open(now)
+}
+
 // `positions` has the place in `entries` of each name, under its `unicode.name_key`.
-pub data Directory { entries: List<Entry>, positions: Map<Text, Size> }
+pub data Directory { entries: List<Entry>, positions: Map<Text, Size>, time_zone: Zone }
   where every _, position in positions { position < entries.size }
 
 pub fn Directory.find(self, name: [u8]) -> Size? {

@@ -1,8 +1,12 @@
 // Reads the directory from its JSON file, and checks all of it before any call relies on it.
 import json { Json }
 import settings
+import time { Date }
+import tzdata
 import unicode
+import zone { Zone }
 import ./directory { Directory, Entry, Target }
+import ./hours { Hours, Period, parse_periods }
 import ./uri
 
 data FileEntry is Json {
@@ -10,9 +14,17 @@ data FileEntry is Json {
   forward: List<Text> = [],
   backup: List<Text> = [],
   away: Bool = false,
+  hours: Text? = none,
+  after_hours: List<Text> = [],
 }
 
-pub data File is Json { names: Map<Text, FileEntry> }
+data FileHours is Json { open: List<Text>, holidays: List<Date> = [] }
+
+pub data File is Json {
+  time_zone: Text? = none,
+  hours: Map<Text, FileHours> = Map(),
+  names: Map<Text, FileEntry>,
+}
 
 pub fn load(path: Path) -> Directory fails settings.Invalid {
   to_directory(settings.json_file<File>(path))
@@ -22,14 +34,50 @@ fn invalid(reason: LogLine) -> settings.Invalid { settings.invalid("--directory"
 
 pub fn to_directory(file: File) -> Directory fails settings.Invalid {
   positions = number_names(file.names.keys())
+  var schedules = Map<Text, Frozen<Hours>>()
+  for name, hours in file.hours { schedules[name] = Frozen.of(to_hours(name, hours)) }
+
   entries = file.names.map((name, entry) => Entry {
     ring: to_targets(name, entry.ring, positions),
     forward: to_targets(name, entry.forward, positions),
     backup: to_targets(name, entry.backup, positions),
     is_away: entry.away,
+    hours: hours_of(name, entry, schedules),
+    after_hours: to_targets(name, entry.after_hours, positions),
   })
 
-  Directory { entries, positions }
+  Directory { entries, positions, time_zone: time_zone_of(file) }
+}
+
+fn time_zone_of(file: File) -> Zone {
+  if file.time_zone is some(name) {
+    return tzdata.load(name) else fail invalid("the time zone {name} isn't known")
+  }
+
+  if not file.hours.is_empty() {
+    fail invalid("hours need a time_zone, such as Europe/London")
+  }
+
+  Zone.new_utc()
+}
+
+fn to_hours(name: Str, hours: FileHours) -> Hours {
+  var periods = List<Period>()
+  for line in hours.open {
+    periods += parse_periods(line)
+      else fail invalid("in the hours {name}, {line} isn't like mon-fri 09:00-17:30")
+  }
+
+  Hours { periods, holidays: hours.holidays }
+}
+
+fn hours_of(owner: Str, entry: FileEntry, schedules: Map<Text, Frozen<Hours>>) -> Frozen<Hours>? {
+  if entry.hours is some(name) {
+    return schedules.get(name) else fail invalid("in {owner}, the hours {name} aren't known")
+  }
+
+  if not entry.after_hours.is_empty() { fail invalid("in {owner}, after_hours needs hours") }
+  none
 }
 
 fn number_names(names: [Text]) -> Map<Text, Size> {

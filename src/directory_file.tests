@@ -1,3 +1,5 @@
+import ./samples { file_with }
+
 // Returns what the operator is told about a file.
 fn problem_in(text: Str) -> Text {
   _ = to_directory(json.decode_strict<File>(text) catch e { return "{e}" }) catch e {
@@ -7,15 +9,24 @@ fn problem_in(text: Str) -> Text {
   "nothing"
 }
 
-fn problem_with_names(names: Str) -> Text { problem_in("\{\"names\": \{{names}}}") }
+fn problem_with_names(names: Str) -> Text { problem_in(file_with(names)) }
 
 test problem_with_names {
   `"ann": {"ring": ["sip:ann@desk"]}, "bob": {}` => "nothing"
   `"ann": {"backup": ["BOB"]}, "bob": {"forward": ["ann"]}` => "nothing"
   `"ann": {"forward": ["bob"]}`                  => "in ann, bob isn't a known name"
+  `"ann": {"hours": "nights"}`                   => "in ann, the hours nights aren't known"
+  `"ann": {"after_hours": ["ann"]}`              => "in ann, after_hours needs hours"
   `"ann": {}, "Ann": {}`                         => "the names ann and Ann are dialed the same way"
   `" ": {}`                                      => `the name " " is blank, or has a colon or a semicolon`
   `"a:b": {}`                                    => "the name a:b is blank, or has a colon or a semicolon"
   `"ann": {"ring": ["tel:5550100"]}`             => "in ann, tel:5550100 isn't a SIP address"
   `"ann": {"ring": ["sip:a>@desk"]}`             => `in ann, "sip:a>@desk" isn't a SIP address`
+}
+
+test problem_in {
+  `{"names": {}}`                                    => "nothing"
+  `{"time_zone": "Mars", "names": {}}`               => "the time zone Mars isn't known"
+  `{"hours": {"h": {"open": []}}, "names": {}}`      => "hours need a time_zone, such as Europe/London"
+  `{"hours": {"h": {"open": ["9-5"]}}, "names": {}}` => "in the hours h, 9-5 isn't like mon-fri 09:00-17:30"
 }

@@ -33,7 +33,7 @@ fn next_datagram(socket: net.Socket) -> tasks.Next<Datagram> {
 fn handle_datagram(socket: net.Socket, directory: Directory, datagram: Datagram) {
   received = request.parse(datagram.bytes) else return
   source = datagram.sender.endpoint() else panic("a UDP sender has an address")
-  response = redirector.answer(directory, received, source) else return
+  response = redirector.answer(directory, received, source, Clock.now()) else return
 
   // A phone that hears nothing sends its request again.
   _ = Udp.reply(socket, datagram.sender, response.encode())

@@ -1,10 +1,17 @@
 // These tests run the real main on a simulated network and clock.
-import server/scenarios { checkpoint, run_command, send_sigterm, udp_connect_to, write_bytes }
-import ./samples { message, sample_request, to_tag, via }
+import time
+import server/scenarios {
+  checkpoint, move_clock, run_command, send_sigterm, udp_connect_to, write_bytes,
+}
+import ./samples { file_with, message, sample_request, to_tag, via }
 
 with scenarios
 
-const office = `{"names": {"ann": {"ring": ["sip:ann@10.0.0.11", "sip:ann@10.0.0.21"]}, "bob": {}}}`
+const office: Text = file_with(`
+  "ann": {"ring": ["sip:ann@10.0.0.11", "sip:ann@10.0.0.21"]},
+  "bob": {"ring": ["sip:bob@10.0.0.12"], "away": true},
+  "shop": {"ring": ["ann", "bob"], "hours": "days"}
+  `)
 
 fn with_server(scenario: fn()) {
   scenarios.run(
@@ -62,6 +69,25 @@ test "an unknown name and an unavailable person get different refusals" {
   with_server(() => {
     expect call("zoe").starts_with("SIP/2.0 404 Not Found\r\n")
     expect call("bob").starts_with("SIP/2.0 480 Temporarily Unavailable\r\n")
+  })
+}
+
+fn set_clock(to: Str) {
+  move_clock((time.parse(to) else panic("not a time")) - Moment.from_ms(checkpoint().at))
+}
+
+test "opening hours follow the office's own clock, in winter and in summer" {
+  with_server(() => {
+    for (now, code) in [
+      ("2027-01-04T13:59:00Z", 480),
+      ("2027-01-04T14:00:00Z", 302),
+      ("2027-01-04T21:59:00Z", 302),
+      ("2027-07-05T13:00:00Z", 302),
+      ("2027-07-05T21:00:00Z", 480),
+    ] {
+      set_clock(now)
+      expect call("shop").starts_with("SIP/2.0 {code} ")
+    }
   })
 }
 

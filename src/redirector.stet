@@ -6,7 +6,12 @@ import ./response { Response, Status, max_contacts, response_to }
 import ./routing
 import ./uri { Uri }
 
-pub fn answer(directory: Directory, request: Request, source: addr.Endpoint) -> Response? {
+pub fn answer(
+  directory: Directory,
+  request: Request,
+  source: addr.Endpoint,
+  now: Moment,
+) -> Response? {
   if not needs_answer(request) { return none }
   dialed = dialed_uri(request) catch status { return response_to(request, source, status) }
 
@@ -16,7 +21,7 @@ pub fn answer(directory: Directory, request: Request, source: addr.Endpoint) -> 
   }
 
   start = directory.find(dialed.name()) else return response_to(request, source, :not_found)
-  ranked = routing.ranked_addresses(directory, start, dialed)
+  ranked = routing.ranked_addresses(directory, start, directory.time_zone.to_local(now), dialed)
   if ranked.is_empty() { return response_to(request, source, :unavailable) }
   Response { ..response_to(request, source, :moved), contacts: ranked.first_items(max_contacts) }
 }

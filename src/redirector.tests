@@ -4,7 +4,7 @@ import ./samples { directory_of, sample_request, source }
 const names = `"Ann": {"ring": ["sip:ann@desk"]}, "josé": {"ring": ["sip:jose@desk"]}, "bob": {}`
 
 fn status_for(datagram: [u8]) -> Status? {
-  answer(directory_of(names), try requests.parse(datagram), source)?.status
+  answer(directory_of(names), try requests.parse(datagram), source, Moment.epoch())?.status
 }
 
 fn status_of(method: Str, target: Str) -> Status? { status_for(sample_request(method, target)) }

@@ -1,13 +1,19 @@
 // Expands a dialed name into the addresses to try, with the best first.
+import zone { LocalTime }
 import ./directory { Directory, Target }
 import ./uri { Address, Uri }
 
 // Leaves out the URI that was dialed, since the phone would only come back here with the same
 // request (RFC 3261, section 8.3).
-pub fn ranked_addresses(directory: Directory, start: Size, dialed: Uri) -> List<Address> {
+pub fn ranked_addresses(
+  directory: Directory,
+  start: Size,
+  now: LocalTime,
+  dialed: Uri,
+) -> List<Address> {
   require start < directory.entries.size
 
-  without_repeats(expand(directory, start), dialed)
+  without_repeats(expand(directory, start, now), dialed)
 }
 
 // A deferred target goes to the back of the queue when its turn comes.
@@ -16,7 +22,7 @@ data Step { target: Target, is_deferred: Bool }
 // Goes depth first through the first choices, then through the fallbacks of all the names that it
 // met, then through those names' fallbacks, and so on. A team's fallbacks follow its members' own.
 // Each name is expanded only once, which ends loops, and keeps the work linear in the directory.
-fn expand(directory: Directory, start: Size) -> List<Address> {
+fn expand(directory: Directory, start: Size, now: LocalTime) -> List<Address> {
   require start < directory.entries.size
 
   var found = List<Address>(), is_expanded = List.filled(directory.entries.size, false)
@@ -32,7 +38,7 @@ fn expand(directory: Directory, start: Size) -> List<Address> {
       :address(address) => found.push(address)
       :name(position) => if not is_expanded[position] {
         is_expanded[position] = true
-        route = directory.entries[position].route()
+        route = directory.entries[position].route(now)
         for target in reverse route.fallbacks {
           queue.push_front(Step { target, is_deferred: true })
         }

@@ -1,14 +1,25 @@
+import zone { Zone }
 import ./directory { Entry }
-import ./samples { directory_of }
+import ./hours { Hours }
+import ./samples { directory_of, local_time }
 
-fn uri_of(text: Str) -> Uri { uri.parse(text) else panic("not a URI") }
+const monday_noon = "2027-01-04 12:00:00"
+
+fn ranked_at(office: Directory, start: Size, now: Str) -> List<Text> {
+  dialed = uri.parse("sip:a@office") else panic("not a URI")
+  ranked_addresses(office, start, local_time(now), dialed).map(address => address.text)
+}
 
 // Dials "a", and returns the addresses without their "sip:".
-fn dial(names: Str) -> Text {
+fn dial_at(names: Str, now: Str) -> Text {
   office = directory_of(names)
-  ranked_addresses(office, office.find("a") else panic("there's no a"), uri_of("sip:a@office"))
-    .map(address => address.text.trim_prefix("sip:"))
-    .join(" ")
+  ranked_at(office, office.find("a") else panic("there's no a"), now).join(" ").replace("sip:", "")
+}
+
+fn dial(names: Str) -> Text { dial_at(names, monday_noon) }
+
+fn dial_first(entries: [Entry]) -> List<Text> {
+  ranked_at(Directory { entries, positions: Map(), time_zone: Zone.new_utc() }, 0, monday_noon)
 }
 
 test "a team expands in its order, through the teams inside it" {
@@ -56,6 +67,15 @@ test "the backup of someone who's away doesn't jump ahead of the rest of the tea
   expect dial(names) == "c mail"
 }
 
+test "outside someone's hours only after_hours counts, and it follows the rest of the team" {
+  names = `
+    "a": {"ring": ["b", "sip:c"]},
+    "b": {"hours": "days", "forward": ["sip:b"], "backup": ["sip:x"], "after_hours": ["sip:mail"]}
+    `
+  expect dial_at(names, monday_noon) == "b c x"
+  expect dial_at(names, "2027-01-04 17:00:00") == "c mail"
+}
+
 test dial {
   `"a": {"forward": ["a"]}`                       => ""
   `"a": {"ring": ["sip:a"], "forward": ["b"]}, "b": {"ring": ["sip:b"], "forward": ["a"]}` => ""
@@ -74,9 +94,7 @@ test "a long chain in which every name is reached twice is followed to its end" 
   var entries =
     List.filled_by(count, at => Entry { ring: [:name(at + 1), :name(at + 1), :name(0)] })
   entries.push(Entry { ring: [address_of("sip:last")] })
-  office = Directory { entries, positions: Map() }
-  expect ranked_addresses(office, 0, uri_of("sip:a@office")).map(address => address.text)
-    == ["sip:last"]
+  expect dial_first(entries) == ["sip:last"]
 }
 
 // Targets 0 to 4 are names, and the others are phones. With so few, loops and repeats are common.
@@ -86,6 +104,8 @@ data SmallEntry {
   ring: List<SmallTarget>,
   forward: List<SmallTarget>,
   backup: List<SmallTarget>,
+  after_hours: List<SmallTarget>,
+  is_closed: Bool,
   is_forwarded: Bool,
   is_away: Bool,
 }
@@ -98,6 +118,11 @@ fn Model.visit(edit self, entries: [SmallEntry], target: Int) {
   @seen.push(target)
   if target >= 5 { return @phones.push("sip:phone{target}") }
   entry = entries[target]
+  if entry.is_closed {
+    for next in entry.after_hours { @next_round.push(next) }
+    return
+  }
+
   if entry.is_forwarded and not entry.forward.is_empty() {
     for next in entry.forward { @visit(entries, next) }
   } else if not entry.is_away {
@@ -122,8 +147,9 @@ test "the ranking agrees with a plain version" (small: [SmallEntry; 5]) {
     forward: if entry.is_forwarded { to_targets(entry.forward) } else { [] },
     backup: to_targets(entry.backup),
     is_away: entry.is_away,
+    hours: if entry.is_closed { Frozen.of(Hours { periods: [], holidays: [] }) } else { none },
+    after_hours: to_targets(entry.after_hours),
   })
 
-  ranked = ranked_addresses(Directory { entries, positions: Map() }, 0, uri_of("sip:a@office"))
-  expect ranked.map(address => address.text) == model.phones
+  expect dial_first(entries) == model.phones
 }

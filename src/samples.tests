@@ -1,6 +1,7 @@
 // Sample messages and directories that several modules' tests share.
 import addr
 import json
+import zone { LocalTime }
 import ./directory { Directory }
 import ./directory_file { File }
 
@@ -28,7 +29,16 @@ pub fn to_tag(reply: Str) -> Text {
   to.cut_last('=').1 else panic("there's no tag")
 }
 
-// `names` is what goes between the braces of the file's "names".
+// `names` is what goes between the braces of the file's "names". They can use the hours "days".
+pub fn file_with(names: Str) -> Text {
+  hours = `"time_zone": "America/New_York", "hours": {"days": {"open": ["mon-fri 09:00-17:00"]}}`
+  "\{{hours}, \"names\": \{{names}}}"
+}
+
 pub fn directory_of(names: Str) -> Directory {
-  directory_file.to_directory(json.decode_strict<File>("\{\"names\": \{{names}}}"))
+  directory_file.to_directory(json.decode_strict<File>(file_with(names)))
+}
+
+pub fn local_time(text: Str) -> LocalTime {
+  (zone.parse("%Y-%m-%d %H:%M:%S", text) else panic("not a date and a time")).local_time()
 }
