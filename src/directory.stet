@@ -2,6 +2,7 @@
 import unicode
 import zone { LocalTime, Zone }
 import ./hours { Hours }
+import ./response { Limits }
 import ./uri { Address }
 
 // A name is given by its place in the directory's entries.
@@ -31,8 +32,12 @@ pub fn Entry.is_closed(self, now: LocalTime) -> Bool {
 }
 
 // `positions` has the place in `entries` of each name, under its `unicode.name_key`.
-pub data Directory { entries: List<Entry>, positions: Map<Text, Size>, time_zone: Zone }
-  where every _, position in positions { position < entries.size }
+pub data Directory {
+  entries: List<Entry>,
+  positions: Map<Text, Size>,
+  time_zone: Zone,
+  reply_limits: Limits = Limits {},
+} where every _, position in positions { position < entries.size }
 
 pub fn Directory.find(self, name: [u8]) -> Size? {
   @positions.get(unicode.name_key(try name.utf8()))

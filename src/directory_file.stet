@@ -7,6 +7,7 @@ import unicode
 import zone { Zone }
 import ./directory { Directory, Entry, Target }
 import ./hours { Hours, Period, parse_periods }
+import ./response { Limits }
 import ./uri
 
 data FileEntry is Json {
@@ -23,6 +24,7 @@ data FileHours is Json { open: List<Text>, holidays: List<Date> = [] }
 pub data File is Json {
   time_zone: Text? = none,
   hours: Map<Text, FileHours> = Map(),
+  reply_limits: Limits = Limits {},
   names: Map<Text, FileEntry>,
 }
 
@@ -46,7 +48,7 @@ pub fn to_directory(file: File) -> Directory fails settings.Invalid {
     after_hours: to_targets(name, entry.after_hours, positions),
   })
 
-  Directory { entries, positions, time_zone: time_zone_of(file) }
+  Directory { entries, positions, time_zone: time_zone_of(file), reply_limits: file.reply_limits }
 }
 
 fn time_zone_of(file: File) -> Zone {

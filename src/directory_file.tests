@@ -30,3 +30,8 @@ test problem_in {
   `{"hours": {"h": {"open": []}}, "names": {}}`      => "hours need a time_zone, such as Europe/London"
   `{"hours": {"h": {"open": ["9-5"]}}, "names": {}}` => "in the hours h, 9-5 isn't like mon-fri 09:00-17:30"
 }
+
+test "a reply's limits are checked" {
+  limits = each(`{"addresses": 0}`, `{"addresses": 1001}`, `{"bytes": 0}`, `{"bytes": 65508}`)
+  expect problem_in("\{\"reply_limits\": {limits}, \"names\": \{}}").contains("must be 1 to")
+}

@@ -34,9 +34,12 @@ fn handle_datagram(socket: net.Socket, directory: Directory, datagram: Datagram)
   received = request.parse(datagram.bytes) else return
   source = datagram.sender.endpoint() else panic("a UDP sender has an address")
   response = redirector.answer(directory, received, source, Clock.now()) else return
+  reply = response.encode()
 
-  // A phone that hears nothing sends its request again.
-  _ = Udp.reply(socket, datagram.sender, response.encode())
+  // There's no need to retry, since a phone that hears nothing sends its request again.
+  if Udp.reply(socket, datagram.sender, reply) is :refused {
+    Log.line("couldn't send a reply of {reply.size} bytes to {source}")
+  }
 }
 
 // Gives each datagram a task of its own, so that a panic would lose only that reply. Returns true

@@ -1,4 +1,5 @@
 // These tests run the real main on a simulated network and clock.
+import json
 import time
 import server/scenarios {
   checkpoint, move_clock, run_command, send_sigterm, udp_connect_to, write_bytes,
@@ -13,14 +14,16 @@ const office: Text = file_with(`
   "shop": {"ring": ["ann", "bob"], "hours": "days"}
   `)
 
-fn with_server(scenario: fn()) {
+fn with_directory(file: Str, scenario: fn()) {
   scenarios.run(
     main,
     settings: ["--listen", "127.0.0.1:8090", "--directory", "office.json"],
-    files: [("office.json", office)],
+    files: [("office.json", file)],
     scenario,
   )
 }
+
+fn with_server(scenario: fn()) { with_directory(office, scenario) }
 
 // Sends a datagram, and returns the one that comes back, or "" if none does.
 fn send(phone: Str, datagram: [u8]) -> Text {
@@ -69,6 +72,25 @@ test "an unknown name and an unavailable person get different refusals" {
   with_server(() => {
     expect call("zoe").starts_with("SIP/2.0 404 Not Found\r\n")
     expect call("bob").starts_with("SIP/2.0 480 Temporarily Unavailable\r\n")
+  })
+}
+
+fn contacts_in(reply: Str) -> List<Text> {
+  reply.lines().filter_map(line => (try line.strip_prefix("Contact: <")).cut('>').0)
+}
+
+test "a large team is cut down to its first members" {
+  phones = List.filled_by(100, at => "sip:{at}@desk")
+  file = file_with("\"all\": \{\"ring\": {json.encode(phones)}}")
+  with_directory(file, () => {
+    reply = call("all")
+    expect contacts_in(reply) == phones[..26] and 1300 - 42 < reply.size <= 1300
+  })
+}
+
+test "the directory can limit a reply further" {
+  with_directory(office.replace(`"names"`, `"reply_limits": {"addresses": 1}, "names"`), () => {
+    expect contacts_in(call("ann")) == ["sip:ann@10.0.0.11"]
   })
 }
 

@@ -2,7 +2,7 @@
 import addr
 import ./directory { Directory }
 import ./request { Request }
-import ./response { Response, Status, max_contacts, response_to }
+import ./response { Response, Status, response_to }
 import ./routing
 import ./uri { Uri }
 
@@ -23,7 +23,7 @@ pub fn answer(
   start = directory.find(dialed.name()) else return response_to(request, source, :not_found)
   ranked = routing.ranked_addresses(directory, start, directory.time_zone.to_local(now), dialed)
   if ranked.is_empty() { return response_to(request, source, :unavailable) }
-  Response { ..response_to(request, source, :moved), contacts: ranked.first_items(max_contacts) }
+  response_to(request, source, :moved).with_contacts(ranked, directory.reply_limits)
 }
 
 // A stateless server ignores ACK and CANCEL (RFC 3261, section 8.2.7), and without a Via a response

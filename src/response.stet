@@ -1,6 +1,7 @@
 // Builds a SIP response, and writes it as a datagram (RFC 3261, section 8.2.6).
 import addr
 import codec
+import json { Json }
 import xxh
 import ./header { Header, identifying_fields }
 import ./parameters
@@ -20,7 +21,14 @@ pub table Status      | code: Int | reason: Str {
 }
 
 // A rank is written as a q-value, which has three decimal places, and is at most 1.
-pub const max_contacts = 1000
+const max_contacts = 1000
+
+type ContactCount = Int where 1 <= it <= max_contacts
+type DatagramSize = Int where 1 <= it <= 65_507
+
+// Routers may split a datagram of over 1,300 bytes, and then it's often lost (RFC 3261, section
+// 18.1.1).
+pub data Limits is Json { addresses: ContactCount = max_contacts, bytes: DatagramSize = 1300 }
 
 pub data Response {
   status: Status,
@@ -67,6 +75,22 @@ fn tag_for(request: Request) -> Text {
   var hash = xxh.Xxh64.new()
   for header in request.headers { hash.add(header.value) }
   codec.hex(hash.digest().be_bytes())
+}
+
+// Adds addresses from the top of the ranking, and stops at the first that doesn't fit, even if a
+// shorter one after it would. The best is added regardless, since a large reply is better than
+// none.
+pub fn Response.with_contacts(take self, ranked: [Address], limits: Limits) -> Response {
+  require @contacts.is_empty()
+
+  var size = @encode().size
+  for rank, address in ranked.first_items(limits.addresses) {
+    size += contact_line(address, rank).size
+    if rank > 0 and size > limits.bytes { break }
+    @contacts.push(address)
+  }
+
+  self
 }
 
 pub fn Response.encode(self) -> List<u8> {

@@ -56,3 +56,37 @@ test "routing headers come back in their order, however they're written" (kinds:
   expect reply_to(message(["OPTIONS sip:office SIP/2.0", "{sent}i: 1"]))
     .starts_with("SIP/2.0 200 OK\r\n{expected}Call-ID: 1\r\n")
 }
+
+fn address_of_size(size: Size) -> Address {
+  uri.parse_address("sip:{"a".repeat(size)}@desk") else panic("not an address")
+}
+
+fn redirect_to(ranked: [Address], limits: Limits) -> Response {
+  request = requests.parse(sample_request("INVITE", "sip:a@office")) else panic("not a request")
+  response_to(request, source, :moved).with_contacts(ranked, limits)
+}
+
+test "a reply can be exactly as large as its limit" {
+  ranked = [address_of_size(1), address_of_size(2), address_of_size(3)]
+  size = redirect_to(ranked, Limits {}).encode().size
+  expect redirect_to(ranked, Limits { bytes: size }).contacts == ranked
+  expect redirect_to(ranked, Limits { bytes: size - 1 }).contacts == ranked[..2]
+  expect redirect_to(ranked, Limits { addresses: 2 }).contacts == ranked[..2]
+}
+
+test "a short address doesn't take the place of a better one that didn't fit" {
+  ranked = [address_of_size(1), address_of_size(1300), address_of_size(2)]
+  expect redirect_to(ranked, Limits {}).contacts == ranked[..1]
+}
+
+test "the best address is sent even if it doesn't fit" {
+  ranked = [address_of_size(1300), address_of_size(1)]
+  expect redirect_to(ranked, Limits {}).contacts == ranked[..1]
+}
+
+test "each of the most addresses that a reply can have gets a lower q-value than the one before" {
+  ranked = List.filled(max_contacts + 1, address_of_size(1))
+  reply = redirect_to(ranked, Limits { bytes: 65_507 }).encode().utf8_lossy()
+  values = reply.lines().filter_map(line => (try line.cut_text(";q=").1).cut(';').0.to_float())
+  expect values == List.filled_by(1000, rank => F64(1000 - rank) / 1000.0)
+}
