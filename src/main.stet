@@ -6,6 +6,7 @@ import cli
 import io
 import net
 import serving
+import settings
 import tasks
 import ./directory { Directory }
 import ./directory_file
@@ -13,11 +14,21 @@ import ./redirector
 import ./request
 
 const max_datagram_size = 65_536
+const reload_interval = 2s
 
 data Options is cli.Cli {
   listen: net.Address,  // where phones send their requests
   directory: cli.File,  // the JSON file of names and rules
 }
+
+// A reload swaps in a whole new directory, so no call sees half of an edit.
+shared port Office = Loaded { directory, replace_directory }
+
+type Loaded { current: Frozen<Directory> }
+
+fn Loaded.directory(self) -> Frozen<Directory> { @current }
+
+fn Loaded.replace_directory(edit self, take directory: Frozen<Directory>) { @current = directory }
 
 data Datagram { sender: net.Peer, bytes: List<u8> }
 
@@ -30,10 +41,10 @@ fn next_datagram(socket: net.Socket) -> tasks.Next<Datagram> {
   }
 }
 
-fn handle_datagram(socket: net.Socket, directory: Directory, datagram: Datagram) {
+fn handle_datagram(socket: net.Socket, datagram: Datagram) {
   received = request.parse(datagram.bytes) else return
   source = datagram.sender.endpoint() else panic("a UDP sender has an address")
-  response = redirector.answer(directory, received, source, Clock.now()) else return
+  response = redirector.answer(Office.directory(), received, source, Clock.now()) else return
   reply = response.encode()
 
   // There's no need to retry, since a phone that hears nothing sends its request again.
@@ -44,23 +55,39 @@ fn handle_datagram(socket: net.Socket, directory: Directory, datagram: Datagram)
 
 // Gives each datagram a task of its own, so that a panic would lose only that reply. Returns true
 // if it was canceled, and false if the socket failed.
-fn serve(socket: net.Socket, directory: Directory) -> Bool {
+fn serve(socket: net.Socket) -> Bool {
   tasks.workers<Datagram>(
     limits: tasks.request_limits,
     () => next_datagram(socket),
-    datagram => handle_datagram(socket, directory, datagram),
+    datagram => handle_datagram(socket, datagram),
   )
   tasks.is_canceled()
+}
+
+// If an edit has a mistake, that's logged, and calls go on using the last good directory.
+fn reload_on_change(path: Path) {
+  settings.on_reload(
+    [path],
+    reload_interval,
+    _ => directory_file.load(path),
+    directory => Office.replace_directory(Frozen.of(directory)),
+  )
 }
 
 // The exit code is 2 for a bad option or directory, and 1 for any other failure.
 fn main() -> u8 {
   Options { listen: address, directory: file } = cli.read<Options>("redirector")
-  directory = directory_file.load(file.path())
-  _serving = serving.begin()
-  socket = net.listen_udp(address.host, address.port)
-  Console.line("listening on {address}")
-  was_told_to_stop =
-    tasks.cancel_when(() => serve(socket, directory), () => { _ = Signal.wait_for_term() })
-  if was_told_to_stop { 0 } else { io.report(1, "the socket failed") }
+  path = file.path()
+  with Office = Loaded { current: Frozen.of(directory_file.load(path)) } {
+    _serving = serving.begin()
+    socket = net.listen_udp(address.host, address.port)
+    Console.line("listening on {address}")
+    was_told_to_stop = tasks.cancel_when(
+      () => serve(socket),
+      () => {
+        tasks.cancel_when(() => { _ = Signal.wait_for_term() }, () => reload_on_change(path))
+      },
+    )
+    if was_told_to_stop { 0 } else { io.report(1, "the socket failed") }
+  }
 }

@@ -1,8 +1,10 @@
 // These tests run the real main on a simulated network and clock.
 import json
+import tasks
 import time
 import server/scenarios {
-  checkpoint, move_clock, run_command, send_sigterm, udp_connect_to, write_bytes,
+  checkpoint, move_clock, reload_config, wait, write_file, run_command, send_sigterm,
+  udp_connect_to, write_bytes,
 }
 import ./samples { file_with, message, sample_request, to_tag, via }
 
@@ -110,6 +112,43 @@ test "opening hours follow the office's own clock, in winter and in summer" {
       set_clock(now)
       expect call("shop").starts_with("SIP/2.0 {code} ")
     }
+  })
+}
+
+test "an edit to the directory takes effect without a restart" {
+  with_server(() => {
+    write_file("office.json", office.replace(`"away": true`, `"forward": ["ann"]`))
+    wait(reload_interval * 3)
+    expect contacts_in(call("bob")) == ["sip:ann@10.0.0.11", "sip:ann@10.0.0.21"]
+  })
+}
+
+test "an edit with a mistake is logged, and the last good directory stays in use" {
+  with_server(() => {
+    since = checkpoint()
+    reload_config([("office.json", file_with(`"ann": {"forward": ["zoe"]}`))])
+    expect contacts_in(call("ann")) == ["sip:ann@10.0.0.11", "sip:ann@10.0.0.21"]
+    expect since.was_logged("in ann, zoe isn't a known name")
+  })
+}
+
+test "phones that call during a reload each get their own reply, from one directory or the other" {
+  with_server(() => {
+    simulate(only: [], () => {
+      _ = tasks.map_index(4, at => {
+        if at == 0 {
+          return reload_config([("office.json", office.replace("ann@", "new@"))])
+        }
+
+        invite = sample_request("INVITE", "sip:ann@office").replace("call-1", "call-{at}")
+        reply = send("phone-{at}", invite)
+        expect reply.contains("\r\nCall-ID: call-{at}\r\n")
+        expect contacts_in(reply) == ["sip:ann@10.0.0.11", "sip:ann@10.0.0.21"]
+          or contacts_in(reply) == ["sip:new@10.0.0.11", "sip:new@10.0.0.21"]
+      })
+    })
+
+    expect contacts_in(call("ann")) == ["sip:new@10.0.0.11", "sip:new@10.0.0.21"]
   })
 }
 
