@@ -1,0 +1,95 @@
+// Checks the built server on real sockets, at the largest sizes. The program's path is in PROGRAM,
+// and a free port is in PORT.
+import exec
+import io
+import net
+import settings
+import tasks
+import unix
+
+const people = 10_000
+const largest_datagram = 65_507
+
+// Everyone is on one team, and falls back on the next person, so that every call reaches everyone.
+fn large_directory() -> Text {
+  var names = List<Text>()
+  for at in 0..people {
+    next = (at + 1) % people
+    names.push("\"p{at}\": \{\"ring\": [\"sip:{at}@desk\"], \"backup\": [\"p{next}\", \"all\"]}")
+  }
+
+  members = List.filled_by(people, at => "\"p{at}\"").join(",")
+  "\{\"names\": \{\"all\": \{\"ring\": [{members}]}, {names.join(",")}}}"
+}
+
+fn invite(name: Str, extra_headers: Str = "") -> Text {
+  "INVITE sip:{name}@office SIP/2.0\r\nv: SIP/2.0/UDP 127.0.0.1;rport\r\n{extra_headers}"
+    + "f: <sip:caller@office>;tag=1\r\nt: <sip:{name}@office>\r\ni: {name}\r\nCSeq: 1 INVITE\r\n\r\n"
+}
+
+type Phone { socket: net.Socket }
+
+fn Phone.new(port: net.Port) -> Phone {
+  :ok(socket) = Udp.connect("127.0.0.1", port) else panic("couldn't open a socket")
+  Phone { socket }
+}
+
+fn Phone.send(self, datagram: Str) {
+  if Udp.write(@socket, datagram) is not :sent { panic("couldn't send") }
+}
+
+fn Phone.receive(self) -> Text {
+  var bytes = List<u8>()
+  received = tasks.limit_waits(20s, () => Udp.receive(@socket, edit bytes, largest_datagram))
+  if received is not :ok(_, _) { panic("there was no reply") }
+  bytes.utf8_lossy()
+}
+
+fn Phone.expect_first_choice(self, person: Int) -> Text {
+  reply = @receive()
+  if not reply.contains("\r\nContact: <sip:{person}@desk>;q=1.000;") { panic("wrong reply") }
+  reply
+}
+
+fn check_many_phones(port: net.Port) {
+  phones = List.filled_by(100, _ => Phone(port))
+  for at, phone in phones { phone.send(invite("p{at}")) }
+  for at, phone in phones {
+    if phone.expect_first_choice(at).size > 1300 { panic("the reply is too large") }
+  }
+}
+
+fn check_largest_requests(port: net.Port) {
+  phone = Phone(port)
+  room = largest_datagram - invite("all").size
+  phone.send(invite("all", "X:y\n".repeat(room / 4)))
+  _ = phone.expect_first_choice(0)
+
+  hops = List.filled_by(2000, at => "Via: SIP/2.0/UDP proxy{at}\r\n").join("")
+  phone.send(invite("all", hops))
+  if not phone.expect_first_choice(0).contains(hops) { panic("the Vias didn't come back") }
+
+  // No datagram could hold the reply to this one, so the next reply is for the next request.
+  phone.send(invite("all", "v:y\n".repeat(room / 4)))
+  phone.send(invite("p7"))
+  _ = phone.expect_first_choice(7)
+}
+
+fn main() {
+  program = Env.get("PROGRAM") else panic("PROGRAM isn't set")
+  port = settings.port("PORT") else panic("PORT isn't set")
+  io.save("office.json", large_directory())
+  command =
+    exec.any_program(program, ["--listen", "127.0.0.1:{port}", "--directory", "office.json"])
+  :started(server) = exec.start(command, exec.Start { output: :pipe, error: :inherit })
+    else panic("the server didn't start")
+  if Exec.stream(server, :output)?.next() is none { panic("the server didn't start") }
+
+  check_many_phones(port)
+  check_largest_requests(port)
+
+  // On Windows, :term is a kill.
+  if exec.stop(server, :term, 10s) is not :exited(0) and Process.system() is not :windows {
+    panic("the server didn't stop cleanly")
+  }
+}
