@@ -21,7 +21,18 @@ pub data Entry {
 // Where an entry sends its calls at the moment.
 pub data Route { first: [Target], fallbacks: [Target] }
 
+// Whether a call may go straight from this entry to the target, at any rank.
+pub spec fn Entry.leads_to(self, target: Target, now: LocalTime) -> Bool {
+  if @is_closed(now) { return @after_hours.has(target) }
+  takes_own_calls = @forward.is_empty() and not @is_away
+  (takes_own_calls and @ring.has(target)) or @forward.has(target) or @backup.has(target)
+}
+
 pub fn Entry.route(self, now: LocalTime) -> Route {
+  claim every target: Target {
+    (result.first.has(target) or result.fallbacks.has(target)) == @leads_to(target, now)
+  }
+
   if @is_closed(now) { return Route { first: [], fallbacks: @after_hours } }
   if not @forward.is_empty() { return Route { first: @forward, fallbacks: @backup } }
   Route { first: if @is_away { [] } else { @ring[..] }, fallbacks: @backup }
