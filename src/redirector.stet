@@ -2,7 +2,7 @@
 import addr
 import ./directory { Directory }
 import ./request { Request }
-import ./response { Response, Status, response_to }
+import ./response { Response, Status, echoes_routing, response_to }
 import ./routing
 import ./uri { Uri }
 
@@ -12,6 +12,27 @@ pub fn answer(
   source: addr.Endpoint,
   now: Moment,
 ) -> Response? {
+  claim terminates
+  claim (result is not none) == needs_answer(request)
+  claim if result is some(reply) {
+    echoes_routing(reply.routing, request) and routing.has_no_repeats(reply.contacts)
+  }
+
+  claim if result is some(reply)
+      and request.method == "INVITE"
+      and dialed_uri(request) returns dialed {
+    if directory.find(dialed.name()) is some(start) {
+      ranked = routing.ranked_addresses(directory, start, directory.time_zone.to_local(now), dialed)
+      if ranked.is_empty() {
+        reply.status is :unavailable and reply.contacts.is_empty()
+      } else {
+        reply.status is :moved and reply.contacts.is_prefix_of(ranked) and reply.contacts.size > 0
+      }
+    } else {
+      reply.status is :not_found and reply.contacts.is_empty()
+    }
+  }
+
   if not needs_answer(request) { return none }
   dialed = dialed_uri(request) catch status { return response_to(request, source, status) }
 

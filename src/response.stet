@@ -37,6 +37,16 @@ pub data Response {
   contacts: List<Address> = [],  // the best first
 }
 
+// Whether these are the request's Via and Record-Route headers, in order. Only the first Via's
+// value may differ, since it's told where the request came from.
+pub spec fn echoes_routing(echoed: [Header], request: Request) -> Bool {
+  sent = request.headers.filter(header => header.field is :via | :record_route)
+  top = sent.find_where(header => header.field is :via)
+  echoed.size == sent.size and every at in 0..sent.size {
+    echoed[at].field == sent[at].field and (top == at or echoed[at].value == sent[at].value)
+  }
+}
+
 pub fn response_to(request: Request, source: addr.Endpoint, status: Status) -> Response {
   Response {
     status,
@@ -46,6 +56,8 @@ pub fn response_to(request: Request, source: addr.Endpoint, status: Status) -> R
 }
 
 fn routing_headers(request: Request, source: addr.Endpoint) -> List<Header> {
+  claim echoes_routing(result, request)
+
   var headers = request.headers.filter(header => header.field.is_routing)
   if headers.find_where(header => header.field == :via) is some(top) {
     headers[top].value = via.stamped(headers[top].value, source)
@@ -82,6 +94,9 @@ fn tag_for(request: Request) -> Text {
 // none.
 pub fn Response.with_contacts(take self, ranked: [Address], limits: Limits) -> Response {
   require @contacts.is_empty()
+  claim result.contacts.is_prefix_of(ranked) and result.contacts.size <= limits.addresses
+  claim result.contacts.is_empty() == ranked.is_empty()
+  claim result == Response { ..old self, contacts: result.contacts }
 
   var size = @encode().size
   for rank, address in ranked.first_items(limits.addresses) {
@@ -93,12 +108,14 @@ pub fn Response.with_contacts(take self, ranked: [Address], limits: Limits) -> R
   self
 }
 
-pub fn Response.encode(self) -> List<u8> {
-  var bytes = concat(["SIP/2.0 {@status.code} {@status.reason}\r\n"])
-  for header in @routing + @identity {
-    bytes.append(concat([header.field.title, ": ", header.value, "\r\n"]))
-  }
+spec fn header_line(header: Header) -> [u8] { header.field.title + ": " + header.value + "\r\n" }
 
+pub fn Response.encode(self) -> List<u8> {
+  claim result.starts_with(status_line(@status) + @routing.flat_map(header_line))
+
+  var bytes = status_line(@status).into_bytes()
+  write_headers(edit bytes, @routing)
+  write_headers(edit bytes, @identity)
   for rank, address in @contacts { bytes.extend(contact_line(address, rank)) }
   if @status is :ok | :method_not_allowed {
     bytes.extend("Allow: INVITE, ACK, CANCEL, OPTIONS\r\n")
@@ -106,6 +123,19 @@ pub fn Response.encode(self) -> List<u8> {
 
   bytes.extend("Content-Length: 0\r\n\r\n")
   bytes
+}
+
+fn status_line(status: Status) -> Text { "SIP/2.0 {status.code} {status.reason}\r\n" }
+
+fn write_headers(edit bytes: List<u8>, headers: [Header]) {
+  claim bytes == old bytes + headers.flat_map(header_line)
+
+  for header in headers {
+    bytes.extend(header.field.title)
+    bytes.extend(": ")
+    bytes.extend(header.value)
+    bytes.extend("\r\n")
+  }
 }
 
 // The list may be different for the next call, so `expires=0` tells the phone not to keep it.

@@ -6,6 +6,9 @@ import ./parameters
 // Adds `received` and fills in `rport`, if they're needed. A Via header can list several hops, and
 // only the first is the sender's.
 pub fn stamped(via: [u8], source: addr.Endpoint) -> List<u8> {
+  // The other hops stay as they were, and stay last.
+  claim result.ends_with(via[parameters.find_separator(via, ',')..])
+
   end = parameters.find_separator(via, ',')
   (hop, given) = parameters.split(via[..end].trim_end())
   if not given.any(asks_for_port) and address_of(hop) == source.address { return via }
