@@ -97,9 +97,19 @@ pub fn Response.with_contacts(take self, ranked: [Address], limits: Limits) -> R
   claim result.contacts.is_prefix_of(ranked) and result.contacts.size <= limits.addresses
   claim result.contacts.is_empty() == ranked.is_empty()
   claim result == Response { ..old self, contacts: result.contacts }
+  claim result.contacts.size <= 1 or result.datagram().size <= limits.bytes
+
+  // Nothing is dropped needlessly.
+  claim if result.contacts.size < min(ranked.size, limits.addresses) {
+    next = result.contacts.size
+    result.datagram().size + ranked_contact(ranked[next], next).size > limits.bytes
+  }
 
   var size = @encode().size
   for rank, address in ranked.first_items(limits.addresses) {
+    invariant @contacts == ranked[..rank] and size == @datagram().size
+    invariant rank <= 1 or size <= limits.bytes
+
     size += contact_line(address, rank).size
     if rank > 0 and size > limits.bytes { break }
     @contacts.push(address)
@@ -110,22 +120,53 @@ pub fn Response.with_contacts(take self, ranked: [Address], limits: Limits) -> R
 
 spec fn header_line(header: Header) -> [u8] { header.field.title + ": " + header.value + "\r\n" }
 
-pub fn Response.encode(self) -> List<u8> {
-  claim result.starts_with(status_line(@status) + @routing.flat_map(header_line))
+spec fn ranked_contact(address: Address, rank: Int) -> [u8] {
+  q = if rank == 0 { "1.000" } else { "0." + zero_padded(1000 - rank, 3) }
+  "Contact: <" + address.text + ">;q=" + q + ";expires=0\r\n"
+}
 
-  var bytes = status_line(@status).into_bytes()
+spec fn contact_lines(contacts: [Address]) -> [u8] {
+  last = contacts.last() else return []
+  contact_lines(contacts[..contacts.size - 1]) + ranked_contact(last, contacts.size - 1)
+}
+
+// All that's sent for this response.
+pub spec fn Response.datagram(self) -> [u8] {
+  "SIP/2.0 "
+    + signed_decimal(@status.code)
+    + " "
+    + @status.reason
+    + "\r\n"
+    + @routing.flat_map(header_line)
+    + @identity.flat_map(header_line)
+    + contact_lines(@contacts)
+    + last_lines(@status)
+}
+
+pub fn Response.encode(self) -> List<u8> {
+  claim result == @datagram()
+
+  var bytes = "SIP/2.0 {@status.code} {@status.reason}\r\n".into_bytes()
   write_headers(edit bytes, @routing)
   write_headers(edit bytes, @identity)
-  for rank, address in @contacts { bytes.extend(contact_line(address, rank)) }
-  if @status is :ok | :method_not_allowed {
-    bytes.extend("Allow: INVITE, ACK, CANCEL, OPTIONS\r\n")
+  spec before_contacts = bytes
+  for rank, address in @contacts {
+    invariant bytes == before_contacts + contact_lines(@contacts[..rank])
+
+    bytes.extend(contact_line(address, rank))
   }
 
-  bytes.extend("Content-Length: 0\r\n\r\n")
+  bytes.extend(last_lines(@status))
   bytes
 }
 
-fn status_line(status: Status) -> Text { "SIP/2.0 {status.code} {status.reason}\r\n" }
+fn last_lines(status: Status) -> Str {
+  if status is :ok | :method_not_allowed {
+    "Allow: INVITE, ACK, CANCEL, OPTIONS\r\nContent-Length: 0\r\n\r\n"
+  } else {
+    "Content-Length: 0\r\n\r\n"
+  }
+}
 
 fn write_headers(edit bytes: List<u8>, headers: [Header]) {
   claim bytes == old bytes + headers.flat_map(header_line)
@@ -141,6 +182,7 @@ fn write_headers(edit bytes: List<u8>, headers: [Header]) {
 // The list may be different for the next call, so `expires=0` tells the phone not to keep it.
 fn contact_line(address: Address, rank: Size) -> Text {
   require rank < max_contacts
+  claim result == ranked_contact(address, rank)
 
   thousandths = 1000 - rank
   "Contact: <{address.text}>;q={thousandths / 1000}.{(thousandths % 1000).zero_pad(3)};expires=0\r\n"
