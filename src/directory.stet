@@ -42,13 +42,26 @@ pub fn Entry.is_closed(self, now: LocalTime) -> Bool {
   @hours is some(hours) and not hours.is_open(now)
 }
 
+pub fn Target.is_below(self, name_count: Size) -> Bool {
+  if self is :name(position) { position < name_count } else { true }
+}
+
+pub fn Entry.only_names_below(self, name_count: Size) -> Bool {
+  @ring.all(target => target.is_below(name_count))
+    and @forward.all(target => target.is_below(name_count))
+    and @backup.all(target => target.is_below(name_count))
+    and @after_hours.all(target => target.is_below(name_count))
+}
+
 // `positions` has the place in `entries` of each name, under its `unicode.name_key`.
 pub data Directory {
   entries: List<Entry>,
   positions: Map<Text, Size>,
   time_zone: Zone,
   reply_limits: Limits = Limits {},
-} where every _, position in positions { position < entries.size }
+}
+  where every _, position in positions { position < entries.size },
+    every entry in entries { entry.only_names_below(entries.size) }
 
 pub fn Directory.find(self, name: [u8]) -> Size? {
   @positions.get(unicode.name_key(try name.utf8()))

@@ -35,20 +35,39 @@ pub fn load(path: Path) -> Directory fails settings.Invalid {
 fn invalid(reason: LogLine) -> settings.Invalid { settings.invalid("--directory", reason) }
 
 pub fn to_directory(file: File) -> Directory fails settings.Invalid {
-  positions = number_names(file.names.keys())
+  names = file.names.keys()
+  positions = number_names(names)
   var schedules = Map<Text, Frozen<Hours>>()
   for name, hours in file.hours { schedules[name] = Frozen.of(to_hours(name, hours)) }
 
-  entries = file.names.map((name, entry) => Entry {
+  var entries = List<Entry>()
+  for at, name in names {
+    invariant entries.size == at
+    invariant every entry in entries { entry.only_names_below(positions.size) }
+
+    entries.push(to_entry(name, file.names[name], positions, schedules))
+  }
+
+  Directory { entries, positions, time_zone: time_zone_of(file), reply_limits: file.reply_limits }
+}
+
+fn to_entry(
+  name: Str,
+  entry: FileEntry,
+  positions: Map<Text, Size>,
+  schedules: Map<Text, Frozen<Hours>>,
+) -> Entry {
+  proved require every _, position in positions { position < positions.size }
+  claim if succeeds { result.only_names_below(positions.size) }
+
+  Entry {
     ring: to_targets(name, entry.ring, positions),
     forward: to_targets(name, entry.forward, positions),
     backup: to_targets(name, entry.backup, positions),
     is_away: entry.away,
     hours: hours_of(name, entry, schedules),
     after_hours: to_targets(name, entry.after_hours, positions),
-  })
-
-  Directory { entries, positions, time_zone: time_zone_of(file), reply_limits: file.reply_limits }
+  }
 }
 
 fn time_zone_of(file: File) -> Zone {
@@ -83,6 +102,10 @@ fn hours_of(owner: Str, entry: FileEntry, schedules: Map<Text, Frozen<Hours>>) -
 }
 
 fn number_names(names: [Text]) -> Map<Text, Size> {
+  claim if succeeds {
+    result.size == names.size and every _, position in result { position < result.size }
+  }
+
   var positions = Map<Text, Size>()
   for position, name in names {
     key = unicode.name_key(name)
@@ -102,6 +125,11 @@ fn number_names(names: [Text]) -> Map<Text, Size> {
 
 // An address has a colon, and a name never does.
 fn to_targets(owner: Str, texts: [Text], positions: Map<Text, Size>) -> List<Target> {
+  proved require every _, position in positions { position < positions.size }
+  claim if succeeds {
+    every target in result { target.is_below(positions.size) }
+  }
+
   texts.map(text => {
     if text.has(':') {
       :address(uri.parse_address(text) else fail invalid("in {owner}, {text} isn't a SIP address"))

@@ -1,6 +1,7 @@
 // redirector --listen HOST:PORT --directory FILE
 //
 // A stateless SIP server on UDP, which tells phones where to try a call.
+must only panic explicitly
 
 import cli
 import io

@@ -28,6 +28,22 @@ test status_of {
   "ACK", "sip:ann@office"                      => none
 }
 
+// Overwrites parts of a real request, so that the damage reaches past the first checks.
+test "a damaged request can't add a line to its reply" (edits: List<(u8, u8, List<u8>)>) {
+  var datagram = sample_request("INVITE", "sip:ann@office").into_bytes()
+  for (position, size, replacement) in edits {
+    start = min(Int(position), datagram.size)
+    end = min(start + size % 8, datagram.size)
+    datagram = concat([datagram[..start], replacement, datagram[end..]])
+  }
+
+  request = requests.parse(datagram) else return
+  reply = answer(directory_of(names), request, source, Moment.epoch()) else return
+  for header in reply.routing + reply.identity {
+    expect not header.value.has('\r') and not header.value.has('\n')
+  }
+}
+
 // Returns the status for a good OPTIONS request, once `part` has been replaced in it.
 fn status_with(part: Str, replacement: Str) -> Status? {
   status_for(sample_request("OPTIONS", "sip:office").replace(part, replacement))

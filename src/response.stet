@@ -35,7 +35,7 @@ pub data Response {
   routing: List<Header>,
   identity: List<Header>,
   contacts: List<Address> = [],  // the best first
-}
+} where contacts.size <= max_contacts
 
 // Whether these are the request's Via and Record-Route headers, in order. Only the first Via's
 // value may differ, since it's told where the request came from.

@@ -73,6 +73,7 @@ fn expand(directory: Directory, start: Size, now: LocalTime) -> List<Address> {
     invariant is_expanded.size == directory.entries.size
     invariant every address in found { call.reaches(:address(address)) }
     invariant every waiting in queue { call.reaches(waiting.target) }
+    invariant every waiting in queue { waiting.target.is_below(directory.entries.size) }
     invariant is_covered(:name(start), found, is_expanded, queue.items())
     invariant every position in 0..directory.entries.size {
       every target: Target {
