@@ -41,8 +41,7 @@ pub fn to_directory(file: File) -> Directory fails settings.Invalid {
   for name, hours in file.hours { schedules[name] = Frozen.of(to_hours(name, hours)) }
 
   var entries = List<Entry>()
-  for at, name in names {
-    invariant entries.size == at
+  for name in names {
     invariant every entry in entries { entry.only_names_below(positions.size) }
 
     entries.push(to_entry(name, file.names[name], positions, schedules))

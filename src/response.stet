@@ -108,7 +108,6 @@ pub fn Response.with_contacts(take self, ranked: [Address], limits: Limits) -> R
   var size = @encode().size
   for rank, address in ranked.first_items(limits.addresses) {
     invariant @contacts == ranked[..rank] and size == @datagram().size
-    invariant rank <= 1 or size <= limits.bytes
 
     size += contact_line(address, rank).size
     if rank > 0 and size > limits.bytes { break }
@@ -149,12 +148,7 @@ pub fn Response.encode(self) -> List<u8> {
   var bytes = "SIP/2.0 {@status.code} {@status.reason}\r\n".into_bytes()
   write_headers(edit bytes, @routing)
   write_headers(edit bytes, @identity)
-  spec before_contacts = bytes
-  for rank, address in @contacts {
-    invariant bytes == before_contacts + contact_lines(@contacts[..rank])
-
-    bytes.extend(contact_line(address, rank))
-  }
+  for rank, address in @contacts { bytes.extend(contact_line(address, rank)) }
 
   bytes.extend(last_lines(@status))
   bytes

@@ -27,10 +27,7 @@ spec fn is_finished(call: Call, found: [Address], is_expanded: [Bool]) -> Bool {
     }
 }
 
-proof fn reaches_start(call: Call) {
-  claim call.reaches(:name(call.start))
-  prove call.reaches_within(:name(call.start), Hops { count: 0 }.count)
-}
+proof fn reaches_start(call: Call) { claim call.reaches(:name(call.start)) }
 
 proof fn reaches_next(call: Call, position: Size) {
   require position < call.directory.entries.size, call.reaches(:name(position))
