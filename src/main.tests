@@ -60,8 +60,8 @@ test "a call is redirected to a ranked list, and gets the same reply if it's sen
       "To: <sip:called@office>;tag={to_tag(reply)}",
       "Call-ID: call-1",
       "CSeq: 7 INVITE",
-      "Contact: <sip:ann@10.0.0.11>;q=1.000;expires=0",
-      "Contact: <sip:ann@10.0.0.21>;q=0.999;expires=0",
+      "Contact: <sip:ann@10.0.0.11>;q=1.000",
+      "Contact: <sip:ann@10.0.0.21>;q=0.999",
       "Content-Length: 0",
     ])
     expect send("phone", invite) == reply
@@ -86,7 +86,7 @@ test "a large team is cut down to its first members" {
   file = file_with("\"all\": \{\"ring\": {json.encode(phones)}}")
   with_directory(file, () => {
     reply = call("all")
-    expect contacts_in(reply) == phones[..26] and 1300 - 42 < reply.size <= 1300
+    expect contacts_in(reply) == phones[..34] and 1300 - 32 < reply.size <= 1300
   })
 }
 

@@ -121,7 +121,7 @@ spec fn header_line(header: Header) -> [u8] { header.field.title + ": " + header
 
 spec fn ranked_contact(address: Address, rank: Int) -> [u8] {
   q = if rank == 0 { "1.000" } else { "0." + zero_padded(1000 - rank, 3) }
-  "Contact: <" + address.text + ">;q=" + q + ";expires=0\r\n"
+  "Contact: <" + address.text + ">;q=" + q + "\r\n"
 }
 
 spec fn contact_lines(contacts: [Address]) -> [u8] {
@@ -173,11 +173,12 @@ fn write_headers(edit bytes: List<u8>, headers: [Header]) {
   }
 }
 
-// The list may be different for the next call, so `expires=0` tells the phone not to keep it.
+// The next call's list may differ. With no expiry, a phone uses an address only for this call (RFC
+// 3261, section 21.3.3).
 fn contact_line(address: Address, rank: Size) -> Text {
   require rank < max_contacts
   claim result == ranked_contact(address, rank)
 
   thousandths = 1000 - rank
-  "Contact: <{address.text}>;q={thousandths / 1000}.{(thousandths % 1000).zero_pad(3)};expires=0\r\n"
+  "Contact: <{address.text}>;q={thousandths / 1000}.{(thousandths % 1000).zero_pad(3)}\r\n"
 }

@@ -87,6 +87,6 @@ test "the best address is sent even if it doesn't fit" {
 test "each of the most addresses that a reply can have gets a lower q-value than the one before" {
   ranked = List.filled(max_contacts + 1, address_of_size(1))
   reply = redirect_to(ranked, Limits { bytes: 65_507 }).encode().utf8_lossy()
-  values = reply.lines().filter_map(line => (try line.cut_text(";q=").1).cut(';').0.to_float())
+  values = reply.lines().filter_map(line => (try line.cut_text(";q=").1).to_float())
   expect values == List.filled_by(1000, rank => F64(1000 - rank) / 1000.0)
 }

@@ -47,7 +47,7 @@ fn Phone.receive(self) -> Text {
 
 fn Phone.expect_first_choice(self, person: Int) -> Text {
   reply = @receive()
-  if not reply.contains("\r\nContact: <sip:{person}@desk>;q=1.000;") { panic("wrong reply") }
+  if not reply.contains("\r\nContact: <sip:{person}@desk>;q=1.000\r\n") { panic("wrong reply") }
   reply
 }
 
