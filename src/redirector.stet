@@ -26,7 +26,11 @@ pub fn answer(
       if ranked.is_empty() {
         reply.status is :unavailable and reply.contacts.is_empty()
       } else {
-        reply.status is :moved and reply.contacts.is_prefix_of(ranked) and reply.contacts.size > 0
+        reply.status is :moved
+          and reply.contacts.is_prefix_of(ranked)
+          and reply.contacts.size > 0
+          and reply
+            == response_to(request, source, :moved).with_contacts(ranked, directory.reply_limits)
       }
     } else {
       reply.status is :not_found and reply.contacts.is_empty()
