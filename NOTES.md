@@ -17,3 +17,25 @@
 5. A name that doesn't exist and a person who's unavailable get different refusals.
 6. I'm not rung outside my hours, while I'm away, or while my calls are forwarded.
 7. Nothing that's sent to the server stops it, or changes its answer to anyone else.
+
+## Other rules
+- Only INVITE and OPTIONS are served, and other methods get 405, including REGISTER. OPTIONS gets
+  200 if it has no name, and otherwise what a call would get.
+- ACK, CANCEL, responses, keep-alives, and requests with no Via or with a lone carriage return among
+  their headers get no reply.
+- A malformed request gets 400, a dialed URI that isn't `sip:` gets 416, and another version of SIP
+  gets 505. Require, Max-Forwards, unknown headers and the body are ignored.
+- A reply uses the headers' full names. If it's too large for any datagram, it's logged and not sent.
+- The dialed host doesn't matter, and nor does a name's case. A name in the directory can't be blank,
+  or have a colon or a semicolon.
+- A loop that leads to no address gets 480.
+- The dialed URI itself is never offered. Any other address is taken to be somewhere else, so a loop
+  through addresses that point back at a redirector is the phone's to end (RFC 3261, section
+  8.1.3.4). Forward to `bob`, and not to `sip:bob@` this server.
+- Two addresses are the same if they differ only in escapes, the order of their parameters, the case
+  of their scheme, host or parameters, or an IP address's spelling, default port or default
+  transport. The best ranked spelling is the one that's sent.
+- Someone's hours, absence and forwarding apply to their name. A phone that another entry lists by
+  its address still rings for that entry.
+- Hours include their opening minute and not their closing one. A holiday runs from midnight to
+  midnight, even in the middle of a night shift.

@@ -1,3 +1,91 @@
 # Office call redirector
 
-A stateless SIP server on UDP, which tells phones where to try a call.
+A stateless SIP server on UDP, which tells phones where to try a call. It expands the dialed name
+through teams, forwarding and opening hours, and replies with a ranked list of addresses. It never
+carries the call.
+
+    stet build
+    tmp/main --listen 127.0.0.1:5060 --directory office.json
+
+For real use, listen on the office network's address, and make that the phones' SIP server, with
+registration turned off. Keep the port away from the internet: nobody signs in, so anyone who can
+reach it can look up addresses, or aim its replies at a forged sender.
+
+To call the sales team from bash:
+
+    exec 3<>/dev/udp/127.0.0.1/5060
+    cat >&3 <<END
+    INVITE sip:sales@office SIP/2.0
+    v: SIP/2.0/UDP 127.0.0.1;branch=z9hG4bK1
+    f: <sip:me@office>;tag=1
+    t: <sip:sales@office>
+    i: first-call
+    CSeq: 1 INVITE
+
+    END
+    dd bs=65536 count=1 status=none <&3
+
+The reply is `302 Moved Temporarily`, with Ann's desk, Bob's desk, Ann's mobile and voicemail:
+
+    Contact: <sip:ann@10.0.0.11>;q=1.000
+    Contact: <sip:bob@10.0.0.12>;q=0.999
+    Contact: <sip:+447700900123@10.0.0.2>;q=0.998
+    Contact: <sip:mailbox@10.0.0.3>;q=0.997
+
+An unknown name gets `404 Not Found`. A name that leads to no address at the moment, such as `dev`,
+gets `480 Temporarily Unavailable`.
+
+## The directory
+
+[office.json](office.json) is a sample. People, teams and extensions all go in `names`, and each of
+their fields is optional. The lists hold SIP addresses and other names.
+
+| Field | Meaning |
+|-|-|
+| `ring` | A person's phones or a team's members, with the best first |
+| `forward` | Takes the place of `ring`, unless it's empty |
+| `away` | If it's true, `ring` is skipped |
+| `backup` | Where to try after those |
+| `hours` | The name of one of the file's `hours`. Outside them, only `after_hours` counts |
+| `after_hours` | Where to try then, ranked as a backup is |
+
+**Ranking.** First come the `ring` and `forward` lists, in order, with each name expanded where it
+stands. Then come the backups of all the names that were met, a team's after its members', then the
+backups' own backups, and so on. So one member's voicemail doesn't answer before the rest of the
+team has rung. A name or an address that comes up again keeps its first place.
+
+**Hours** have `open` lines, such as `mon-fri 09:00-17:30` or `tue,sat-sun 22:00-06:00`, and may
+have `holidays`. They're in the file's `time_zone`, whose rules are built into the program, so build
+it again with a newer toolchain if your country changes its clocks.
+
+**Long lists** lose their lowest addresses until the reply fits in 1,300 bytes, but always keep the
+best one. To change that, add `"reply_limits": {"bytes": 4000, "addresses": 5}`, or just one of the
+two. They can be up to 65,507 and 1,000.
+
+**Edits** take effect within a few seconds, or at once on SIGHUP. If one has a mistake, that's
+logged, and the last good directory stays in use. At startup, a mistake means exit code 2.
+
+## What's proved
+
+For every directory, time and request, once they've been read:
+
+- Working out an answer always ends, whatever loops the directory has.
+- The ranked list has every address that the rules lead to from the dialed name, apart from the URI
+  that was dialed, and no others. So it never goes through the `ring` of someone who's closed, away
+  or forwarded. Whether a time is within the hours, and the order of the list, are only tested.
+- No address appears twice in a reply. Which spellings count as one address is only tested.
+- An accepted invitation gets 404 if its name isn't found, 480 if its list is empty, and otherwise
+  302. Which requests are accepted, and looking up the name, are only tested.
+- A 302 for an invitation has the top of the list, with at least one address. Shortening keeps as
+  many as fit the limits.
+- Via and Record-Route headers come back in their order, and unchanged apart from the first Via.
+  That one's `received` and `rport` are only tested.
+- The bytes of a reply are those headers and addresses, in that order.
+
+It's also proved that no index or sum in this project's code can fail, even while it reads a
+datagram. That doesn't cover the libraries, so each datagram has a task of its own.
+
+Reading SIP and the directory's file, sending and reloading are only tested, with examples,
+generated requests and a simulated network. The ranking is compared with a plain version. A script
+runs the built server with 10,000 people, 100 phones at once and the largest datagrams. It hasn't
+been tried with a real phone.
