@@ -32,9 +32,11 @@
 - The dialed URI itself is never offered. Any other address is taken to be somewhere else, so a loop
   through addresses that point back at a redirector is the phone's to end (RFC 3261, section
   8.1.3.4). Forward to `bob`, and not to `sip:bob@` this server.
-- Two addresses are the same if they differ only in escapes, the order of their parameters, the case
-  of their scheme, host or parameters, or an IP address's spelling, default port or default
-  transport. The best ranked spelling is the one that's sent.
+- Two addresses are the same if they differ only in escapes, the order of their parameters or of
+  headers with different names, the case of their scheme, host, parameters or headers' names, or an
+  IP address's spelling, default port or default transport. That transport is `udp` for `sip:`, and
+  `tcp` or `tls` for `sips:`. The best ranked spelling is the one that's sent.
+- A URI with a broken escape, such as `%zz`, is malformed, wherever the escape is.
 - Someone's hours, absence and forwarding apply to their name. A phone that another entry lists by
   its address still rings for that entry.
 - Hours include their opening minute and not their closing one. A holiday runs from midnight to

@@ -81,6 +81,15 @@ fn contacts_in(reply: Str) -> List<Text> {
   reply.lines().filter_map(line => (try line.strip_prefix("Contact: <")).cut('>').0)
 }
 
+test "two spellings of one address are listed once, as the better ranked one spells it" {
+  (better, worse) = each(
+    ("sip:a@h?Subject=%61", "sip:a@h?Subject=a"),
+    ("sips:a@10.0.0.1", "sips:a@10.0.0.1;transport=tcp"),
+  )
+  file = file_with("\"all\": \{\"ring\": {json.encode([better, "sip:b@h", worse])}}")
+  with_directory(file, () => { expect contacts_in(call("all")) == [better, "sip:b@h"] })
+}
+
 test "a large team is cut down to its first members" {
   phones = List.filled_by(100, at => "sip:{at}@desk")
   file = file_with("\"all\": \{\"ring\": {json.encode(phones)}}")

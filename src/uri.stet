@@ -8,8 +8,11 @@ pub type Uri {
   host: Text,
   port: u16?,
   parameters: List<List<u8>>,
-  headers: List<u8>,
+  headers: List<UriHeader>,
 }
+
+// A header for the phone to add to its call, as in `?Subject=lunch`.
+data UriHeader { name: List<u8>, value: List<u8> }
 
 pub fn parse(text: [u8]) -> Uri? {
   (scheme, after_scheme) = text.cut(':')
@@ -31,7 +34,7 @@ pub fn parse(text: [u8]) -> Uri? {
     host: host.lower_ascii(),
     port,
     parameters,
-    headers: headers else "",
+    headers: try parse_headers(headers else ""),
   }
 
   if addr.parse(host) is some(ip) { uri.set_ip(ip) }
@@ -43,13 +46,36 @@ fn split_user(text: [u8]) -> ([u8], [u8]) {
   if after is some(rest) { (before, rest) } else { ("", before) }
 }
 
+// Headers of one name keep their order, since that can matter, as it does for Route.
+fn parse_headers(text: [u8]) -> List<UriHeader>? {
+  var headers = List<UriHeader>()
+  for part in text.split('&') {
+    if part.is_empty() { continue }
+    (name, value) = part.cut('=')
+    headers.push(UriHeader {
+      name: (try name.percent_decode()).lower_ascii(),
+      value: try (value else "").percent_decode(),
+    })
+  }
+
+  headers.sort_by(header => header.name[..])
+  headers
+}
+
 // With an IP address, the default port and transport mean the same as none. With a host's name they
 // don't, since DNS can give others (RFC 3263).
 fn Uri.set_ip(edit self, ip: addr.Addr) {
   @host = "{ip.unmapped()}"
   uses_tls = @is_secure or @parameters.has("transport=tls")
   if @port == (if uses_tls { 5061 } else { 5060 }) { @port = none }
-  @parameters.retain(parameter => parameter != "transport=udp")
+  is_secure = @is_secure
+  @parameters.retain(parameter => not is_default_transport(parameter, is_secure))
+}
+
+// sips: goes by TLS over TCP, which can be asked for by either name (RFC 3261, section 26.2.2).
+fn is_default_transport(parameter: [u8], is_secure: Bool) -> Bool {
+  if not is_secure { return parameter == "transport=udp" }
+  parameter == "transport=tcp" or parameter == "transport=tls"
 }
 
 // Returns the name that was dialed, without a password or a suffix such as `;phone-context=office`.
