@@ -44,3 +44,62 @@ test "hours that are unclear are refused" {
   )
   expect parse_periods(line) is none
 }
+
+const week: [Str; 7] = ["mon", "tue", "wed", "thu", "fri", "sat", "sun"]
+
+data Days { first: Weekday, last: Weekday }
+data Line { days: Days, more_days: Days?, opens: Minute, closes: Minute }
+
+fn clock_text(minute: Int) -> Text { "{(minute / 60).zero_pad(2)}:{(minute % 60).zero_pad(2)}" }
+
+fn Days.written(self) -> Text {
+  if @first == @last { week[@first] } else { "{week[@first]}-{week[@last]}" }
+}
+
+fn Line.written(self) -> Text {
+  more = @more_days.map(days => ",{days.written()}") else ""
+  "{@days.written()}{more} {clock_text(@opens)}-{clock_text(@closes)}"
+}
+
+// A plain version, which works each shift a minute at a time until the clock shows its closing
+// time.
+fn Line.work(self, days: Days, edit is_working: List<Bool>) {
+  var day = days.first
+  loop {
+    var at = day * 1440 + @opens
+    loop {
+      is_working[at % is_working.size] = true
+      at += 1
+      if at % 1440 == @closes % 1440 { break }
+    }
+
+    if day == days.last { return }
+    day = (day + 1) % 7
+  }
+}
+
+test "a line is open for the very minutes that its shifts are worked" (
+  line: Line,
+  holiday: Weekday?,
+) {
+  if line.opens == line.closes or line.opens == 1440 {
+    expect parse_periods(line.written()) is none
+    return
+  }
+
+  var is_working = List.filled(7 * 1440, false)
+  line.work(line.days, edit is_working)
+  if line.more_days is some(days) { line.work(days, edit is_working) }
+
+  // This week has a leap day, and the end of a month.
+  monday = local_time("2028-02-28 00:00:59")
+  times = List.filled_by(is_working.size, at => monday.plus(1m * at) else panic("too late"))
+  hours = Hours {
+    periods: parse_periods(line.written()) else panic("{line.written()} was refused"),
+    holidays: if holiday is some(day) { [times[day * 1440].date] } else { [] },
+  }
+
+  for at, now in times {
+    expect hours.is_open(now) == (is_working[at] and holiday != at / 1440)
+  }
+}
