@@ -21,9 +21,13 @@ pub data Entry {
 // Where an entry sends its calls at the moment.
 pub data Route { first: [Target], fallbacks: [Target] }
 
+pub spec fn Entry.is_outside_hours(self, now: LocalTime) -> Bool {
+  @hours is some(hours) and not hours.include(now)
+}
+
 // Whether a call may go straight from this entry to the target, at any rank.
 pub spec fn Entry.leads_to(self, target: Target, now: LocalTime) -> Bool {
-  if @is_closed(now) { return @after_hours.has(target) }
+  if @is_outside_hours(now) { return @after_hours.has(target) }
   takes_own_calls = @forward.is_empty() and not @is_away
   (takes_own_calls and @ring.has(target)) or @forward.has(target) or @backup.has(target)
 }

@@ -6,7 +6,7 @@ import tzdata
 import unicode
 import zone { Zone }
 import ./directory { Directory, Entry, Target }
-import ./hours { Hours, Period, parse_periods }
+import ./hours { Hours, Period, line_includes, parse_periods, periods_include }
 import ./response { Limits }
 import ./uri
 
@@ -28,6 +28,50 @@ pub data File is Json {
   names: Map<Text, FileEntry>,
 }
 
+// Whether these hours are open just when the file says.
+spec fn are_hours_of(hours: Hours, written: FileHours) -> Bool {
+  hours.holidays == written.holidays and every day in 0..7 {
+    every minute in 0..24 * 60 {
+      periods_include(hours.periods, day, minute)
+        == any line in written.open { line_includes(line, day, minute) }
+    }
+  }
+}
+
+// Whether these are the listed addresses and names, in their order.
+spec fn are_targets_of(targets: [Target], written: [Text], positions: Map<Text, Size>) -> Bool {
+  targets.size == written.size and every at in 0..written.size {
+    match targets[at] {
+      :address(address) => address.text == written[at]
+      :name(position) => positions.get(unicode.name_key(written[at])) == position
+    }
+  }
+}
+
+spec fn is_entry_of(
+  entry: Entry,
+  written: FileEntry,
+  positions: Map<Text, Size>,
+  hours: Map<Text, FileHours>,
+) -> Bool {
+  are_targets_of(entry.ring, written.ring, positions)
+    and are_targets_of(entry.forward, written.forward, positions)
+    and are_targets_of(entry.backup, written.backup, positions)
+    and are_targets_of(entry.after_hours, written.after_hours, positions)
+    and entry.is_away == written.away
+    and if written.hours is some(name) {
+      entry.hours is some(own) and hours.get(name) is some(named) and are_hours_of(own, named)
+    } else {
+      entry.hours is none
+    }
+}
+
+// Whether each of the names can be looked up, and nothing else can.
+spec fn are_positions_of(positions: Map<Text, Size>, names: [Text]) -> Bool {
+  (every at, name in names { positions.get(unicode.name_key(name)) == at })
+    and every key, at in positions { at < names.size and unicode.name_key(names[at]) == key }
+}
+
 pub fn load(path: Path) -> Directory fails settings.Invalid {
   to_directory(settings.json_file<File>(path))
 }
@@ -35,13 +79,33 @@ pub fn load(path: Path) -> Directory fails settings.Invalid {
 fn invalid(reason: LogLine) -> settings.Invalid { settings.invalid("--directory", reason) }
 
 pub fn to_directory(file: File) -> Directory fails settings.Invalid {
+  // Each name has the lists, the absence and the hours that the file gives it.
+  claim if succeeds {
+    result.entries.size == file.names.size and every at, name in file.names.keys() {
+      is_entry_of(result.entries[at], file.names[name], result.positions, file.hours)
+    }
+  }
+
+  claim if succeeds { are_positions_of(result.positions, file.names.keys()) }
+  claim if succeeds { result.reply_limits == file.reply_limits }
+
   names = file.names.keys()
   positions = number_names(names)
   var schedules = Map<Text, Frozen<Hours>>()
-  for name, hours in file.hours { schedules[name] = Frozen.of(to_hours(name, hours)) }
+  for name, hours in file.hours {
+    invariant every done, own in schedules {
+      file.hours.get(done) is some(named) and are_hours_of(own, named)
+    }
+
+    schedules[name] = Frozen.of(to_hours(name, hours))
+  }
 
   var entries = List<Entry>()
-  for name in names {
+  for at, name in names {
+    invariant entries.size == at and every done in 0..at {
+      is_entry_of(entries[done], file.names[names[done]], positions, file.hours)
+    }
+
     invariant every entry in entries { entry.only_names_below(positions.size) }
 
     entries.push(to_entry(name, file.names[name], positions, schedules))
@@ -82,8 +146,17 @@ fn time_zone_of(file: File) -> Zone {
 }
 
 fn to_hours(name: Str, hours: FileHours) -> Hours {
+  claim if succeeds { are_hours_of(result, hours) }
+
   var periods = List<Period>()
-  for line in hours.open {
+  for at, line in hours.open {
+    invariant every day in 0..7 {
+      every minute in 0..24 * 60 {
+        periods_include(periods, day, minute)
+          == any done in hours.open[..at] { line_includes(done, day, minute) }
+      }
+    }
+
     periods += parse_periods(line)
       else fail invalid("in the hours {name}, {line} isn't like mon-fri 09:00-17:30")
   }
@@ -105,8 +178,12 @@ fn number_names(names: [Text]) -> Map<Text, Size> {
     result.size == names.size and every _, position in result { position < result.size }
   }
 
+  claim if succeeds { are_positions_of(result, names) }
+
   var positions = Map<Text, Size>()
   for position, name in names {
+    invariant are_positions_of(positions, names[..position])
+
     key = unicode.name_key(name)
     if key.is_empty() or key.find_in(uri.name_ends) is not none {
       fail invalid("the name {name} is blank, or has a colon or a semicolon")
@@ -128,6 +205,8 @@ fn to_targets(owner: Str, texts: [Text], positions: Map<Text, Size>) -> List<Tar
   claim if succeeds {
     every target in result { target.is_below(positions.size) }
   }
+
+  claim if succeeds { are_targets_of(result, texts, positions) }
 
   texts.map(text => {
     if text.has(':') {
