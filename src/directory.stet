@@ -32,7 +32,17 @@ pub spec fn Entry.leads_to(self, target: Target, now: LocalTime) -> Bool {
   (takes_own_calls and @ring.has(target)) or @forward.has(target) or @backup.has(target)
 }
 
+pub spec fn Entry.first_choices(self, now: LocalTime) -> [Target] {
+  if @is_outside_hours(now) { return [] }
+  if @forward.is_empty() and not @is_away { @ring } else { @forward }
+}
+
+pub spec fn Entry.fallbacks(self, now: LocalTime) -> [Target] {
+  if @is_outside_hours(now) { @after_hours } else { @backup }
+}
+
 pub fn Entry.route(self, now: LocalTime) -> Route {
+  claim result.first == @first_choices(now) and result.fallbacks == @fallbacks(now)
   claim every target: Target {
     (result.first.has(target) or result.fallbacks.has(target)) == @leads_to(target, now)
   }

@@ -1,5 +1,5 @@
 // Expands a dialed name into the addresses to try, with the best first.
-part proofs/routing
+part proofs/order, proofs/routing
 
 import zone { LocalTime }
 import ./directory { Directory, Target }
@@ -22,6 +22,53 @@ spec fn Call.reaches_within(self, target: Target, hops: Int) -> Bool {
 pub spec fn Call.reaches(self, target: Target) -> Bool {
   any hops: Hops { @reaches_within(target, hops.count) }
 }
+
+// How far the ranking has got. `next_round` has the fallbacks that it has put off.
+spec data Progress { found: List<Address>, is_expanded: List<Bool>, next_round: List<Target> }
+
+spec fn Progress.names_left(self) -> Int { @is_expanded.count(is_done => not is_done) }
+
+// Takes the targets in order. A name that's new is expanded where it stands, and its fallbacks are
+// put off until after those of its members.
+spec fn Call.visit(self, targets: [Target], before: Progress) -> Progress {
+  decreases (before.names_left(), targets.size)
+  claim result.names_left() < before.names_left()
+    or (result.is_expanded == before.is_expanded and result.next_round == before.next_round)
+
+  target = targets.first() else return before
+  match target {
+    :address(address) =>
+      @visit(targets[1..], Progress { ..before, found: before.found + [address] })
+    :name(position) => {
+      if before.is_expanded.get(position) != false { return @visit(targets[1..], before) }
+      entry = @directory.entries.get(position) else return @visit(targets[1..], before)
+      marked = Progress { ..before, is_expanded: before.is_expanded.with_item_at(position, true) }
+      members = @visit(entry.first_choices(@now), marked)
+      @visit(targets[1..], Progress {
+        ..members,
+        next_round: members.next_round + entry.fallbacks(@now),
+      })
+    }
+  }
+}
+
+spec fn Call.finish(self, progress: Progress) -> [Address] {
+  decreases (progress.names_left(), progress.next_round.size)
+
+  if progress.next_round.is_empty() { return progress.found }
+  @finish(@visit(progress.next_round, Progress { ..progress, next_round: [] }))
+}
+
+spec fn Call.at_start(self) -> Progress {
+  Progress {
+    found: [],
+    is_expanded: @directory.entries.map(_ => false),
+    next_round: [:name(@start)],
+  }
+}
+
+// The addresses in the order that README.md's "Ranking" gives, with their repeats.
+pub spec fn Call.ranking(self) -> [Address] { @finish(@at_start()) }
 
 pub spec fn has_no_repeats(addresses: [Address]) -> Bool {
   every i in 0..addresses.size {
@@ -64,12 +111,16 @@ fn expand(directory: Directory, start: Size, now: LocalTime) -> List<Address> {
   claim terminates
   spec call = Call { directory, start, now }
   claim every address: Address { result.has(address) == call.reaches(:address(address)) }
+  claim result == call.ranking()
 
   proof reaches_start(call)
   var found = List<Address>(), is_expanded = List.filled(directory.entries.size, false)
   var queue = Deque<Step>()
   queue.push_back(Step { target: :name(start), is_deferred: false })
+  spec var plan = Plan { steps: [], progress: call.at_start() }
   while queue.pop_front() is some(step) {
+    invariant plan.queue() == queue.items() and call.outcome(plan) == call.ranking()
+    invariant plan.progress.found == found and plan.progress.is_expanded == is_expanded
     invariant is_expanded.size == directory.entries.size
     invariant every address in found { call.reaches(:address(address)) }
     invariant every waiting in queue { call.reaches(waiting.target) }
@@ -89,6 +140,12 @@ fn expand(directory: Directory, start: Size, now: LocalTime) -> List<Address> {
       queue.size,
     )
 
+    proof refill_keeps_outcome(call, plan)
+    spec plan = plan.refilled()
+    prove plan.steps.first() == step
+    prove queue.items() == plan.steps[1..] + steps_for(plan.progress.next_round, false)
+    proof step_keeps_outcome(call, plan)
+    spec plan = call.after_step(plan)
     if step.is_deferred {
       queue.push_back(Step { target: step.target, is_deferred: false })
       continue
@@ -111,13 +168,18 @@ fn expand(directory: Directory, start: Size, now: LocalTime) -> List<Address> {
 }
 
 fn push_in_front(edit queue: Deque<Step>, targets: [Target], is_deferred: Bool) {
+  claim queue.items() == steps_for(targets, is_deferred) + (old queue).items()
   claim every step: Step {
     queue.items().has(step)
       == ((old queue).items().has(step)
         or (step.is_deferred == is_deferred and targets.has(step.target)))
   }
 
-  for target in reverse targets { queue.push_front(Step { target, is_deferred }) }
+  for at, target in reverse targets {
+    invariant queue.items() == steps_for(targets[at..], is_deferred) + (old queue).items()
+
+    queue.push_front(Step { target, is_deferred })
+  }
 }
 
 // An address keeps the best of its ranks.
