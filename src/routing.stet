@@ -76,6 +76,20 @@ pub spec fn has_no_repeats(addresses: [Address]) -> Bool {
   }
 }
 
+spec fn best_place(ranking: [Address], uri: Uri) -> Int {
+  ranking.find_where(address => address.uri == uri) else ranking.size
+}
+
+// Whether each address is spelled as it is in its best place in the ranking, and they're in the
+// order of those places.
+pub spec fn keeps_best_places(kept: [Address], ranking: [Address]) -> Bool {
+  every i in 0..kept.size {
+    ranking.get(best_place(ranking, kept[i].uri)) == kept[i] and every j in 0..i {
+      best_place(ranking, kept[j].uri) < best_place(ranking, kept[i].uri)
+    }
+  }
+}
+
 // Leaves out the URI that was dialed, since the phone would only come back here with the same
 // request (RFC 3261, section 8.3).
 pub fn ranked_addresses(
@@ -87,6 +101,7 @@ pub fn ranked_addresses(
   require start < directory.entries.size
   claim terminates
   claim has_no_repeats(result)
+  claim keeps_best_places(result, Call { directory, start, now }.ranking())
   claim every address in result {
     address.uri != dialed and Call { directory, start, now }.reaches(:address(address))
   }
@@ -182,16 +197,20 @@ fn push_in_front(edit queue: Deque<Step>, targets: [Target], is_deferred: Bool) 
   }
 }
 
-// An address keeps the best of its ranks.
 fn without_repeats(addresses: [Address], dialed: Uri) -> List<Address> {
   claim has_no_repeats(result)
+  claim keeps_best_places(result, addresses)
   claim every kept in result { kept.uri != dialed and addresses.has(kept) }
   claim every address in addresses {
     address.uri == dialed or any kept in result { kept.uri == address.uri }
   }
 
   var seen = Set<Uri>(), kept = List<Address>()
-  for address in addresses {
+  for at, address in addresses {
+    invariant keeps_best_places(kept, addresses)
+    invariant every earlier in kept { best_place(addresses, earlier.uri) < at }
+    invariant every i in 0..at { addresses[i].uri == dialed or seen.has(addresses[i].uri) }
+
     if address.uri != dialed and seen.add(address.uri) { kept.push(address) }
   }
 

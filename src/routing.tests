@@ -85,6 +85,14 @@ test dial {
   `"a": {"ring": ["sip:10.0.0.1", "sip:y", "sip:10.0.0.1:5060"], "backup": ["sip:Y"]}` => "10.0.0.1 y"
 }
 
+test "an address that comes up again keeps its best place, and the spelling that it has there" {
+  names = `
+    "a": {"ring": ["b", "sip:Y", "sip:z", "sip:x"], "backup": ["sip:y", "sip:mail"]},
+    "b": {"ring": ["sip:X"], "backup": ["sip:Z"]}
+    `
+  expect dial(names) == "X Y z mail"
+}
+
 fn address_of(text: Str) -> Target {
   :address(uri.parse_address(text) else panic("not an address"))
 }
