@@ -1,5 +1,5 @@
 // Expands a dialed name into the addresses to try, with the best first.
-part proofs/order, proofs/routing
+part proofs/first_round, proofs/order, proofs/routing
 
 import zone { LocalTime }
 import ./directory { Directory, Target }
@@ -21,6 +21,21 @@ spec fn Call.reaches_within(self, target: Target, hops: Int) -> Bool {
 // Whether some chain of teams, forwards and fallbacks leads from the dialed name to the target.
 pub spec fn Call.reaches(self, target: Target) -> Bool {
   any hops: Hops { @reaches_within(target, hops.count) }
+}
+
+spec fn Call.rings_within(self, target: Target, hops: Int) -> Bool {
+  decreases hops
+
+  if hops <= 0 { return target == :name(@start) }
+  any position in 0..@directory.entries.size {
+    @rings_within(:name(position), hops - 1)
+      and @directory.entries[position].first_choices(@now).has(target)
+  }
+}
+
+// Whether teams and forwards lead to the target with no fallback on the way.
+pub spec fn Call.rings_first(self, target: Target) -> Bool {
+  any hops: Hops { @rings_within(target, hops.count) }
 }
 
 // How far the ranking has got. `next_round` has the fallbacks that it has put off.
@@ -100,18 +115,29 @@ pub fn ranked_addresses(
 ) -> List<Address> {
   require start < directory.entries.size
   claim terminates
+  spec call = Call { directory, start, now }
   claim has_no_repeats(result)
-  claim keeps_best_places(result, Call { directory, start, now }.ranking())
-  claim every address in result {
-    address.uri != dialed and Call { directory, start, now }.reaches(:address(address))
-  }
+  claim keeps_best_places(result, call.ranking())
+  claim every address in result { address.uri != dialed and call.reaches(:address(address)) }
 
   claim every address: Address {
-    if address.uri != dialed and Call { directory, start, now }.reaches(:address(address)) {
+    if address.uri != dialed and call.reaches(:address(address)) {
       any listed in result { listed.uri == address.uri }
     }
   }
 
+  // Nobody's voicemail is tried before the rest of the team has rung.
+  claim every at, listed in result {
+    every address: Address {
+      if address.uri != dialed
+          and call.rings_first(:address(address))
+          and not call.rings_first(:address(listed)) {
+        any better in 0..at { result[better].uri == address.uri }
+      }
+    }
+  }
+
+  proof first_round_comes_first(call)
   without_repeats(expand(directory, start, now), dialed)
 }
 

@@ -1,0 +1,146 @@
+// Why the ranking begins with all the addresses that need no fallback, and no others.
+part of routing
+
+spec fn Progress.has(self, target: Target) -> Bool { is_done(target, @found, @is_expanded) }
+
+// Nothing is forgotten, and a name is only expanded along with all of its first choices.
+spec fn Call.is_continued(self, before: Progress, after: Progress) -> Bool {
+  before.found.is_prefix_of(after.found)
+    and after.is_expanded.size == before.is_expanded.size
+    and (every target: Target {
+      if before.has(target) { after.has(target) }
+    })
+    and every position, entry in @directory.entries {
+      if after.has(:name(position)) and not before.has(:name(position)) {
+        every target in entry.first_choices(@now) { after.has(target) }
+      }
+    }
+}
+
+proof fn visit_misses_nothing(call: Call, targets: [Target], before: Progress) {
+  require before.is_expanded.size == call.directory.entries.size
+  require every target in targets { target.is_below(call.directory.entries.size) }
+  decreases (before.names_left(), targets.size)
+  claim call.is_continued(before, call.visit(targets, before))
+  claim every target in targets { call.visit(targets, before).has(target) }
+
+  if targets.first() is some(target) {
+    visit_first(call, targets, before)
+    middle = call.visit([target], before)
+    if target is :name(position) and not before.is_expanded[position] {
+      marked = Progress { ..before, is_expanded: before.is_expanded.with_item_at(position, true) }
+      visit_misses_nothing(call, call.directory.entries[position].first_choices(call.now), marked)
+      prove marked.has(target)
+      prove every other: Target { marked.has(other) == (before.has(other) or other == target) }
+    }
+
+    prove call.is_continued(before, middle) and middle.has(target)
+    visit_misses_nothing(call, targets[1..], middle)
+  }
+}
+
+proof fn rings_next(call: Call, position: Size, hops: Hops, target: Target) {
+  require position < call.directory.entries.size, call.rings_within(:name(position), hops.count)
+  require call.directory.entries[position].first_choices(call.now).has(target)
+  claim call.rings_within(target, max(hops.count, 0) + 1)
+
+  prove call.rings_within(:name(position), max(hops.count, 0))
+}
+
+proof fn within_rings(call: Call, target: Target, hops: Hops) {
+  require call.rings_within(target, hops.count)
+  claim call.rings_first(target)
+}
+
+proof fn visit_adds_no_fallback(call: Call, targets: [Target], before: Progress, hops: Hops) {
+  require every target in targets { call.rings_within(target, hops.count) }
+  require every address in before.found { call.rings_first(:address(address)) }
+  decreases (before.names_left(), targets.size)
+  claim every address in call.visit(targets, before).found { call.rings_first(:address(address)) }
+
+  if targets.first() is some(target) {
+    visit_first(call, targets, before)
+    within_rings(call, target, hops)
+    if target is :name(position)
+        and before.is_expanded.get(position) == false
+        and call.directory.entries.get(position) is some(entry) {
+      marked = Progress { ..before, is_expanded: before.is_expanded.with_item_at(position, true) }
+      further = Hops { count: max(hops.count, 0) + 1 }
+      prove every next in entry.first_choices(call.now) {
+        call.rings_within(next, further.count)
+      } by {
+        rings_next(call, position, hops, next)
+      }
+
+      visit_adds_no_fallback(call, entry.first_choices(call.now), marked, further)
+    }
+
+    visit_adds_no_fallback(call, targets[1..], call.visit([target], before), hops)
+  }
+}
+
+proof fn visit_keeps_found(call: Call, targets: [Target], before: Progress) {
+  decreases (before.names_left(), targets.size)
+  claim before.found.is_prefix_of(call.visit(targets, before).found)
+
+  if targets.first() is some(target) {
+    visit_first(call, targets, before)
+    if target is :name(position)
+        and before.is_expanded.get(position) == false
+        and call.directory.entries.get(position) is some(entry) {
+      marked = Progress { ..before, is_expanded: before.is_expanded.with_item_at(position, true) }
+      visit_keeps_found(call, entry.first_choices(call.now), marked)
+    }
+
+    visit_keeps_found(call, targets[1..], call.visit([target], before))
+  }
+}
+
+proof fn finish_keeps_found(call: Call, progress: Progress) {
+  decreases (progress.names_left(), progress.next_round.size)
+  claim progress.found.is_prefix_of(call.finish(progress))
+
+  if not progress.next_round.is_empty() {
+    emptied = Progress { ..progress, next_round: [] }
+    visit_keeps_found(call, progress.next_round, emptied)
+    finish_keeps_found(call, call.visit(progress.next_round, emptied))
+  }
+}
+
+spec fn Call.first_round(self) -> Progress {
+  @visit([:name(@start)], Progress { ..@at_start(), next_round: [] })
+}
+
+proof fn first_round_has(call: Call, hops: Int) {
+  require call.start < call.directory.entries.size
+  decreases hops
+  claim every target: Target {
+    if call.rings_within(target, hops) { call.first_round().has(target) }
+  }
+
+  visit_misses_nothing(call, [:name(call.start)], Progress { ..call.at_start(), next_round: [] })
+  if hops > 0 { first_round_has(call, hops - 1) }
+}
+
+proof fn first_round_comes_first(call: Call) {
+  require call.start < call.directory.entries.size
+  claim call.first_round().found.is_prefix_of(call.ranking())
+  claim every address: Address {
+    call.first_round().found.has(address) == call.rings_first(:address(address))
+  }
+
+  finish_keeps_found(call, call.first_round())
+  visit_adds_no_fallback(
+    call,
+    [:name(call.start)],
+    Progress { ..call.at_start(), next_round: [] },
+    Hops { count: 0 },
+  )
+  prove every hops: Hops {
+    every target: Target {
+      if call.rings_within(target, hops.count) { call.first_round().has(target) }
+    }
+  } by {
+    first_round_has(call, hops.count)
+  }
+}
