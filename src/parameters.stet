@@ -1,7 +1,18 @@
 // Finds the parts of a header's value, as in `"Ann; Sales" <sip:ann@office;lr>;tag=1`. A separator
 // doesn't count inside quotes or angle brackets.
+part proofs/parameters
 
 type Context = plain | quoted | escaped | bracketed
+
+fn Context.after(self, c: u8) -> Context {
+  match (self, c) {
+    (:plain, '"') | (:escaped, _) => :quoted
+    (:plain, '<') => :bracketed
+    (:quoted, '\\') => :escaped
+    (:quoted, '"') | (:bracketed, '>') => :plain
+    else => self
+  }
+}
 
 spec fn context_after(text: [u8]) -> Context {
   c = text.last() else return :plain
@@ -46,16 +57,23 @@ pub fn find_separator(value: [u8], separator: u8) -> Size {
     invariant context == context_after(value[..at]) and separator_in(value[..at], separator) == at
 
     if context is :plain and c == separator { return at }
-    context = match (context, c) {
-      (:plain, '"') | (:escaped, _) => :quoted
-      (:plain, '<') => :bracketed
-      (:quoted, '\\') => :escaped
-      (:quoted, '"') | (:bracketed, '>') => :plain
-      else => context
-    }
+    context = context.after(c)
   }
 
   value.size
+}
+
+pub fn is_left_open(value: [u8]) -> Bool {
+  claim result == not is_balanced(value)
+
+  var context = Context.plain
+  for at, c in value {
+    invariant context == context_after(value[..at])
+
+    context = context.after(c)
+  }
+
+  context is not :plain
 }
 
 // Returns what comes before the parameters, and each of them as it was written.
@@ -79,6 +97,12 @@ pub fn split(value: [u8]) -> ([u8], List<[u8]>) {
   (value[..first], parameters)
 }
 
+pub spec fn has_name(parameter: [u8], name: [u8]) -> Bool {
+  parameter.cut('=').0.trim().equals_no_case_ascii(name)
+}
+
 pub fn is_named(parameter: [u8], name: Str) -> Bool {
+  claim result == has_name(parameter, name)
+
   parameter.cut('=').0.trim().equals_no_case_ascii(name)
 }

@@ -38,12 +38,17 @@ pub data Response {
 } where contacts.size <= max_contacts
 
 // Whether these are the request's Via and Record-Route headers, in order. Only the first Via's
-// value may differ, since it's told where the request came from.
+// value may differ, and only by the stamps that tell it where the request came from.
 pub spec fn echoes_routing(echoed: [Header], request: Request) -> Bool {
   sent = request.headers.filter(header => header.field is :via | :record_route)
   top = sent.find_where(header => header.field is :via)
   echoed.size == sent.size and every at in 0..sent.size {
-    echoed[at].field == sent[at].field and (top == at or echoed[at].value == sent[at].value)
+    echoed[at].field == sent[at].field
+      and if top == at {
+        via.has_same_hops(echoed[at].value, sent[at].value)
+      } else {
+        echoed[at].value == sent[at].value
+      }
   }
 }
 

@@ -1,31 +1,83 @@
 // Tells the caller where its request came from, which a phone behind NAT can't know otherwise
 // (RFC 3261, section 18.2.1, and RFC 3581).
+part proofs/via
+
 import addr
-import ./parameters
+import ./parameters { has_name, parts_of, separator_in }
+
+spec fn first_hop(via: [u8]) -> [u8] { via[..separator_in(via, ',')].trim_end() }
+
+spec fn later_hops(via: [u8]) -> [u8] { via[separator_in(via, ',')..] }
+
+spec fn is_stamp(parameter: [u8]) -> Bool {
+  has_name(parameter, "received") or has_name(parameter, "rport")
+}
+
+// The hop's protocol and host, and then its branch and other parameters, apart from the stamps.
+spec fn unstamped(hop: [u8]) -> [[u8]] {
+  [parts_of(hop)[0]] + parts_of(hop)[1..].filter(parameter => not is_stamp(parameter))
+}
+
+// Whether a phone reads the same hops from both, in the same order, and they only differ in the
+// first hop's `received` and `rport`.
+pub spec fn has_same_hops(echoed: [u8], sent: [u8]) -> Bool {
+  unstamped(first_hop(echoed)) == unstamped(first_hop(sent))
+    and later_hops(echoed) == later_hops(sent)
+}
 
 // Adds `received` and fills in `rport`, if they're needed. A Via header can list several hops, and
 // only the first is the sender's.
 pub fn stamped(via: [u8], source: addr.Endpoint) -> List<u8> {
+  claim has_same_hops(result, via)
+
   // The other hops stay as they were, and stay last.
   claim result.ends_with(via[parameters.find_separator(via, ',')..])
 
   end = parameters.find_separator(via, ',')
-  (hop, given) = parameters.split(via[..end].trim_end())
+  first = via[..end].trim_end()
+  (hop, given) = parameters.split(first)
   if not given.any(asks_for_port) and address_of(hop) == source.address { return via }
 
+  // A stamp would land inside the open quote, and replacing one could take the other hops with it.
+  if parameters.is_left_open(first) { return via }
+
+  proof parameters.cut_short(via, first.size, ',')
+  proof parameters.each_is_one_part(first)
+  prove parts_of(first)[0] == hop and parts_of(first)[1..] == given
   var value = copy hop
-  for parameter in given {
+  for at, parameter in given {
+    invariant parameters.is_one_item(value, ',')
+    invariant unstamped(value) == [hop] + given[..at].filter(done => not is_stamp(done))
+
     if asks_for_port(parameter) {
-      value.extend(";rport={source.port}")
+      port = "rport={source.port}"
+      proof port_is_a_stamp(source.port)
+      add_parameter(edit value, port)
     } else if not parameters.is_named(parameter, "received") {
-      value.append(concat([";", parameter]))
+      add_parameter(edit value, parameter)
     }
   }
 
-  concat([value, ";received={source.address}", via[end..]])
+  received = "received={source.address}"
+  proof address_is_a_stamp(source.address)
+  add_parameter(edit value, received)
+  proof hops_read_back(value, via[end..])
+  concat([value, via[end..]])
 }
 
-fn asks_for_port(parameter: [u8]) -> Bool { parameter.trim().equals_no_case_ascii("rport") }
+fn add_parameter(edit hop: List<u8>, parameter: [u8]) {
+  proved require parameters.is_one_item(hop, ',') and parameters.is_one_part(parameter)
+  claim hop == old hop + ";" + parameter and parameters.is_one_item(hop, ',')
+  claim unstamped(hop) == unstamped(old hop) + if is_stamp(parameter) { [] } else { [parameter] }
+
+  proof parameters.one_more_part(hop, parameter)
+  hop.push(';')
+  hop.extend(parameter)
+}
+
+fn asks_for_port(parameter: [u8]) -> Bool {
+  parameters.is_named(parameter, "rport") and not parameter.has('=')
+}
 
 // A hop looks like `SIP/2.0/UDP 10.0.0.5:5060`. Returns none if it has a name for its host.
 fn address_of(hop: [u8]) -> addr.Addr? {

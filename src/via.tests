@@ -19,3 +19,41 @@ test "rport is filled in, for the first hop only" {
   expect stamp(`SIP/2.0/UDP 10.0.0.5;rport;x="a,\";rport", SIP/2.0/UDP b;rport`, "10.0.0.5:7000")
     == `SIP/2.0/UDP 10.0.0.5;rport=7000;x="a,\";rport";received=10.0.0.5, SIP/2.0/UDP b;rport`
 }
+
+test "a first hop with an open quote or bracket is left alone" {
+  via = each(
+    `SIP/2.0/UDP desk;received="a;branch=b, SIP/2.0/UDP proxy`,
+    `SIP/2.0/UDP desk;received=<a, SIP/2.0/UDP proxy`,
+    `SIP/2.0/UDP desk;rport;branch="b\"`,
+  )
+  expect stamp(via, "10.0.0.5:7000") == via
+}
+
+type Parameter = branch | quoted | asks_for_port | has_port | received | lookalike
+
+test "the stamps are right wherever they go" (
+  given: List<Parameter>,
+  is_sender: Bool,
+  has_proxy: Bool,
+) {
+  hop = if is_sender { "SIP/2.0/UDP 10.0.0.5:5060" } else { "SIP/2.0/UDP 10.0.0.50" }
+  var sent = "", expected = ""
+  for at, parameter in given {
+    (text, echo) = match parameter {
+      :branch => (";branch={at}", ";branch={at}")
+      :quoted => (`;x=",;rport;"`, `;x=",;rport;"`)
+      :asks_for_port => ("; RPort", ";rport=7000")
+      :has_port => (";rport=1", ";rport=1")
+      :received => (";received = 10.9.9.9", "")
+      :lookalike => (";rports;received-by=a", ";rports;received-by=a")
+    }
+
+    sent += text
+    expected += echo
+  }
+
+  later = if has_proxy { ", SIP/2.0/UDP b;rport;received=10.0.0.2,SIP/2.0/UDP a" } else { "" }
+  needs_stamp = not is_sender or given.has(:asks_for_port)
+  expect stamp(hop + sent + later, "10.0.0.5:7000")
+    == hop + (if needs_stamp { "{expected};received=10.0.0.5" } else { sent }) + later
+}
