@@ -2,7 +2,7 @@
 import addr
 import ./directory { Directory }
 import ./request { Request }
-import ./response { Response, Status, echoes_routing, response_to }
+import ./response { Response, Status, echoes_identity, echoes_routing, response_to }
 import ./routing
 import ./uri { Uri }
 
@@ -18,6 +18,7 @@ pub fn answer(
     echoes_routing(reply.routing, request) and routing.has_no_repeats(reply.contacts)
   }
 
+  claim if result is some(reply) { echoes_identity(reply.identity, request) }
   claim if result is some(reply)
       and request.method == "INVITE"
       and dialed_uri(request) returns dialed {

@@ -3,7 +3,7 @@ import addr
 import codec
 import json { Json }
 import xxh
-import ./header { Header, identifying_fields }
+import ./header { Field, Header, identifying_fields }
 import ./parameters
 import ./request { Request }
 import ./uri { Address }
@@ -52,6 +52,39 @@ pub spec fn echoes_routing(echoed: [Header], request: Request) -> Bool {
   }
 }
 
+// Whether these are the request's From, To, Call-ID and CSeq, once each, by which a phone matches a
+// reply to its call. A request that's refused may lack one, or have a second.
+pub spec fn echoes_identity(echoed: [Header], request: Request) -> Bool {
+  (every header in echoed { header.field is :from | :to | :call_id | :cseq })
+    and echoes_field(echoed, request, :from)
+    and echoes_field(echoed, request, :to)
+    and echoes_field(echoed, request, :call_id)
+    and echoes_field(echoed, request, :cseq)
+}
+
+spec fn echoes_field(echoed: [Header], request: Request, field: Field) -> Bool {
+  copies = echoed.filter(header => header.field == field)
+  at = request.headers.find_where(header => header.field == field) else return copies.is_empty()
+  sent = request.headers[at].value
+  copies.size == 1
+    and if field is :to and not is_tagged(sent) {
+      adds_tag(copies[0].value, sent)
+    } else {
+      copies[0].value == sent
+    }
+}
+
+spec fn is_tagged(to: [u8]) -> Bool {
+  any parameter in parameters.parts_of(to)[1..] { parameters.has_name(parameter, "tag") }
+}
+
+spec fn adds_tag(echoed: [u8], sent: [u8]) -> Bool {
+  start = sent + ";tag="
+  start.is_prefix_of(echoed)
+    and echoed.size > start.size
+    and every c in echoed[start.size..] { c is '0'..='9' | 'a'..='f' }
+}
+
 pub fn response_to(request: Request, source: addr.Endpoint, status: Status) -> Response {
   Response {
     status,
@@ -72,6 +105,8 @@ fn routing_headers(request: Request, source: addr.Endpoint) -> List<Header> {
 }
 
 fn identity_headers(request: Request) -> List<Header> {
+  claim echoes_identity(result, request)
+
   var headers = List<Header>()
   for field in identifying_fields {
     var value = copy request.value(field) else continue
@@ -83,12 +118,16 @@ fn identity_headers(request: Request) -> List<Header> {
 }
 
 fn has_tag(to: [u8]) -> Bool {
+  claim result == is_tagged(to)
+
   parameters.split(to).1.any(parameter => parameters.is_named(parameter, "tag"))
 }
 
 // A request that's sent again has to get the same tag (RFC 3261, section 8.2.7). The tag needn't be
 // secret, since no response from here starts a dialog.
 fn tag_for(request: Request) -> Text {
+  claim result.size > 0 and every c in result { c is '0'..='9' | 'a'..='f' }
+
   var hash = xxh.Xxh64.new()
   for header in request.headers { hash.add(header.value) }
   codec.hex(hash.digest().be_bytes())
