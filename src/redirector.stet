@@ -6,6 +6,19 @@ import ./response { Response, Status, echoes_identity, echoes_routing, response_
 import ./routing
 import ./uri { Uri }
 
+spec fn has_via(request: Request) -> Bool {
+  any header in request.headers { header.field is :via }
+}
+
+// All that makes an invitation valid, apart from the rest of its URI.
+spec fn is_invitation(request: Request) -> Bool {
+  request.method == "INVITE"
+    and request.version.equals_no_case_ascii("SIP/2.0")
+    and request.uri.starts_with_no_case_ascii("sip:")
+    and request.has_valid_headers()
+    and has_via(request)
+}
+
 pub fn answer(
   directory: Directory,
   request: Request,
@@ -13,29 +26,40 @@ pub fn answer(
   now: Moment,
 ) -> Response? {
   claim terminates
-  claim (result is not none) == needs_answer(request)
+  claim (result is not none)
+    == (has_via(request) and request.method != "ACK" and request.method != "CANCEL")
   claim if result is some(reply) {
     echoes_routing(reply.routing, request) and routing.has_no_repeats(reply.contacts)
   }
 
   claim if result is some(reply) { echoes_identity(reply.identity, request) }
+
+  // Every valid invitation is accepted.
+  claim if is_invitation(request) and uri.parse(request.uri) returns some(dialed) {
+    result is some(reply)
+      and if directory.find(dialed.name()) is some(start) {
+        ranked =
+          routing.ranked_addresses(directory, start, directory.time_zone.to_local(now), dialed)
+        if ranked.is_empty() {
+          reply.status is :unavailable and reply.contacts.is_empty()
+        } else {
+          reply.status is :moved
+            and reply.contacts.is_prefix_of(ranked)
+            and reply.contacts.size > 0
+            and reply
+              == response_to(request, source, :moved).with_contacts(ranked, directory.reply_limits)
+        }
+      } else {
+        reply.status is :not_found and reply.contacts.is_empty()
+      }
+  }
+
+  // No other is, and it's told nothing about the directory.
   claim if result is some(reply)
       and request.method == "INVITE"
-      and dialed_uri(request) returns dialed {
-    if directory.find(dialed.name()) is some(start) {
-      ranked = routing.ranked_addresses(directory, start, directory.time_zone.to_local(now), dialed)
-      if ranked.is_empty() {
-        reply.status is :unavailable and reply.contacts.is_empty()
-      } else {
-        reply.status is :moved
-          and reply.contacts.is_prefix_of(ranked)
-          and reply.contacts.size > 0
-          and reply
-            == response_to(request, source, :moved).with_contacts(ranked, directory.reply_limits)
-      }
-    } else {
-      reply.status is :not_found and reply.contacts.is_empty()
-    }
+      and not (is_invitation(request) and uri.parse(request.uri) is not none) {
+    reply.status is :bad_request | :unsupported_scheme | :unsupported_version
+      and reply.contacts.is_empty()
   }
 
   if not needs_answer(request) { return none }

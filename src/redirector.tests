@@ -1,5 +1,6 @@
+import random
 import ./request as requests
-import ./samples { directory_of, sample_request, source }
+import ./samples { directory_of, message, sample_request, source, to_tag }
 
 const names = `"Ann": {"ring": ["sip:ann@desk"]}, "josé": {"ring": ["sip:jose@desk"]}, "bob": {}`
 
@@ -26,6 +27,69 @@ test status_of {
   "BYE", "sip:ann@office"                      => :method_not_allowed
   "invite", "sip:ann@office"                   => :method_not_allowed
   "ACK", "sip:ann@office"                      => none
+}
+
+data SentHeader { title: Text, short: Text, value: Text }
+
+// Writes a header in any of the ways that RFC 3261's section 7.3 allows.
+fn written(header: SentHeader, edit rng: random.Rng) -> Text {
+  spellings = [header.title, header.title.upper_ascii(), header.short, header.short.upper_ascii()]
+  line_end = ["\r\n", "\n"][rng.below(2)]
+  var line = spellings[rng.below(4)] + [":", ": ", " \t:  ", ":{line_end}\t"][rng.below(4)]
+  for at, word in header.value.words().list() {
+    if at > 0 {
+      line += [" ", " ", "{line_end} ", "{line_end}\t "][rng.below(4)]
+    }
+
+    line += word
+  }
+
+  line + ["", " "][rng.below(2)] + line_end
+}
+
+fn sent(title: Str, short: Str, value: Str) -> SentHeader { SentHeader { title, short, value } }
+
+test "a valid invitation gets its own headers back, however it's written" (
+  seed: Int,
+  number: u32,
+  body: List<u8>,
+) {
+  var rng = random.new(seed)
+  (from, to) = (`"Zoë; \"Z\", Ltd" <sip:zoe@office;lr>;tag=a1`, "Ann B <sip:101@office>")
+  via = "SIP/2.0/UDP 127.0.0.1:5070;branch=z9hG4bK{number}, SIP/2.0/UDP b, SIP/2.0/UDP a"
+  var headers: List<SentHeader> = [
+    sent("Via", "v", via),
+    sent("From", "f", from),
+    sent("To", "t", to),
+    sent("Call-ID", "i", "Call:{number}@[fd00::5]"),
+    sent("CSeq", "cseq", "{number} INVITE"),
+    sent("Content-Length", "l", "{body.size}"),
+    sent("Content-Type", "c", "application/sdp"),
+    sent("Contact", "m", "<sip:zoe@127.0.0.1:5070>"),
+    sent("Subject", "s", "To: Via: lunch"),
+    sent("Supported", "k", ""),
+    sent("In-Reply-To", "reply-to", "other-call"),
+  ]
+
+  rng.shuffle(edit headers)
+  dialed =
+    ["sip:ann@office", "SIP:%41nn:pin@[fd00::1]:5060;transport=udp?Subject=a%20b"][rng.below(2)]
+  lines = headers.map(header => written(header, edit rng)).join("")
+  request = requests.parse(concat(["INVITE {dialed} SIP/2.0\r\n{lines}\r\n", body]))
+    else panic("it wasn't read")
+  response =
+    answer(directory_of(names), request, source, Moment.epoch()) else panic("there's no reply")
+  reply = response.encode().utf8_lossy()
+  expect reply == message([
+    "SIP/2.0 302 Moved Temporarily",
+    "Via: {via}",
+    "From: {from}",
+    "To: {to};tag={to_tag(reply)}",
+    "Call-ID: Call:{number}@[fd00::5]",
+    "CSeq: {number} INVITE",
+    "Contact: <sip:ann@desk>;q=1.000",
+    "Content-Length: 0",
+  ])
 }
 
 // Overwrites parts of a real request, so that the damage reaches past the first checks.

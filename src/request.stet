@@ -71,7 +71,38 @@ pub fn Request.value(self, field: Field) -> [u8]? {
   (try @headers.first_where(header => header.field == field)).value[..]
 }
 
+spec fn is_number_up_to(digits: [u8], limit: Int) -> Bool {
+  digits.parse_digits(10) is some(number) and number <= limit
+}
+
+spec fn Request.has_one(self, field: Field) -> Bool {
+  @headers.count(header => header.field == field) == 1
+}
+
+spec fn Request.allows(self, header: Header) -> Bool {
+  match header.field {
+    :cseq => header.value.word_list()[..] is [number, method]
+      and is_number_up_to(number, (1 << 32) - 1)
+      and method == @method
+    :content_length => @body_size is some(size) and is_number_up_to(header.value, size)
+    else => not header.value.is_empty()
+  }
+}
+
+// All that this server asks of a request's headers (RFC 3261, section 8.1.1), apart from a Via.
+pub spec fn Request.has_valid_headers(self) -> Bool {
+  not @has_bad_line
+    and @body_size is not none
+    and @has_one(:from)
+    and @has_one(:to)
+    and @has_one(:call_id)
+    and @has_one(:cseq)
+    and every header in @headers { @allows(header) }
+}
+
 pub fn Request.is_well_formed(self) -> Bool {
+  claim result == @has_valid_headers()
+
   not @has_bad_line
     and identifying_fields.all(field => @headers.count(header => header.field == field) == 1)
     and @headers.all(header => not header.value.is_empty())

@@ -14,13 +14,30 @@ pub type Uri {
 // A header for the phone to add to its call, as in `?Subject=lunch`.
 data UriHeader { name: List<u8>, value: List<u8> }
 
+// Whether this is `sip:user@host`, in which the host may be followed by a port, parameters and
+// headers. It has no escapes.
+pub spec fn is_plain_uri(text: [u8], user: [u8]) -> Bool {
+  (scheme, some(after_scheme)) = text.cut(':') else return false
+  (before_host, some(after_user)) = after_scheme.cut('@') else return false
+  host_and_port = after_user.cut('?').0.cut(';').0
+  scheme.equals_no_case_ascii("sip")
+    and before_host == user
+    and addr.host_and_port_of(host_and_port) is not none
+    and every c in text { c < 128 and c != '%' }
+}
+
 pub fn parse(text: [u8]) -> Uri? {
+  claim every user: List<u8> {
+    if is_plain_uri(text, user) { result is some(uri) and uri.user == user }
+  }
+
   (scheme, after_scheme) = text.cut(':')
   is_secure = scheme.equals_no_case_ascii("sips")
   if not is_secure and not scheme.equals_no_case_ascii("sip") { return none }
 
   (user, after_user) = split_user(try after_scheme)
   (before_headers, headers) = after_user.cut('?')
+  proof parts_have_no_escape(before_headers, ';')
   parts = before_headers.split(';').list()
   (host, port) = try addr.split_host_port(try (try parts.first()).utf8())
 
@@ -48,6 +65,9 @@ fn split_user(text: [u8]) -> ([u8], [u8]) {
 
 // Headers of one name keep their order, since that can matter, as it does for Route.
 fn parse_headers(text: [u8]) -> List<UriHeader>? {
+  claim if not text.has('%') { result is not none }
+
+  proof parts_have_no_escape(text, '&')
   var headers = List<UriHeader>()
   for part in text.split('&') {
     if part.is_empty() { continue }
@@ -95,4 +115,10 @@ pub fn parse_address(text: Str) -> Address? {
   }
 
   Address { text, uri: try parse(text) }
+}
+
+proof fn parts_have_no_escape(text: [u8], separator: u8) {
+  claim if not text.has('%') {
+    every part in text.parts(separator) { not part.has('%') }
+  }
 }
