@@ -14,6 +14,8 @@ import ./directory_file
 import ./redirector
 import ./request
 
+claim never uses Udp.reply except [handle_datagram]
+
 const max_datagram_size = 65_536
 const reload_interval = 2s
 
@@ -43,6 +45,30 @@ fn next_datagram(socket: net.Socket) -> tasks.Next<Datagram> {
 }
 
 fn handle_datagram(socket: net.Socket, datagram: Datagram) {
+  // What's sent is the answer to this datagram, for the current directory and time, and it goes to
+  // the sender, once.
+  claim Udp.reply.calls.size <= 1
+  claim before Udp.reply(_, to, bytes) {
+    to == datagram.sender
+      and last redirector.answer(_, _, _, _) returned some(response)
+      and bytes == response.datagram()
+  }
+
+  claim before redirector.answer(directory, received, source, now) {
+    request.parse(datagram.bytes) == received
+      and datagram.sender.endpoint() == source
+      and last Clock.now returned time
+      and time == now
+      and last Office.directory returned current
+      and identical(directory, current)
+  }
+
+  claim if request.parse(datagram.bytes) returns some(_) { redirector.answer called }
+  claim after redirector.answer(_, _, _, _) returned some(_) { Udp.reply called }
+
+  // No request can change what anyone else is told.
+  claim Office.replace_directory never called
+
   received = request.parse(datagram.bytes) else return
   source = datagram.sender.endpoint() else panic("a UDP sender has an address")
   response = redirector.answer(Office.directory(), received, source, Clock.now()) else return

@@ -10,8 +10,19 @@ pub data Request {
   body_size: Int?,        // none if the blank line that ends the headers is missing
 }
 
+spec fn is_one_line(text: [u8]) -> Bool {
+  every c in text { c != '\r' and c != '\n' }
+}
+
 // Returns none for anything that isn't a request, such as a response or a keep-alive.
 pub fn parse(datagram: [u8]) -> Request? {
+  claim terminates
+
+  // So a header that's copied into the reply can't add a line to it.
+  claim if result is some(request) {
+    every header in request.headers { is_one_line(header.value) }
+  }
+
   (head, body) = split_head(datagram.trim_start())
 
   // A lone carriage return could pass for the end of a line once it's copied into the reply.
@@ -21,6 +32,8 @@ pub fn parse(datagram: [u8]) -> Request? {
 
   var headers = List<Header>(), has_bad_line = false
   for line in unfold(head[1..]) {
+    invariant every header in headers { is_one_line(header.value) }
+
     if split_header(line) is some((name, value)) {
       if field_named(name) is some(field) { headers.push(Header { field, value }) }
     } else {
@@ -33,6 +46,8 @@ pub fn parse(datagram: [u8]) -> Request? {
 
 // Returns the lines before the first blank one, and the body that follows it.
 fn split_head(message: [u8]) -> (List<[u8]>, [u8]?) {
+  claim every line in result.0 { not line.has('\n') }
+
   var lines = List<[u8]>(), rest = message
   while not rest.is_empty() {
     (raw_line, after) = rest.cut('\n')
@@ -47,6 +62,9 @@ fn split_head(message: [u8]) -> (List<[u8]>, [u8]?) {
 
 // A line that begins with a space or a tab continues the one before it.
 fn unfold(lines: [[u8]]) -> List<List<u8>> {
+  proved require every line in lines { is_one_line(line) }
+  claim every line in result { is_one_line(line) }
+
   var joined = List<List<u8>>()
   for line in lines {
     if line.first() is some(' ' | '\t') and edit joined.last() is some(previous) {

@@ -105,6 +105,9 @@ pub const name_ends = ascii_set(":;")
 
 // Somewhere that a call can be tried. `text` is how the directory spells it.
 pub type Address { pub readonly text: Text, pub readonly uri: Uri }
+  // What's compared for repeats is the URI that's sent, and it can't break out of its header.
+  claim parse(@text) == @uri
+  claim every c in @text.bytes { c > ' ' and c is not '<' | '>' | '"' }
 
 // None of these could end the angle brackets or the line of a Contact header.
 const address_symbols = ascii_set("-_.!~*'()%;/?:@&=+$,[]")
