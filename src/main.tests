@@ -214,6 +214,30 @@ test "an ACK, a CANCEL, a response, noise and a request with no Via get no reply
   })
 }
 
+type Junk = noise(List<u8>) | cut_off(u8) | overwritten(u8, u8)
+type SomeJunk = List<Junk> where it.size <= 8
+
+test "nothing that one phone sends changes the reply to another" (junk: SomeJunk) {
+  with_server(() => {
+    invite = sample_request("INVITE", "sip:ann@office").into_bytes()
+    reply = send("phone", invite)
+    for kind in junk {
+      var datagram = copy invite
+      match kind {
+        :noise(bytes) => datagram = bytes
+        :cut_off(size) => datagram.truncate(size)
+        :overwritten(at, byte) => datagram[at % invite.size] = byte
+      }
+
+      replies = tasks.map(
+        [("stranger", datagram), ("phone", invite)],
+        ((phone, bytes)) => send(phone, bytes),
+      )
+      expect replies[1] == reply and contacts_in(reply).size == 2
+    }
+  })
+}
+
 test "the server stops at once when it's told to" {
   with_server(() => {
     since = checkpoint()

@@ -75,6 +75,23 @@ fn check_largest_requests(port: net.Port) {
   _ = phone.expect_first_choice(7)
 }
 
+// An empty datagram, and then ones that are filled by a single Via, URI or folded header.
+fn check_odd_requests(port: net.Port) {
+  phone = Phone(port)
+  phone.send("")
+  parameters = ";a".repeat(30_000)
+  phone.send(invite("p1").replace(";rport", "{parameters};rport, SIP/2.0/UDP proxy"))
+  reply = phone.expect_first_choice(1)
+  if not reply.contains("{parameters};rport=") or not reply.contains(", SIP/2.0/UDP proxy\r\n") {
+    panic("the first Via didn't come back")
+  }
+
+  phone.send(invite("p2").replace("@office SIP", "@office?{"b=1&a=2&".repeat(7500)}c=3 SIP"))
+  _ = phone.expect_first_choice(2)
+  phone.send(invite("p3", "X:" + "\n y".repeat(20_000) + "\r\n"))
+  _ = phone.expect_first_choice(3)
+}
+
 fn main() {
   program = Env.get("PROGRAM") else panic("PROGRAM isn't set")
   port = settings.port("PORT") else panic("PORT isn't set")
@@ -87,6 +104,7 @@ fn main() {
 
   check_many_phones(port)
   check_largest_requests(port)
+  check_odd_requests(port)
 
   // On Windows, :term is a kill.
   if exec.stop(server, :term, 10s) is not :exited(0) and Process.system() is not :windows {
