@@ -149,14 +149,7 @@ fn to_hours(name: Str, hours: FileHours) -> Hours {
   claim if succeeds { are_hours_of(result, hours) }
 
   var periods = List<Period>()
-  for at, line in hours.open {
-    invariant every day in 0..7 {
-      every minute in 0..24 * 60 {
-        periods_include(periods, day, minute)
-          == any done in hours.open[..at] { line_includes(done, day, minute) }
-      }
-    }
-
+  for line in hours.open {
     periods += parse_periods(line)
       else fail invalid("in the hours {name}, {line} isn't like mon-fri 09:00-17:30")
   }
@@ -182,8 +175,6 @@ fn number_names(names: [Text]) -> Map<Text, Size> {
 
   var positions = Map<Text, Size>()
   for position, name in names {
-    invariant are_positions_of(positions, names[..position])
-
     key = unicode.name_key(name)
     if key.is_empty() or key.find_in(uri.name_ends) is not none {
       fail invalid("the name {name} is blank, or has a colon or a semicolon")

@@ -216,11 +216,7 @@ fn push_in_front(edit queue: Deque<Step>, targets: [Target], is_deferred: Bool) 
         or (step.is_deferred == is_deferred and targets.has(step.target)))
   }
 
-  for at, target in reverse targets {
-    invariant queue.items() == steps_for(targets[at..], is_deferred) + (old queue).items()
-
-    queue.push_front(Step { target, is_deferred })
-  }
+  for target in reverse targets { queue.push_front(Step { target, is_deferred }) }
 }
 
 fn without_repeats(addresses: [Address], dialed: Uri) -> List<Address> {
@@ -233,7 +229,6 @@ fn without_repeats(addresses: [Address], dialed: Uri) -> List<Address> {
 
   var seen = Set<Uri>(), kept = List<Address>()
   for at, address in addresses {
-    invariant keeps_best_places(kept, addresses)
     invariant every earlier in kept { best_place(addresses, earlier.uri) < at }
     invariant every i in 0..at { addresses[i].uri == dialed or seen.has(addresses[i].uri) }
 

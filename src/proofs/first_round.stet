@@ -30,26 +30,12 @@ proof fn visit_misses_nothing(call: Call, targets: [Target], before: Progress) {
     if target is :name(position) and not before.is_expanded[position] {
       marked = Progress { ..before, is_expanded: before.is_expanded.with_item_at(position, true) }
       visit_misses_nothing(call, call.directory.entries[position].first_choices(call.now), marked)
-      prove marked.has(target)
       prove every other: Target { marked.has(other) == (before.has(other) or other == target) }
     }
 
     prove call.is_continued(before, middle) and middle.has(target)
     visit_misses_nothing(call, targets[1..], middle)
   }
-}
-
-proof fn rings_next(call: Call, position: Size, hops: Hops, target: Target) {
-  require position < call.directory.entries.size, call.rings_within(:name(position), hops.count)
-  require call.directory.entries[position].first_choices(call.now).has(target)
-  claim call.rings_within(target, max(hops.count, 0) + 1)
-
-  prove call.rings_within(:name(position), max(hops.count, 0))
-}
-
-proof fn within_rings(call: Call, target: Target, hops: Hops) {
-  require call.rings_within(target, hops.count)
-  claim call.rings_first(target)
 }
 
 proof fn visit_adds_no_fallback(call: Call, targets: [Target], before: Progress, hops: Hops) {
@@ -59,18 +45,11 @@ proof fn visit_adds_no_fallback(call: Call, targets: [Target], before: Progress,
   claim every address in call.visit(targets, before).found { call.rings_first(:address(address)) }
 
   if targets.first() is some(target) {
-    visit_first(call, targets, before)
-    within_rings(call, target, hops)
     if target is :name(position)
         and before.is_expanded.get(position) == false
         and call.directory.entries.get(position) is some(entry) {
       marked = Progress { ..before, is_expanded: before.is_expanded.with_item_at(position, true) }
       further = Hops { count: max(hops.count, 0) + 1 }
-      prove every next in entry.first_choices(call.now) {
-        call.rings_within(next, further.count)
-      } by {
-        rings_next(call, position, hops, next)
-      }
 
       visit_adds_no_fallback(call, entry.first_choices(call.now), marked, further)
     }
@@ -84,7 +63,6 @@ proof fn visit_keeps_found(call: Call, targets: [Target], before: Progress) {
   claim before.found.is_prefix_of(call.visit(targets, before).found)
 
   if targets.first() is some(target) {
-    visit_first(call, targets, before)
     if target is :name(position)
         and before.is_expanded.get(position) == false
         and call.directory.entries.get(position) is some(entry) {

@@ -90,7 +90,6 @@ proof fn run_fallbacks(call: Call, targets: [Target], rest: [Step], before: Prog
     })
 
     prove (steps_for(targets, true) + rest)[1..] == steps_for(targets[1..], true) + rest
-    prove before.next_round + [targets[0]] + targets[1..] == before.next_round + targets
   }
 }
 

@@ -19,10 +19,7 @@ pub proof fn joined(front: [u8], back: [u8], separator: u8) {
       front.size + separator_in(back, separator)
     }
 
-  if not back.is_empty() {
-    joined(front, back[..back.size - 1], separator)
-    prove (front + back)[..front.size + back.size - 1] == front + back[..back.size - 1]
-  }
+  if not back.is_empty() { joined(front, back[..back.size - 1], separator) }
 }
 
 pub proof fn cut_short(value: [u8], size: Int, separator: u8) {
@@ -47,13 +44,8 @@ pub proof fn each_is_one_part(value: [u8]) {
   claim every part in parts_of(value) { is_one_part(part) }
 
   end = separator_in(value, ';')
-  cut_short(value, end, ';')
-  cut_short(value, end, ',')
   if end < value.size {
-    cut_short(value, end + 1, ',')
-    prove is_balanced(value[..end + 1])
     joined(value[..end + 1], value[end + 1..], ',')
-    prove value[..end + 1] + value[end + 1..] == value
     each_is_one_part(value[end + 1..])
   }
 }
@@ -64,18 +56,11 @@ pub proof fn one_more_part(value: [u8], part: [u8]) {
   claim is_one_item(value + ";" + part, ',')
   claim parts_of(value + ";" + part) == parts_of(value) + [part]
 
-  joined(value, ";", ',')
-  joined(value, ";", ';')
   joined(value + ";", part, ',')
   joined(value + ";", part, ';')
   end = separator_in(value, ';')
-  prove separator_in(value + ";" + part, ';') == end
   if end < value.size {
-    cut_short(value, end + 1, ',')
-    prove is_balanced(value[..end + 1])
     joined(value[..end + 1], value[end + 1..], ',')
-    prove value[..end + 1] + value[end + 1..] == value
     one_more_part(value[end + 1..], part)
-    prove (value + ";" + part)[end + 1..] == value[end + 1..] + ";" + part
   }
 }

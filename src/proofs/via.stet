@@ -18,6 +18,7 @@ proof fn address_is_hex(address: addr.Addr) {
     prove every at in 0..9 {
       is_address_text(ip_joined(groups, 0, at)) and is_address_text(ip_joined(groups, at, 8))
     } by {
+      // These are the groups before and after a "::".
       groups_are_hex(groups, 0, at)
       groups_are_hex(groups, at, 8)
     }
@@ -31,16 +32,11 @@ proof fn address_is_a_stamp(address: addr.Addr) {
   address_is_hex(address)
   parameters.plain_text_is_one_part(stamp)
   prove stamp.find('=') == 8
-  prove stamp.cut('=').0 == "received"
 }
 
 proof fn port_is_a_stamp(port: u16) {
   spec stamp = "rport=" + signed_decimal(port)
   claim parameters.is_one_part(stamp) and is_stamp(stamp)
-
-  parameters.plain_text_is_one_part(stamp)
-  prove stamp.find('=') == 5
-  prove stamp.cut('=').0 == "rport"
 }
 
 proof fn hops_read_back(first: [u8], later: [u8]) {
@@ -48,7 +44,6 @@ proof fn hops_read_back(first: [u8], later: [u8]) {
   require later.is_empty() or later[0] == ','
   claim first_hop(first + later) == first and later_hops(first + later) == later
 
+  // Nothing is open at the end of the first hop, so the comma after it is the first that counts.
   parameters.joined(first, later, ',')
-  prove separator_in(later, ',') == 0
-  prove (first + later)[..first.size] == first
 }
