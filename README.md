@@ -67,25 +67,59 @@ logged, and the last good directory stays in use. At startup, a mistake means ex
 
 ## What's proved
 
-For every directory, time and request, once they've been read:
+These hold for every directory, time and request. They start from the decoded JSON of the file, and
+from the list of headers that was read from the datagram.
 
+**Who is rung**
 - Working out an answer always ends, whatever loops the directory has.
+- Each name has the lists, the absence, the hours and the holidays that the file gives it.
+- Hours are open for just the minutes that their lines name, including overnight and past the end of
+  the week, and never on a holiday. Which lines are accepted, and turning the clock into the
+  office's time, are only tested.
 - The ranked list has every address that the rules lead to from the dialed name, apart from the URI
   that was dialed, and no others. So it never goes through the `ring` of someone who's closed, away
-  or forwarded. Whether a time is within the hours, and the order of the list, are only tested.
-- No address appears twice in a reply. Which spellings count as one address is only tested.
-- An accepted invitation gets 404 if its name isn't found, 480 if its list is empty, and otherwise
-  302. Which requests are accepted, and looking up the name, are only tested.
+  or forwarded.
+
+**In what order**
+- The list is in the order that "Ranking" gives above. An address that can only be reached through
+  a `backup` or `after_hours` never outranks one that can be reached without.
+- No address appears twice in a reply, and a repeated one keeps its best place and the spelling that
+  it has there. Which spellings count as one address is only tested.
 - A 302 for an invitation has the top of the list, with at least one address. Shortening keeps as
   many as fit the limits.
+
+**Which reply**
+- An invitation is valid if it's SIP/2.0 with a Via, has one each of From, To, Call-ID and CSeq, has
+  no malformed line, empty value or wrong CSeq or length, and dials a `sip:` URI that can be read.
+  `sip:user@host` always can be, with any port, parameters and headers, if the host and port are
+  valid and it's ASCII with no escapes. Other URIs are only tested.
+- Every valid invitation gets 404 if its name isn't found, 480 if its list is empty, and otherwise
+  302. No invalid one gets any of those. Taking the name from the URI's user, and matching it to the
+  directory's, are only tested, and so are the statuses for other methods.
+
+**What comes back**
 - Via and Record-Route headers come back in their order, and unchanged apart from the first Via.
-  That one's `received` and `rport` are only tested.
-- The bytes of a reply are those headers and addresses, in that order.
+  That one keeps its host, its branch and its other parameters, and the later hops on its line, all
+  in order. Only its first hop's `received` and `rport` may differ, and their values are only tested.
+- From, To, Call-ID and CSeq come back unchanged, except that a To with no tag is given one. That a
+  repeated request gets the same tag is only tested.
+- The bytes of a reply are those headers and addresses, in that order. No header that's read, and no
+  address, has a line break in it.
+- Each answer is worked out from its own datagram, with the current directory and time, and is
+  handed to the socket once, for that datagram's sender. Handling one never changes the directory.
 
-It's also proved that no index or sum in this project's code can fail, even while it reads a
-datagram. That doesn't cover the libraries, so each datagram has a task of its own.
+It's also proved that reading a datagram ends, and that no index or sum in this project's code can
+fail. That doesn't cover the libraries, so each datagram has a task of its own.
 
-Reading SIP and the directory's file, sending and reloading are only tested, with examples,
-generated requests and a simulated network. The ranking is compared with a plain version. A script
-runs the built server with 10,000 people, 100 phones at once and the largest datagrams. It hasn't
-been tried with a real phone.
+## What's only tested
+
+- **Reading a datagram into its headers,** and keeping their order. Generated invitations are
+  shuffled, shortened and folded, and their whole replies are checked. Others are damaged.
+- **Spellings.** 8,192 different addresses are spelled at random, and no two may count as one.
+  Generated spellings of the same address have to.
+- **The file's JSON, time zones, reloading and the socket,** with examples and a simulated network.
+- **Size.** A script runs the built server with 10,000 people, 100 phones at once and the largest
+  datagrams.
+
+The ranking and the hours are also compared with plain versions. The server hasn't been tried with a
+real phone.
