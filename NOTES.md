@@ -26,8 +26,8 @@
 - A malformed request gets 400, a dialed URI that isn't `sip:` gets 416, and another version of SIP
   gets 505. Require, Max-Forwards, unknown headers and the body are ignored.
 - A reply uses the headers' full names. If it's too large for any datagram, it's logged and not sent.
-- The first Via is given `received` if its host isn't the sender's address, or if it asks for `rport`.
-  If its first hop leaves a quote or a bracket open, it comes back as it was.
+- The first Via is given `received` if its host isn't the sender's address, or if it asks for
+  `rport`. If its first hop leaves a quote or a bracket open, it comes back as it was.
 - The dialed host doesn't matter, and nor does a name's case. A name in the directory can't be blank,
   or have a colon or a semicolon.
 - A loop that leads to no address gets 480.

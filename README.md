@@ -90,9 +90,9 @@ from the list of headers that was read from the datagram.
 
 **Which reply**
 - An invitation is valid if it's SIP/2.0 with a Via, has one each of From, To, Call-ID and CSeq, has
-  no malformed line, empty value or wrong CSeq or length, and dials a `sip:` URI that can be read.
-  `sip:user@host` always can be, with any port, parameters and headers, if the host and port are
-  valid and it's ASCII with no escapes. Other URIs are only tested.
+  no malformed line, wrong CSeq or length, or empty value in a header that the server uses, and
+  dials a `sip:` URI that can be read. `sip:user@host` always can be, with any port, parameters and
+  headers, if the host and port are valid and it's ASCII with no escapes. Others are only tested.
 - Every valid invitation gets 404 if its name isn't found, 480 if its list is empty, and otherwise
   302. No invalid one gets any of those. Taking the name from the URI's user, and matching it to the
   directory's, are only tested, and so are the statuses for other methods.
@@ -100,7 +100,7 @@ from the list of headers that was read from the datagram.
 **What comes back**
 - Via and Record-Route headers come back in their order, and unchanged apart from the first Via.
   That one keeps its host, its branch and its other parameters, and the later hops on its line, all
-  in order. Only its first hop's `received` and `rport` may differ, and their values are only tested.
+  in order. Only its first hop's `received` and `rport` may differ. Their values are only tested.
 - From, To, Call-ID and CSeq come back unchanged, except that a To with no tag is given one. That a
   repeated request gets the same tag is only tested.
 - The bytes of a reply are those headers and addresses, in that order. No header that's read, and no
