@@ -162,6 +162,25 @@ test "an edit with a mistake is logged, and the last good directory stays in use
   })
 }
 
+test "an edit that mistypes an address is a mistake too" {
+  mistyped = each(
+    "sip:ann@10.0.0,11",
+    "sip:ann@10.0..11",
+    "sip:ann@10.0.0.1l",
+    "sip:ann@1O.0.0.11",
+    "sip:ann@desk&transport=tcp",
+    "sip:ann@desk;lr,sip:bob@desk",
+    "sip:ann@10.0.0.11;",
+    "sip:@10.0.0.11",
+  )
+  with_server(() => {
+    since = checkpoint()
+    reload_config([("office.json", office.replace("sip:ann@10.0.0.11", mistyped))])
+    expect contacts_in(call("ann")) == ["sip:ann@10.0.0.11", "sip:ann@10.0.0.21"]
+    expect since.was_logged("isn't a SIP address")
+  })
+}
+
 test "phones that call during a reload each get their own reply, from one directory or the other" {
   with_server(() => {
     simulate(only: [], () => {
