@@ -109,6 +109,9 @@ pub type Address { pub readonly text: Text, pub readonly uri: Uri }
   claim parse(@text) == @uri
   claim every c in @text.bytes { c > ' ' and c is not '<' | '>' | '"' }
 
+  // Its host is one that a phone can send to, or look up.
+  claim @uri.host.host_kind() is some(:v4(_) | :v6(_, _) | :name)
+
 // None of these could end the angle brackets or the line of a Contact header.
 const address_symbols = ascii_set("-_.!~*'()%;/?:@&=+$,[]")
 

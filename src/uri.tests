@@ -181,3 +181,53 @@ test "an address keeps its spelling, and can't break out of its header" {
   expect parse_address("SIP:Ann@Desk:5060")?.text == "SIP:Ann@Desk:5060"
   expect parse_address("sip:a{each(">", "<", " ", "\"", "\r", "\n", "é")}b@desk") is none
 }
+
+// All that one slip of a finger can make of a text, with a key that's missed, added or wrong.
+fn slips_in(text: Str, keys: Str) -> List<Text> {
+  var slips = List<Text>()
+  for at in 0..=text.size {
+    for end in at..=min(at + 1, text.size) {
+      slips.push(text[..at] + text[end..])
+      for key in keys.chars { slips.push("{text[..at]}{key}{text[end..]}") }
+    }
+  }
+
+  slips
+}
+
+// RFC 3261's hostname (section 25.1), with the underscores and single words that offices use too.
+fn is_host_name(host: Str) -> Bool {
+  labels = host.split('.').list()
+  host.bytes.all(c => c.is_letter() or c.is_digit() or c is '.' | '-' | '_')
+    and labels.all(label => not label.is_empty())
+    and (labels.size == 1 or labels[labels.size - 1][0].is_letter())
+}
+
+test "a mistyped host is accepted just if it's still an IP address or a name" {
+  meant = each("10.0.0.11", "192.168.100.254", "desk-1.example.com", "front_desk", "3cx")
+  for host in slips_in(meant, "09lO.-_,!~*'()%/&=+$[] ") {
+    is_host = addr.parse(host) is not none or is_host_name(host.trim_suffix("."))
+    for address in ["sip:{host}", "sips:ann@{host}:5070;lr?Subject=a"] {
+      expect parse_address(address)?.text == if is_host { address } else { none }
+    }
+  }
+}
+
+test "an address is accepted however it's spelled, but not with a stray separator" (
+  place: Place,
+  seed: Int,
+) {
+  var speller = Speller { rng: random.new(seed) }
+  text = speller.spell(place)
+  expect parse_address(text)?.text == text
+
+  user_start = text.find_or_end(':') + 1
+  host_start = text.find('@').map(at => at + 1) else user_start
+  expect parse_address("{text[..user_start]}@{text[host_start..]}") is none
+  for at in host_start..=text.size {
+    expect parse_address("{text[..at]},{text[at..]}") is none
+    if text.get(at) == ';' or at == text.find_or_end('?') {
+      expect parse_address("{text[..at]};{text[at..]}") is none
+    }
+  }
+}
