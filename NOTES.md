@@ -39,6 +39,8 @@
   IP address's spelling, default port or default transport. That transport is `udp` for `sip:`, and
   `tcp` or `tls` for `sips:`. The best ranked spelling is the one that's sent.
 - A URI with a broken escape, such as `%zz`, is malformed, wherever the escape is.
+- An address in the directory needs an IP address or a host's name. It can't have an empty user,
+  password or parameter, or a comma after its user.
 - Someone's hours, absence and forwarding apply to their name. A phone that another entry lists by
   its address still rings for that entry.
 - Hours include their opening minute and not their closing one. A holiday runs from midnight to

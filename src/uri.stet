@@ -115,12 +115,36 @@ pub type Address { pub readonly text: Text, pub readonly uri: Uri }
 // None of these could end the angle brackets or the line of a Contact header.
 const address_symbols = ascii_set("-_.!~*'()%;/?:@&=+$,[]")
 
+// This is stricter than `parse`, since a phone has to be able to call the result.
 pub fn parse_address(text: Str) -> Address? {
   if not text.bytes.all(c => c.is_letter() or c.is_digit() or address_symbols.has(c)) {
     return none
   }
 
-  Address { text, uri: try parse(text) }
+  uri = try parse(text)
+  if has_stray_separator(text) or not is_host(uri.host) { return none }
+  Address { text, uri }
+}
+
+// Whether a user, a password or a parameter is empty, or a comma runs two addresses together.
+fn has_stray_separator(text: [u8]) -> Bool {
+  (scheme_and_user, after_user) = split_user(text)
+  scheme_and_user.ends_with(":")
+    or after_user.has(',')
+    or after_user.cut('?').0.split(';').any(part => part.is_empty())
+}
+
+// A domain's last label begins with a letter (RFC 3261, section 25.1), so `10.0.0.1l` isn't one.
+fn is_host(host: Str) -> Bool {
+  kind = Url.host_kind(host) else return false
+  match kind {
+    :v4(_) | :v6(_, _) => true
+    :name => {
+      last_label = host.trim_suffix(".").cut_last('.').1 else return true
+      last_label.get(0) is some(c) and c.is_letter()
+    }
+    :ends_in_number | :unicode => false
+  }
 }
 
 proof fn parts_have_no_escape(text: [u8], separator: u8) {
