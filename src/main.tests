@@ -214,6 +214,12 @@ test "the server doesn't start with a directory that's missing or has a mistake"
   )
 }
 
+test "a phone that doesn't escape a space in the name is told so" {
+  with_server(() => {
+    expect call("front desk").starts_with("SIP/2.0 400 Bad Request\r\n{via}")
+  })
+}
+
 test "other methods are refused" {
   with_server(() => {
     reply = send("phone", sample_request("REGISTER", "sip:office"))
