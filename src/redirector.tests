@@ -108,6 +108,17 @@ test "a damaged request can't add a line to its reply" (edits: List<(u8, u8, Lis
   }
 }
 
+test "an invitation is answered whatever is dialed, with 400 if that isn't one word" (
+  pieces: List<List<u8>>,
+  has_extra_word: Bool,
+) {
+  dialed = pieces.join(" ").filter(c => c != '\r' and c != '\n')
+  start = concat([dialed, " SIP/2.0", if has_extra_word { " x" } else { "" }])
+  status = status_for(sample_request("INVITE", "URI").bytes.replace("URI SIP/2.0", start))
+  expect status is not none
+  if has_extra_word or dialed.words().count() != 1 { expect status == :bad_request }
+}
+
 // Returns the status for a good OPTIONS request, once `part` has been replaced in it.
 fn status_with(part: Str, replacement: Str) -> Status? {
   status_for(sample_request("OPTIONS", "sip:office").replace(part, replacement))
