@@ -21,8 +21,8 @@
 ## Other rules
 - Only INVITE and OPTIONS are served, and other methods get 405, including REGISTER. OPTIONS gets
   200 if it has no name, and otherwise what a call would get.
-- ACK, CANCEL, responses, keep-alives, and requests with no Via or with a lone carriage return among
-  their headers get no reply.
+- ACK, CANCEL, responses, keep-alives, and requests with no SIP version, no Via or a lone carriage
+  return among their headers get no reply.
 - A malformed request gets 400, a dialed URI that isn't `sip:` gets 416, and another version of SIP
   gets 505. Require, Max-Forwards, unknown headers and the body are ignored.
 - A reply uses the headers' full names. If it's too large for any datagram, it's logged and not sent.

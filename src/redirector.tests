@@ -127,6 +127,8 @@ fn status_with(part: Str, replacement: Str) -> Status? {
 test status_with {
   "OPTIONS sip:office SIP/2.0", "OPTIONS sip:office SIP/3.0" => :unsupported_version
   "OPTIONS sip:office SIP/2.0", "OPTIONS sip:office sip/2.0" => :ok
+  "OPTIONS sip:office SIP/2.0", "OPTIONS SIP/2.0 sip:office" => :bad_request
+  "OPTIONS sip:office SIP/2.0", "ACK sip:a b@office SIP/2.0" => none
   "Call-ID: call-1\r\n", ""                                  => :bad_request
   "Call-ID: call-1", "Call-ID:"                              => :bad_request
   "Max-Forwards: 70", "t: <sip:other@office>"                => :bad_request

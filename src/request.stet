@@ -6,7 +6,7 @@ pub data Request {
   uri: List<u8>,
   version: List<u8>,
   headers: List<Header>,  // in the order that they were sent
-  has_bad_line: Bool,     // whether a line among the headers isn't one
+  has_bad_line: Bool,     // whether the first line or a header is malformed
   body_size: Int?,        // none if the blank line that ends the headers is missing
 }
 
@@ -27,10 +27,14 @@ pub fn parse(datagram: [u8]) -> Request? {
 
   // A lone carriage return could pass for the end of a line once it's copied into the reply.
   if head.any(line => line.has('\r')) { return none }
-  [method, uri, version] = (try head.first()).words().list()[..] else return none
-  if not is_token(method) or not version.starts_with_no_case_ascii("SIP/") { return none }
 
-  var headers = List<Header>(), has_bad_line = false
+  // A method and a SIP version make it a request, even if the rest of that line is wrong.
+  words = (try head.first()).words().list()
+  [method, uri, ..] = words[..] else return none
+  if not is_token(method) { return none }
+  version = try words.last_where(word => word.starts_with_no_case_ascii("SIP/"))
+
+  var headers = List<Header>(), has_bad_line = words != [method, uri, version]
   for line in unfold(head[1..]) {
     invariant every header in headers { is_one_line(header.value) }
 
