@@ -90,6 +90,17 @@ test "two spellings of one address are listed once, as the better ranked one spe
   with_directory(file, () => { expect contacts_in(call("all")) == [better, "sip:b@h"] })
 }
 
+test "an escaped colon or semicolon doesn't end the dialed name" {
+  name = each("ann%3Bbob", "ann%3A2")
+  with_server(() => { expect call(name).starts_with("SIP/2.0 404 Not Found\r\n") })
+}
+
+test "an address with an escaped separator isn't dropped as a repeat of one with a real one" {
+  phones: List<Text> = ["sip:room:1@pbx", "sip:room%3A1@pbx"]
+  file = file_with("\"all\": \{\"ring\": {json.encode(phones)}}")
+  with_directory(file, () => { expect contacts_in(call("all")) == phones })
+}
+
 test "a large team is cut down to its first members" {
   phones = List.filled_by(100, at => "sip:{at}@desk")
   file = file_with("\"all\": \{\"ring\": {json.encode(phones)}}")
