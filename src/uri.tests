@@ -177,6 +177,24 @@ test name_in {
   "ann"                        => none
 }
 
+test "a name is read back whole once it's escaped" (start: List<u8>, end: List<u8>) {
+  for symbol in ":;=?&@%".bytes {
+    name = concat([start, [symbol], end])
+    for suffix in ["", ":pin", ";ext=1", ";ext=1:pin"] {
+      expect parse("sip:{name.percent_encode()}{suffix}@office")?.name() == name[..]
+    }
+  }
+}
+
+test "escaping any one of a URI's separators makes it another" {
+  text = "sip:101;ext=1;isub=2:pin@desk:5070;line=1;lr?Priority=urgent&Subject=a"
+  uri = parse(text) else panic("not a URI")
+  for at, c in text.bytes {
+    if c.is_letter() or c.is_digit() { continue }
+    expect parse("{text[..at]}%{Int(c).hex(2)}{text[at + 1..]}") != uri
+  }
+}
+
 test "an address keeps its spelling, and can't break out of its header" {
   expect parse_address("SIP:Ann@Desk:5060")?.text == "SIP:Ann@Desk:5060"
   expect parse_address("sip:a{each(">", "<", " ", "\"", "\r", "\n", "é")}b@desk") is none
