@@ -38,7 +38,8 @@
   headers with different names, the case of their scheme, host, parameters or headers' names, or an
   IP address's spelling, default port or default transport. That transport is `udp` for `sip:`, and
   `tcp` or `tls` for `sips:`. The best ranked spelling is the one that's sent.
-- A URI with a broken escape, such as `%zz`, is malformed, wherever the escape is.
+- A URI with a broken escape, such as `%zz`, is malformed, wherever the escape is. An escaped
+  separator is an ordinary character, so `ann;2` dials `ann`, but `ann%3B2` is another name.
 - An address in the directory needs an IP address or a host's name. It can't have an empty user,
   password or parameter, or a comma after its user.
 - Someone's hours, absence and forwarding apply to their name. A phone that another entry lists by

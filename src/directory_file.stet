@@ -176,7 +176,7 @@ fn number_names(names: [Text]) -> Map<Text, Size> {
   var positions = Map<Text, Size>()
   for position, name in names {
     key = unicode.name_key(name)
-    if key.is_empty() or key.find_in(uri.name_ends) is not none {
+    if key.is_empty() or key.has(':') or key.has(';') {
       fail invalid("the name {name} is blank, or has a colon or a semicolon")
     }
 

@@ -1,18 +1,22 @@
 // SIP URIs, such as `sip:ann@10.0.0.11:5060;transport=tcp` (RFC 3261, section 19.1).
 import addr
 
-// The parts are in a standard form, so that two spellings of one URI are equal.
+// The parts are in a standard form, so that two spellings of one URI are equal. Each is split off
+// before its escapes are decoded, since an escaped separator doesn't separate anything.
 pub type Uri {
   is_secure: Bool,
-  user: List<u8>,  // with any password, and empty if there's no user
+  user: User,
   host: Text,
   port: u16?,
-  parameters: List<List<u8>>,
-  headers: List<UriHeader>,
+  parameters: List<Pair>,
+  headers: List<Pair>,  // for the phone to add to its call, as in `?Subject=lunch`
 }
 
-// A header for the phone to add to its call, as in `?Subject=lunch`.
-data UriHeader { name: List<u8>, value: List<u8> }
+// As in `101;phone-context=office:pin`. The name is empty if the URI has no user.
+data User { name: List<u8>, parameters: List<Pair>, password: List<u8>? }
+
+// A parameter or a header. Its value is empty if it has none.
+data Pair is Ordered { name: List<u8>, value: List<u8> }
 
 // Whether this is `sip:user@host`, in which the host may be followed by a port, parameters and
 // headers. It has no escapes.
@@ -28,7 +32,9 @@ pub spec fn is_plain_uri(text: [u8], user: [u8]) -> Bool {
 
 pub fn parse(text: [u8]) -> Uri? {
   claim every user: List<u8> {
-    if is_plain_uri(text, user) { result is some(uri) and uri.user == user }
+    if is_plain_uri(text, user) {
+      result is some(uri) and uri.name() == user.cut(':').0.cut(';').0
+    }
   }
 
   (scheme, after_scheme) = text.cut(':')
@@ -37,20 +43,15 @@ pub fn parse(text: [u8]) -> Uri? {
 
   (user, after_user) = split_user(try after_scheme)
   (before_headers, headers) = after_user.cut('?')
-  proof parts_have_no_escape(before_headers, ';')
-  parts = before_headers.split(';').list()
-  (host, port) = try addr.split_host_port(try (try parts.first()).utf8())
-
-  var parameters = List<List<u8>>()
-  for part in parts[1..] { parameters.push((try part.percent_decode()).lower_ascii()) }
-  parameters.sort()
+  (host_and_port, parameters) = try split_parameters(before_headers)
+  (host, port) = try addr.split_host_port(try host_and_port.utf8())
 
   var uri = Uri {
     is_secure,
-    user: try user.percent_decode(),
+    user: try parse_user(user),
     host: host.lower_ascii(),
     port,
-    parameters,
+    parameters: parameters.map(in_lower_case).sorted(),
     headers: try parse_headers(headers else ""),
   }
 
@@ -63,19 +64,46 @@ fn split_user(text: [u8]) -> ([u8], [u8]) {
   if after is some(rest) { (before, rest) } else { ("", before) }
 }
 
+fn parse_user(text: [u8]) -> User? {
+  (before_password, password) = text.cut(':')
+  (name, parameters) = try split_parameters(before_password)
+  User {
+    name: try name.percent_decode(),
+    parameters,
+    password: if password is some(escaped) { try escaped.percent_decode() } else { none },
+  }
+}
+
+// Returns what comes before the parameters, as it was written, and each of them.
+fn split_parameters(text: [u8]) -> ([u8], List<Pair>)? {
+  claim if not text.has('%') { result is some((first, _)) and first == text.cut(';').0 }
+
+  proof parts_have_no_escape(text, ';')
+  parts = text.split(';').list()
+  var parameters = List<Pair>()
+  for part in parts[1..] { parameters.push(try parse_pair(part)) }
+  (parts[0], parameters)
+}
+
+fn parse_pair(text: [u8]) -> Pair? {
+  (name, value) = text.cut('=')
+  Pair { name: try name.percent_decode(), value: try (value else "").percent_decode() }
+}
+
+fn in_lower_case(parameter: Pair) -> Pair {
+  Pair { name: parameter.name.lower_ascii(), value: parameter.value.lower_ascii() }
+}
+
 // Headers of one name keep their order, since that can matter, as it does for Route.
-fn parse_headers(text: [u8]) -> List<UriHeader>? {
+fn parse_headers(text: [u8]) -> List<Pair>? {
   claim if not text.has('%') { result is not none }
 
   proof parts_have_no_escape(text, '&')
-  var headers = List<UriHeader>()
+  var headers = List<Pair>()
   for part in text.split('&') {
     if part.is_empty() { continue }
-    (name, value) = part.cut('=')
-    headers.push(UriHeader {
-      name: (try name.percent_decode()).lower_ascii(),
-      value: try (value else "").percent_decode(),
-    })
+    header = try parse_pair(part)
+    headers.push(Pair { name: header.name.lower_ascii(), value: header.value })
   }
 
   headers.sort_by(header => header.name[..])
@@ -86,22 +114,22 @@ fn parse_headers(text: [u8]) -> List<UriHeader>? {
 // don't, since DNS can give others (RFC 3263).
 fn Uri.set_ip(edit self, ip: addr.Addr) {
   @host = "{ip.unmapped()}"
-  uses_tls = @is_secure or @parameters.has("transport=tls")
+  uses_tls = @is_secure or @parameters.has(transport("tls"))
   if @port == (if uses_tls { 5061 } else { 5060 }) { @port = none }
   is_secure = @is_secure
   @parameters.retain(parameter => not is_default_transport(parameter, is_secure))
 }
 
 // sips: goes by TLS over TCP, which can be asked for by either name (RFC 3261, section 26.2.2).
-fn is_default_transport(parameter: [u8], is_secure: Bool) -> Bool {
-  if not is_secure { return parameter == "transport=udp" }
-  parameter == "transport=tcp" or parameter == "transport=tls"
+fn is_default_transport(parameter: Pair, is_secure: Bool) -> Bool {
+  if not is_secure { return parameter == transport("udp") }
+  parameter == transport("tcp") or parameter == transport("tls")
 }
 
-// Returns the name that was dialed, without a password or a suffix such as `;phone-context=office`.
-pub fn Uri.name(self) -> [u8] { @user.cut_in(name_ends).0 }
+fn transport(value: Str) -> Pair { Pair { name: "transport", value: value.bytes } }
 
-pub const name_ends = ascii_set(":;")
+// Returns the name that was dialed, without a password or a suffix such as `;phone-context=office`.
+pub fn Uri.name(self) -> [u8] { @user.name }
 
 // Somewhere that a call can be tried. `text` is how the directory spells it.
 pub type Address { pub readonly text: Text, pub readonly uri: Uri }
