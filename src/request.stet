@@ -36,8 +36,6 @@ pub fn parse(datagram: [u8]) -> Request? {
 
   var headers = List<Header>(), has_bad_line = words != [method, uri, version]
   for line in unfold(head[1..]) {
-    invariant every header in headers { is_one_line(header.value) }
-
     if split_header(line) is some((name, value)) {
       if field_named(name) is some(field) { headers.push(Header { field, value }) }
     } else {

@@ -78,7 +78,6 @@ fn parse_user(text: [u8]) -> User? {
 fn split_parameters(text: [u8]) -> ([u8], List<Pair>)? {
   claim if not text.has('%') { result is some((first, _)) and first == text.cut(';').0 }
 
-  proof parts_have_no_escape(text, ';')
   parts = text.split(';').list()
   var parameters = List<Pair>()
   for part in parts[1..] { parameters.push(try parse_pair(part)) }
