@@ -29,6 +29,14 @@ test status_of {
   "ACK", "sip:ann@office"                      => none
 }
 
+test "OPTIONS for a name gets the same list as a call" {
+  office = directory_of(`"ann": {"ring": ["sip:a@desk", "sip:b@desk"], "backup": ["sip:c@desk"]}`)
+  request = requests.parse(sample_request(each("INVITE", "OPTIONS"), "sip:ann@office"))
+    else panic("it wasn't read")
+  reply = answer(office, request, source, Moment.epoch()) else panic("there's no reply")
+  expect reply.contacts.map(address => address.text) == ["sip:a@desk", "sip:b@desk", "sip:c@desk"]
+}
+
 data SentHeader { title: Text, short: Text, value: Text }
 
 // Writes a header in any of the ways that RFC 3261's section 7.3 allows.
