@@ -5,7 +5,17 @@
   Record-Route in a redirect, but phones ignore it there, so both come back. Route doesn't.
 - **May a reply always go to the port that the request came from?** It does, as if every phone had
   asked for `rport`, so the server needs no right to send anywhere else. A phone that sends from one
-  port and only listens on another, which RFC 3261 allows, won't hear it.
+  port and only listens on another, which RFC 3261 allows, won't hear it. Replying to the Via's
+  port would mend that, but would lose a phone behind NAT that doesn't ask for `rport`.
+- **Should an address that points at this server be expanded as a name?** It isn't, since the server
+  doesn't know its own host names. So if `a` forwards to `sip:b@` this server, and `b` to `sip:a@`
+  it, each gets a 302 to the other, and the phone has to end that loop (RFC 3261, section 8.1.3.4).
+  The directory could list those host names.
+- **Should someone's hours, absence and forwarding follow their phone?** They apply to their name,
+  so a team that lists the phone by its address still rings it. Otherwise, a shared desk would go
+  quiet whenever one of its users was away.
+- **Will any phone use this as its outbound proxy?** It's assumed that none will. One that did would
+  bring the redirected call back here, and `sip:bob@10.0.0.12` gets 480 if that's Bob's only phone.
 - **Should a team's phones ring together?** They're ranked one after another, with no ties, so it's
   always clear which address is the lowest.
 
@@ -18,6 +28,8 @@
 6. I'm not rung outside my hours, while I'm away, or while my calls are forwarded.
 7. Nothing that's sent to the server stops it, or changes its answer to anyone else.
 
+Rules 1 and 6 depend on the directory listing people by name, as the open questions explain.
+
 ## Other rules
 - Only INVITE and OPTIONS are served, and other methods get 405, including REGISTER. OPTIONS gets
   200 if it has no name, and otherwise what a call would get.
@@ -25,15 +37,15 @@
   return among their headers get no reply.
 - A malformed request gets 400, a dialed URI that isn't `sip:` gets 416, and another version of SIP
   gets 505. Require, Max-Forwards, unknown headers and the body are ignored.
+- Via, Record-Route, From, To and Call-ID can have any value that isn't empty. A To that leaves a
+  quote or a bracket open still gets its tag at the end, even if it has one inside that.
 - A reply uses the headers' full names. If it's too large for any datagram, it's logged and not sent.
 - The first Via is given `received` if its host isn't the sender's address, or if it asks for
   `rport`. If its first hop leaves a quote or a bracket open, it comes back as it was.
 - The dialed host doesn't matter, and nor does a name's case. A name in the directory can't be blank,
   or have a colon or a semicolon.
 - A loop that leads to no address gets 480.
-- The dialed URI itself is never offered. Any other address is taken to be somewhere else, so a loop
-  through addresses that point back at a redirector is the phone's to end (RFC 3261, section
-  8.1.3.4). Forward to `bob`, and not to `sip:bob@` this server.
+- The dialed URI itself is never offered. Any other address is taken to be somewhere else.
 - Two addresses are the same if they differ only in escapes, the order of their parameters or of
   headers with different names, the case of their scheme, host, parameters or headers' names, or an
   IP address's spelling, default port or default transport. That transport is `udp` for `sip:`, and
@@ -42,7 +54,5 @@
   separator is an ordinary character, so `ann;2` dials `ann`, but `ann%3B2` is another name.
 - An address in the directory needs an IP address or a host's name. It can't have an empty user,
   password or parameter, or a comma after its user.
-- Someone's hours, absence and forwarding apply to their name. A phone that another entry lists by
-  its address still rings for that entry.
 - Hours include their opening minute and not their closing one. A holiday runs from midnight to
   midnight, even in the middle of a night shift.

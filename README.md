@@ -8,8 +8,9 @@ carries the call.
     tmp/main --listen 127.0.0.1:5060 --directory office.json
 
 For real use, listen on the office network's address, and make that the phones' SIP server, with
-registration turned off. Keep the port away from the internet: nobody signs in, so anyone who can
-reach it can look up addresses, or aim its replies at a forged sender.
+registration turned off and no outbound proxy. A phone has to listen on the port that it sends from.
+Keep the port away from the internet: nobody signs in, so anyone who can reach it can look up
+addresses, or aim its replies at a forged sender.
 
 To call the sales team from bash:
 
@@ -49,6 +50,9 @@ their fields is optional. The lists hold SIP addresses and other names.
 | `hours` | The name of one of the file's `hours`. Outside them, only `after_hours` counts |
 | `after_hours` | Where to try then, ranked as a backup is |
 
+**List other people by name,** as `bob`. An address is handed to the phone as it stands, so it skips
+its owner's hours, absence and forwarding, and the server can't end a loop that goes through it.
+
 **Ranking.** First come the `ring` and `forward` lists, in order, with each name expanded where it
 stands. Then come the backups of all the names that were met, a team's after its members', then the
 backups' own backups, and so on. So one member's voicemail doesn't answer before the rest of the
@@ -68,11 +72,13 @@ logged, and the last good directory stays in use. At startup, a mistake means ex
 ## What's proved
 
 These hold for every directory, time and request. They start from the decoded JSON of the file, and
-from the list of headers that was read from the datagram.
+from the list of headers that was read from the datagram. They don't say which files are accepted,
+or which datagrams are read as requests.
 
 **Who is rung**
 - Working out an answer always ends, whatever loops the directory has.
 - Each name has the lists, the absence, the hours and the holidays that the file gives it.
+- The host of every address has the form of an IP address or a name.
 - Hours are open for just the minutes that their lines name, including overnight and past the end of
   the week, and never on a holiday. Which lines are accepted, and turning the clock into the
   office's time, are only tested.
@@ -94,8 +100,9 @@ from the list of headers that was read from the datagram.
   dials a `sip:` URI that can be read. `sip:user@host` always can be, with any port, parameters and
   headers, if the host and port are valid and it's ASCII with no escapes. Others are only tested.
 - Every valid invitation gets 404 if its name isn't found, 480 if its list is empty, and otherwise
-  302. No invalid one gets any of those. Taking the name from the URI's user, and matching it to the
-  directory's, are only tested, and so are the statuses for other methods.
+  302. No invalid one gets any of those. In a URI of that plain form, the name is the user, up to
+  any colon or semicolon. Matching it to the directory's is only tested, and so are the statuses and
+  lists for other methods.
 
 **What comes back**
 - Via and Record-Route headers come back in their order, and unchanged apart from the first Via.
@@ -104,7 +111,8 @@ from the list of headers that was read from the datagram.
 - From, To, Call-ID and CSeq come back unchanged, except that a To with no tag is given one. That a
   repeated request gets the same tag is only tested.
 - The bytes of a reply are those headers and addresses, in that order. No header that's read, and no
-  address, has a line break in it.
+  address, has a line break in it. The fixed words are only tested: each status's number, the
+  headers' names and the closing lines.
 - Each answer is worked out from its own datagram, with the current directory and time, and is
   handed to the socket once, for that datagram's sender. Handling one never changes the directory.
 
@@ -116,7 +124,8 @@ fail. That doesn't cover the libraries, so each datagram has a task of its own.
 - **Reading a datagram into its headers,** and keeping their order. Generated invitations are
   shuffled, shortened and folded, and their whole replies are checked. Others are damaged.
 - **Spellings.** 8,192 different addresses are spelled at random, and no two may count as one.
-  Generated spellings of the same address have to.
+  Generated spellings of the same address have to. Mistyped ones have to be refused, unless they're
+  still well formed.
 - **The file's JSON, time zones, reloading and the socket,** with examples and a simulated network.
 - **Size.** A script runs the built server with 10,000 people, 100 phones at once and the largest
   datagrams.
