@@ -1,8 +1,6 @@
 # Notes
 
 ## Open questions
-- **Which headers are the "routing headers"?** Via certainly is. RFC 3261 doesn't ask for
-  Record-Route in a redirect, but phones ignore it there, so both come back. Route doesn't.
 - **May a reply always go to the port that the request came from?** It does, as if every phone had
   asked for `rport`, so the server needs no right to send anywhere else. A phone that sends from one
   port and only listens on another, which RFC 3261 allows, won't hear it. Replying to the Via's
@@ -11,13 +9,6 @@
   doesn't know its own host names. So if `a` forwards to `sip:b@` this server, and `b` to `sip:a@`
   it, each gets a 302 to the other, and the phone has to end that loop (RFC 3261, section 8.1.3.4).
   The directory could list those host names.
-- **Should someone's hours, absence and forwarding follow their phone?** They apply to their name,
-  so a team that lists the phone by its address still rings it. Otherwise, a shared desk would go
-  quiet whenever one of its users was away.
-- **Will any phone use this as its outbound proxy?** It's assumed that none will. One that did would
-  bring the redirected call back here, and `sip:bob@10.0.0.12` gets 480 if that's Bob's only phone.
-- **Should a team's phones ring together?** They're ranked one after another, with no ties, so it's
-  always clear which address is the lowest.
 
 ## Rules that must always hold
 1. Forwarding loops always end, and a loop doesn't hide anyone who could take the call.
@@ -28,18 +19,27 @@
 6. I'm not rung outside my hours, while I'm away, or while my calls are forwarded.
 7. Nothing that's sent to the server stops it, or changes its answer to anyone else.
 
-Rules 1 and 6 depend on the directory listing people by name, as the open questions explain.
+Rules 1 and 6 depend on the directory listing people by name, as README.md explains.
 
 ## Other rules
+The owner has decided these:
+- The routing headers are Via and Record-Route. Route doesn't come back.
+- Hours, absence and forwarding belong to a name, and not to a phone. A team that lists a phone by
+  its address rings it even while its owner is away.
+- This server isn't an outbound proxy, and MESSAGE and SUBSCRIBE get 405.
+- A To that leaves a quote or a bracket open still gets its tag at the end, even if it has one
+  inside that. A reply that's too large for any datagram is logged and not sent.
+- A `ring` list is ranked one after another, with no ties.
+
+These are the program's own choices:
 - Only INVITE and OPTIONS are served, and other methods get 405, including REGISTER. OPTIONS gets
   200 if it has no name, and otherwise what a call would get.
 - ACK, CANCEL, responses, keep-alives, and requests with no SIP version, no Via or a lone carriage
   return among their headers get no reply.
 - A malformed request gets 400, a dialed URI that isn't `sip:` gets 416, and another version of SIP
   gets 505. Require, Max-Forwards, unknown headers and the body are ignored.
-- Via, Record-Route, From, To and Call-ID can have any value that isn't empty. A To that leaves a
-  quote or a bracket open still gets its tag at the end, even if it has one inside that.
-- A reply uses the headers' full names. If it's too large for any datagram, it's logged and not sent.
+- Via, Record-Route, From, To and Call-ID can have any value that isn't empty.
+- A reply uses the headers' full names.
 - The first Via is given `received` if its host isn't the sender's address, or if it asks for
   `rport`. If its first hop leaves a quote or a bracket open, it comes back as it was.
 - The dialed host doesn't matter, and nor does a name's case. A name in the directory can't be blank,
