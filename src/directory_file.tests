@@ -1,4 +1,4 @@
-import ./samples { file_with }
+import ./samples { file_with, sample_file }
 
 // Returns what the operator is told about a file.
 fn problem_in(text: Str) -> Text {
@@ -35,7 +35,5 @@ test "a reply's limits are checked" {
   limits = each(`{"addresses": 0}`, `{"addresses": 1001}`, `{"bytes": 0}`, `{"bytes": 65508}`)
   expect problem_in("\{\"reply_limits\": {limits}, \"names\": \{}}").contains("must be 1 to")
 }
-
-const sample_file: [u8] = embed "../office.json"
 
 expect problem_in(sample_file.utf8_lossy()) == "nothing"

@@ -1,4 +1,5 @@
 // These tests run the real main on a simulated network and clock.
+import addr
 import json
 import tasks
 import time
@@ -6,7 +7,7 @@ import server/scenarios {
   checkpoint, move_clock, reload_config, wait, write_file, run_command, send_sigterm,
   udp_connect_to, write_bytes,
 }
-import ./samples { file_with, message, sample_request, to_tag, via }
+import ./samples { file_with, message, sample_file, sample_request, to_tag, via }
 
 with scenarios
 
@@ -248,6 +249,80 @@ test "an ACK, a CANCEL, a response, noise and a request with no Via get no reply
     expect send("phone", ping.replace("Via", "Subject")) == ""
     expect send("phone", ping).starts_with("SIP/2.0 200 ")
   })
+}
+
+// Runs the server at 10.0.0.1:5060, with the sample directory.
+fn on_office_network(scenario: fn()) {
+  scenarios.run(main, autostart: false, files: [("office.json", sample_file)], () => {
+    _ = scenarios.start_command("--listen 10.0.0.1:5060 --directory office.json")
+    wait(1s)
+    scenario()
+  })
+}
+
+// The simulated network numbers its machines in the order that they're first named.
+fn machine_at(address: Str) -> scenarios.TestHost {
+  for number in 2..255 {
+    machine = scenarios.host("machine-{number}")
+    if machine.address() == address { return machine }
+  }
+
+  panic("there's no such machine")
+}
+
+// Sends a datagram from 10.0.0.11:49152, and says which of that phone's ports hear which statuses.
+fn heard_after(datagram: [u8]) -> Text {
+  machine_at("10.0.0.11").run_function(() => {
+    ports: List<net.Port> = [49_152, 1, 7, 5060, 5062, 5064, 65_535]
+    sockets = ports.map(port => net.listen_udp("10.0.0.11", port))
+    expect Udp.send(sockets[0], "10.0.0.1", 5060, datagram) is :sent
+    _ = tasks.sleep(1s)
+
+    var heard = List<Text>(), reply = List<u8>()
+    for at, socket in sockets {
+      while Udp.receive_now(socket, edit reply, max_datagram_size) is :ok(_, server) {
+        expect server.endpoint() == addr.parse_endpoint("10.0.0.1:5060")
+        heard.push("{reply.words().list()[1].utf8_lossy()} at {ports[at]}")
+        reply.clear()
+      }
+    }
+
+    heard.join(", ")
+  })
+}
+
+fn request_via(hops: Str, method: Str = "INVITE", name: Str = "bob") -> Text {
+  sample_request(method, "sip:{name}@office").replace(via, "Via: {hops}")
+}
+
+test "a phone that sends from one port hears its replies at the one in its Via" {
+  hop = "SIP/2.0/UDP 10.0.0.11:5062;branch=b"
+  on_office_network(() => {
+    expect heard_after(request_via(hop)) == "302 at 5062"
+    expect heard_after(request_via(hop, name: "nobody")) == "404 at 5062"
+    expect heard_after(request_via(hop, "REGISTER")) == "405 at 5062"
+    expect heard_after(request_via("SIP/2.0/UDP 10.0.0.11;branch=b")) == "302 at 5060"
+  })
+}
+
+test "a phone that has rport, is behind NAT or has a broken Via hears at its sending port" {
+  hop = each(
+    "SIP/2.0/UDP 10.0.0.11:5062;rport",
+    "SIP/2.0/UDP 10.0.0.11:5062;RPORT=7",
+    "SIP/2.0/UDP 192.168.1.5:5062",
+    "SIP/2.0/UDP 10.0.0.11:0",
+    "SIP/2.0/UDP 10.0.0.11:65536",
+    "junk",
+  )
+  on_office_network(() => {
+    expect heard_after(request_via("{hop};branch=b")) == "302 at 49152"
+  })
+}
+
+test "maddr, received and later hops don't choose where a reply goes" {
+  hops = "SIP/2.0/UDP desk.example:5062;branch=b;maddr=10.0.0.99;received=10.0.0.98, "
+    + "SIP/2.0/UDP 10.0.0.97:5064;branch=a;rport"
+  on_office_network(() => { expect heard_after(request_via(hops)) == "302 at 5062" })
 }
 
 type Junk = noise(List<u8>) | cut_off(u8) | overwritten(u8, u8)

@@ -29,6 +29,8 @@ pub fn to_tag(reply: Str) -> Text {
   to.cut_last('=').1 else panic("there's no tag")
 }
 
+pub const sample_file: [u8] = embed "../office.json"
+
 // `names` is what goes between the braces of the file's "names". They can use the hours "days".
 pub fn file_with(names: Str) -> Text {
   hours = `"time_zone": "America/New_York", "hours": {"days": {"open": ["mon-fri 09:00-17:00"]}}`
