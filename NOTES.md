@@ -1,10 +1,6 @@
 # Notes
 
 ## Open questions
-- **May a reply always go to the port that the request came from?** It does, as if every phone had
-  asked for `rport`, so the server needs no right to send anywhere else. A phone that sends from one
-  port and only listens on another, which RFC 3261 allows, won't hear it. Replying to the Via's
-  port would mend that, but would lose a phone behind NAT that doesn't ask for `rport`.
 - **Should an address that points at this server be expanded as a name?** It isn't, since the server
   doesn't know its own host names. So if `a` forwards to `sip:b@` this server, and `b` to `sip:a@`
   it, each gets a 302 to the other, and the phone has to end that loop (RFC 3261, section 8.1.3.4).
@@ -18,6 +14,8 @@
 5. A name that doesn't exist and a person who's unavailable get different refusals.
 6. I'm not rung outside my hours, while I'm away, or while my calls are forwarded.
 7. Nothing that's sent to the server stops it, or changes its answer to anyone else.
+8. A reply is sent once, and only to the IP address that its request came from, whatever the request
+   says.
 
 Rules 1 and 6 depend on the directory listing people by name, as README.md explains.
 
@@ -42,6 +40,10 @@ These are the program's own choices:
 - A reply uses the headers' full names.
 - The first Via is given `received` if its host isn't the sender's address, or if it asks for
   `rport`. If its first hop leaves a quote or a bracket open, it comes back as it was.
+- A first hop is broken, so that its reply goes to the sending port, if its host is missing or is
+  neither an IP address nor a name, if its port isn't a number from 1 to 65535, or if it leaves open
+  a quote, an angle bracket or its host's square bracket. `rport` counts with or without a value.
+  `maddr`, `received` and later hops never choose where a reply goes.
 - The dialed host doesn't matter, and nor does a name's case. A name in the directory can't be blank,
   or have a colon or a semicolon.
 - A loop that leads to no address gets 480.

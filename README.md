@@ -8,16 +8,15 @@ carries the call.
     tmp/main --listen 127.0.0.1:5060 --directory office.json
 
 For real use, listen on the office network's address, and make that the phones' SIP server, with
-registration turned off and no outbound proxy. A phone has to listen on the port that it sends from.
-Keep the port away from the internet: nobody signs in, so anyone who can reach it can look up
-addresses, or aim its replies at a forged sender.
+registration turned off and no outbound proxy. Keep the port away from the internet: nobody signs
+in, so anyone who can reach it can look up addresses, or aim its replies at a forged sender.
 
 To call the sales team from bash:
 
     exec 3<>/dev/udp/127.0.0.1/5060
     cat >&3 <<END
     INVITE sip:sales@office SIP/2.0
-    v: SIP/2.0/UDP 127.0.0.1;branch=z9hG4bK1
+    v: SIP/2.0/UDP 127.0.0.1;branch=z9hG4bK1;rport
     f: <sip:me@office>;tag=1
     t: <sip:sales@office>
     i: first-call
@@ -35,6 +34,12 @@ The reply is `302 Moved Temporarily`, with Ann's desk, Bob's desk, Ann's mobile 
 
 An unknown name gets `404 Not Found`. A name that leads to no address at the moment, such as `dev`,
 gets `480 Temporarily Unavailable`.
+
+A reply leaves from the listening port, for the IP address that the request came from. It goes to
+the port in the first hop of the first Via, or 5060 if that has none. But it goes to the sending
+port if the hop has `rport`, as above, or another IP address, as it does behind NAT, or is broken.
+On a machine with several addresses, listen on the one that the phones call. With `0.0.0.0` or
+`[::]`, a reply that isn't for the sending port leaves from whichever the system picks.
 
 ## The directory
 
@@ -114,7 +119,10 @@ or which datagrams are read as requests.
   address, has a line break in it. The fixed words are only tested: each status's number, the
   headers' names and the closing lines.
 - Each answer is worked out from its own datagram, with the current directory and time, and is
-  handed to the socket once, for that datagram's sender. Handling one never changes the directory.
+  handed to the socket once, for the IP address that the datagram came from. Handling one never
+  changes the directory.
+- If the first hop has `rport`, the reply goes to the sending port. The other rules for choosing
+  the port are only tested.
 
 It's also proved that reading a datagram ends, and that no index or sum in this project's code can
 fail. That doesn't cover the libraries, so each datagram has a task of its own.

@@ -3,6 +3,7 @@
 // A stateless SIP server on UDP, which tells phones where to try a call.
 must only panic explicitly
 
+import addr
 import cli
 import io
 import net
@@ -13,8 +14,11 @@ import ./directory { Directory }
 import ./directory_file
 import ./redirector
 import ./request
+import ./via
 
-claim never uses Udp.reply except [handle_datagram]
+claim never uses Udp.reply except [send_reply]
+claim never uses Udp.send except [send_reply]
+claim never uses send_reply except [handle_datagram]
 
 const max_datagram_size = 65_536
 const reload_interval = 2s
@@ -46,10 +50,14 @@ fn next_datagram(socket: net.Socket) -> tasks.Next<Datagram> {
 
 fn handle_datagram(socket: net.Socket, datagram: Datagram) {
   // What's sent is the answer to this datagram, for the current directory and time, and it goes to
-  // the sender, once.
-  claim Udp.reply.calls.size <= 1
-  claim before Udp.reply(_, to, bytes) {
+  // the sender, once, at the port that the first Via chooses.
+  claim send_reply.calls.size <= 1
+  claim before send_reply(_, to, port, bytes) {
     to == datagram.sender
+      and request.parse(datagram.bytes) is some(received)
+      and received.value(:via) is some(first)
+      and to.endpoint() is some(source)
+      and port == via.reply_port(first, source)
       and last redirector.answer(_, _, _, _) returned some(response)
       and bytes == response.datagram()
   }
@@ -64,7 +72,7 @@ fn handle_datagram(socket: net.Socket, datagram: Datagram) {
   }
 
   claim if request.parse(datagram.bytes) returns some(_) { redirector.answer called }
-  claim after redirector.answer(_, _, _, _) returned some(_) { Udp.reply called }
+  claim after redirector.answer(_, _, _, _) returned some(_) { send_reply called }
 
   // No request can change what anyone else is told.
   claim Office.replace_directory never called
@@ -72,11 +80,42 @@ fn handle_datagram(socket: net.Socket, datagram: Datagram) {
   received = request.parse(datagram.bytes) else return
   source = datagram.sender.endpoint() else panic("a UDP sender has an address")
   response = redirector.answer(Office.directory(), received, source, Clock.now()) else return
-  reply = response.encode()
+  first_via = received.value(:via) else panic("only a request with a Via is answered")
+  send_reply(socket, datagram.sender, via.reply_port(first_via, source), response.encode())
+}
+
+// A link-local address is followed by the number of its network interface.
+spec fn is_host_of(host: [u8], sender: net.Peer) -> Bool {
+  source = sender.endpoint() else return false
+  zone = if sender.zone == 0 { "" } else { "%" + signed_decimal(sender.zone) }
+  host == addr.text_of(source.address) + zone
+}
+
+fn send_reply(socket: net.Socket, sender: net.Peer, port: u16, reply: [u8]) {
+  // It's sent once, to this port, and only to the sender's own IP address.
+  claim Udp.reply.calls.size + Udp.send.calls.size == 1
+  claim before Udp.reply(_, to, bytes) {
+    to == sender and sender.endpoint()?.port == port and bytes == reply
+  }
+
+  claim before Udp.send(_, host, to_port, bytes) {
+    is_host_of(host, sender) and to_port.number() == port and bytes == reply
+  }
+
+  source = sender.endpoint() else panic("a UDP sender has an address")
+
+  // On a server with several addresses, only `reply` uses the one that was called, as NAT needs.
+  was_refused = if port == source.port {
+    Udp.reply(socket, sender, reply) is :refused
+  } else {
+    host = if sender.zone == 0 { "{source.address}" } else { "{source.address}%{sender.zone}" }
+    proof via.address_is_hex(source.address)  // So it can't be taken for a Unix socket's path.
+    Udp.send(socket, net.any_host(host), net.Port(port), reply) is :refused
+  }
 
   // There's no need to retry, since a phone that hears nothing sends its request again.
-  if Udp.reply(socket, datagram.sender, reply) is :refused {
-    Log.line("couldn't send a reply of {reply.size} bytes to {source}")
+  if was_refused {
+    Log.line("couldn't send a reply of {reply.size} bytes to {addr.Endpoint { ..source, port }}")
   }
 }
 

@@ -5,7 +5,7 @@ import tasks
 import time
 import server/scenarios {
   checkpoint, move_clock, reload_config, wait, write_file, run_command, send_sigterm,
-  udp_connect_to, write_bytes,
+  udp_connect_to, udp_listen_at, write_bytes,
 }
 import ./samples { file_with, message, sample_file, sample_request, to_tag, via }
 
@@ -22,7 +22,10 @@ fn with_directory(file: Str, scenario: fn()) {
     main,
     settings: ["--listen", "127.0.0.1:8090", "--directory", "office.json"],
     files: [("office.json", file)],
-    scenario,
+    () => {
+      udp_listen_at("phone", 5070)  // as the sample Via says
+      scenario()
+    },
   )
 }
 
@@ -202,7 +205,8 @@ test "phones that call during a reload each get their own reply, from one direct
         }
 
         invite = sample_request("INVITE", "sip:ann@office").replace("call-1", "call-{at}")
-        reply = send("phone-{at}", invite)
+        udp_listen_at("phone-{at}", net.Port(5070 + at))
+        reply = send("phone-{at}", invite.replace(":5070", ":{5070 + at}"))
         expect reply.contains("\r\nCall-ID: call-{at}\r\n")
         expect contacts_in(reply) == ["sip:ann@10.0.0.11", "sip:ann@10.0.0.21"]
           or contacts_in(reply) == ["sip:new@10.0.0.11", "sip:new@10.0.0.21"]
@@ -398,6 +402,18 @@ test "each part of a first hop has its effect when nothing else overrules it" {
   })
 }
 
+const readme: [u8] = embed "../README.md"
+
+test "the call in README.md is answered, though bash sends it from any port" {
+  text = readme.utf8_lossy()
+  script = text.cut_text("<<END\n").1 else panic("there's no example")
+  invite = script.cut_text("END\n").0.replace("    ", "")
+  with_directory(sample_file.utf8_lossy(), () => {
+    offered = contacts_in(send("bash", invite))
+    expect offered.size == 4 and offered == contacts_in(text.replace("    ", ""))
+  })
+}
+
 type Junk = noise(List<u8>) | cut_off(u8) | overwritten(u8, u8)
 type SomeJunk = List<Junk> where it.size <= 8
 
@@ -405,8 +421,9 @@ test "nothing that one phone sends changes the reply to another" (junk: SomeJunk
   with_server(() => {
     invite = sample_request("INVITE", "sip:ann@office").into_bytes()
     reply = send("phone", invite)
+    udp_listen_at("stranger", 6181)
     for kind in junk {
-      var datagram = copy invite
+      var datagram = invite.replace(":5070", ":6181")
       match kind {
         :noise(bytes) => datagram = bytes
         :cut_off(size) => datagram.truncate(size)

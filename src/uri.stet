@@ -162,7 +162,7 @@ fn has_stray_separator(text: [u8]) -> Bool {
 }
 
 // A domain's last label begins with a letter (RFC 3261, section 25.1), so `10.0.0.1l` isn't one.
-fn is_host(host: Str) -> Bool {
+pub fn is_host(host: Str) -> Bool {
   kind = Url.host_kind(host) else return false
   match kind {
     :v4(_) | :v6(_, _) => true

@@ -1,9 +1,10 @@
-// Tells the caller where its request came from, which a phone behind NAT can't know otherwise
-// (RFC 3261, section 18.2.1, and RFC 3581).
+// Chooses the port for a reply, and tells the caller where its request came from, which a phone
+// behind NAT can't know otherwise (RFC 3261, section 18.2, and RFC 3581).
 part proofs/via
 
 import addr
 import ./parameters { has_name, parts_of, separator_in }
+import ./uri
 
 spec fn first_hop(via: [u8]) -> [u8] { via[..separator_in(via, ',')].trim_end() }
 
@@ -83,4 +84,39 @@ fn asks_for_port(parameter: [u8]) -> Bool {
 fn address_of(hop: [u8]) -> addr.Addr? {
   sent_by = try (try hop.cut_last('/').1).words().get(1)
   addr.parse(if sent_by.strip_prefix("[") is some(v6) { v6.cut(']').0 } else { sent_by.cut(':').0 })
+}
+
+// Where the phone listens. One that's behind NAT can only be reached at the port that it sent from.
+pub fn reply_port(via: [u8], source: addr.Endpoint) -> u16 {
+  claim if any parameter in parts_of(first_hop(via))[1..] { has_name(parameter, "rport") } {
+    result == source.port
+  }
+
+  first = via[..parameters.find_separator(via, ',')].trim_end()
+  (hop, given) = parameters.split(first)
+  has_rport = given.any(parameter => parameters.is_named(parameter, "rport"))
+  if has_rport or parameters.is_left_open(first) { return source.port }
+
+  (host, port) = host_and_port_of(hop) else return source.port
+  is_behind_nat = addr.parse(host) is some(ip) and ip.unmapped() != source.address
+  if is_behind_nat { source.port } else { port }
+}
+
+const blanks = ascii_set(" \t")
+
+// Returns none unless both are valid. There may be spaces around the colon, as around the slashes.
+fn host_and_port_of(hop: [u8]) -> (Str, u16)? {
+  from_transport = (try hop.cut_last('/').1).trim()
+  sent_by = (try from_transport.cut_in(blanks).1).trim()
+  (before_port, digits) = if sent_by.ends_with("]") {
+    (sent_by, none)
+  } else {
+    sent_by.cut_last(':')
+  }
+
+  (host, second_port) = try addr.split_host_port(try before_port.trim().utf8())
+  if second_port is not none or not uri.is_host(host) { return none }
+
+  port = try u16.of(try (digits else "5060").trim().parse_digits(10))
+  if port == 0 { none } else { (host, port) }
 }

@@ -57,3 +57,21 @@ test "the stamps are right wherever they go" (
   expect stamp(hop + sent + later, "10.0.0.5:7000")
     == hop + (if needs_stamp { "{expected};received=10.0.0.5" } else { sent }) + later
 }
+
+fn port_for(via: Str, sender: Str) -> u16 {
+  reply_port(via, addr.parse_endpoint("{sender}:49152") else panic("not an endpoint"))
+}
+
+test port_for {
+  "SIP/2.0/UDP [FD00:0::11]:5062;branch=b", "[fd00::11]" => 5062
+  "SIP/2.0/UDP [fd00::11] ;branch=b", "[fd00::11]"       => 5060
+  "SIP/2.0/UDP [fd00::12]:5062", "[fd00::11]"            => 49_152
+  "SIP/2.0/UDP [fd00::11]5062", "[fd00::11]"             => 49_152
+  "SIP/2.0/UDP fd00::11", "[fd00::11]"                   => 49_152
+  "SIP / 2.0 / UDP\t10.0.0.11 : 5062 ; branch=a/b", "10.0.0.11" => 5062
+  "SIP/2.0/UDP desk:5062:5064", "10.0.0.11"              => 49_152
+  "SIP/2.0/UDP desk 5062", "10.0.0.11"                   => 49_152
+  "SIP/2.0/UDP 192.168.001.005:5062", "10.0.0.11"        => 49_152
+  ", SIP/2.0/UDP desk:5062", "10.0.0.11"                 => 49_152
+  "", "10.0.0.11"                                        => 49_152
+}

@@ -92,6 +92,22 @@ fn check_odd_requests(port: net.Port) {
   _ = phone.expect_first_choice(3)
 }
 
+// A phone sends from one port and listens on another, with a short Via and then a very long one.
+fn check_listening_port(port: net.Port) {
+  phone = Phone(port)
+  listener = Phone(port)
+  listener.send(invite("p4"))
+  stamp = listener.expect_first_choice(4).cut_text(";rport=").1 else panic("there's no rport")
+  for parameters in ["", ";a".repeat(32_000)] {
+    phone.send(invite("p5").replace(";rport", ":{stamp.cut(';').0}{parameters}"))
+    _ = listener.expect_first_choice(5)
+  }
+
+  // Nothing came to the sending port, so the first reply there is for the next request.
+  phone.send(invite("p6"))
+  _ = phone.expect_first_choice(6)
+}
+
 fn main() {
   program = Env.get("PROGRAM") else panic("PROGRAM isn't set")
   port = settings.port("PORT") else panic("PORT isn't set")
@@ -105,6 +121,7 @@ fn main() {
   check_many_phones(port)
   check_largest_requests(port)
   check_odd_requests(port)
+  check_listening_port(port)
 
   // On Windows, :term is a kill.
   if exec.stop(server, :term, 10s) is not :exited(0) and Process.system() is not :windows {

@@ -10,7 +10,7 @@ proof fn groups_are_hex(groups: [Int], from: Int, to: Int) {
   claim is_address_text(ip_joined(groups, from, to))
 }
 
-proof fn address_is_hex(address: addr.Addr) {
+pub proof fn address_is_hex(address: addr.Addr) {
   claim is_address_text(addr.text_of(address))
 
   if address is :v6(high, low) {
