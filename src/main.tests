@@ -402,6 +402,30 @@ test "each part of a first hop has its effect when nothing else overrules it" {
   })
 }
 
+const loop_through_server: Text = file_with(`
+  "a": {"forward": ["sip:b@10.0.0.1"]},
+  "b": {"forward": ["sip:a@10.0.0.1"]}
+  `)
+
+const loop_problem = "in a, sip:b@10.0.0.1 points at this server, so list the person by name"
+
+test "the server doesn't start with a directory that forwards by its own address" {
+  scenarios.run(main, autostart: false, files: [("office.json", loop_through_server)], () => {
+    server = scenarios.start_command("--listen 10.0.0.1:5060 --directory office.json")
+    expect server.wait_for_exit(1s) == 2 and server.stderr().contains(loop_problem)
+  })
+}
+
+test "an edit that forwards by the server's own address is logged, and isn't used" {
+  on_office_network(() => {
+    since = checkpoint()
+    write_file("office.json", loop_through_server)
+    wait(reload_interval * 3)
+    expect heard_after(request_via("SIP/2.0/UDP 10.0.0.11;branch=b")) == "302 at 5060"
+    expect since.was_logged(loop_problem)
+  })
+}
+
 const readme: [u8] = embed "../README.md"
 
 test "the call in README.md is answered, though bash sends it from any port" {
