@@ -426,6 +426,57 @@ test "an edit that forwards by the server's own address is logged, and isn't use
   })
 }
 
+// The parts of a directory with one address, for a server at 10.0.0.1.
+table ListedHost | text: Str           | is_own: Bool {
+  own            | "10.0.0.1"          | true
+  mapped         | "[::ffff:10.0.0.1]" | true
+  mapped_in_hex  | "[0::FFFF:a00:1]"   | true
+  longer         | "10.0.0.11"         | false
+  named          | "office.example"    | false
+}
+
+table ListedPort | text: Str | number: Int? {
+  absent         | ""        | none
+  usual          | ":5060"   | 5060
+  padded         | ":05060"  | 5060
+  secure         | ":5061"   | 5061
+}
+
+table ListedUri | text: Str                    | default_port: Int {
+  bare          | "sip:HOST"                   | 5060
+  full          | "SIP:b;ext=1:pin@HOST;maddr=10.0.0.2;transport=tcp?Subject=a" | 5060
+  lookalike     | "sip:10.0.0.1;transport=tls@HOST;maddr=10.0.0.1?transport=tls" | 5060
+  secure        | "sips:b@HOST"                | 5061
+  secure_by_tcp | "sips:b@HOST;transport=tcp"  | 5061
+  by_tls        | "sip:b@HOST;Transport=TL%53" | 5061
+}
+
+table Listing     | text: Str {
+  ring            | `"ring": ["URI"]`
+  ring_while_away | `"away": true, "ring": ["URI"]`
+  forward         | `"forward": ["a", "URI"]`
+  backup          | `"backup": ["sip:desk", "URI"]`
+  after_hours     | `"hours": "days", "after_hours": ["URI"]`
+}
+
+test "a directory is refused just if an address has the server's host and port" (
+  host: ListedHost,
+  port: ListedPort,
+  form: ListedUri,
+  listing: Listing,
+  is_on_usual_port: Bool,
+) {
+  address = form.text.replace("HOST", host.text + port.text)
+  file = file_with("\"z\": \{}, \"a\": \{{listing.text.replace("URI", address)}}")
+  own_port = if is_on_usual_port { 5060 } else { 5061 }
+  points_here = host.is_own and (port.number else form.default_port) == own_port
+  scenarios.run(main, autostart: false, files: [("office.json", file)], () => {
+    server = scenarios.start_command("--listen 10.0.0.1:{own_port} --directory office.json")
+    expect server.wait_for_exit(1s) == if points_here { 2 } else { none }
+    expect server.stderr().contains("points at this server") == points_here
+  })
+}
+
 const readme: [u8] = embed "../README.md"
 
 test "the call in README.md is answered, though bash sends it from any port" {
