@@ -1,10 +1,7 @@
 # Notes
 
 ## Open questions
-- **Should an address that points at this server be expanded as a name?** It isn't, since the server
-  doesn't know its own host names. So if `a` forwards to `sip:b@` this server, and `b` to `sip:a@`
-  it, each gets a 302 to the other, and the phone has to end that loop (RFC 3261, section 8.1.3.4).
-  The directory could list those host names.
+None.
 
 ## Rules that must always hold
 1. Forwarding loops always end, and a loop doesn't hide anyone who could take the call.
@@ -16,8 +13,10 @@
 7. Nothing that's sent to the server stops it, or changes its answer to anyone else.
 8. A reply is sent once, and only to the IP address that its request came from, whatever the request
    says.
+9. No reply offers an address that points at this server, as README.md defines that.
 
-Rules 1 and 6 depend on the directory listing people by name, as README.md explains.
+Rule 6 depends on the directory listing people by name. So does rule 1, for a loop that goes through
+another server, or through a host that this one doesn't know as its own.
 
 ## Other rules
 The owner has decided these:

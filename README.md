@@ -58,6 +58,11 @@ their fields is optional. The lists hold SIP addresses and other names.
 **List other people by name,** as `bob`. An address is handed to the phone as it stands, so it skips
 its owner's hours, absence and forwarding, and the server can't end a loop that goes through it.
 
+**An address that points at this server is a mistake,** in any of the four lists. It points here if
+its host and port are those of `--listen`. A host's case and an IP address's spelling don't matter.
+Nor do its user, parameters and headers, except that no port means 5060, or 5061 with `sips:` or
+`transport=tls`.
+
 **Ranking.** First come the `ring` and `forward` lists, in order, with each name expanded where it
 stands. Then come the backups of all the names that were met, a team's after its members', then the
 backups' own backups, and so on. So one member's voicemail doesn't answer before the rest of the
@@ -90,6 +95,8 @@ or which datagrams are read as requests.
 - The ranked list has every address that the rules lead to from the dialed name, apart from the URI
   that was dialed, and no others. So it never goes through the `ring` of someone who's closed, away
   or forwarded.
+- No reply offers an address whose host and port are among the server's own. That those include
+  `--listen`, which spellings count as one host, and the default ports, are only tested.
 
 **In what order**
 - The list is in the order that "Ranking" gives above. An address that can only be reached through

@@ -3,7 +3,7 @@ import unicode
 import zone { LocalTime, Zone }
 import ./hours { Hours }
 import ./response { Limits }
-import ./uri { Address }
+import ./uri { Address, Destination }
 
 // A name is given by its place in the directory's entries.
 pub type Target = name(Size) | address(Address)
@@ -67,15 +67,28 @@ pub fn Entry.only_names_below(self, name_count: Size) -> Bool {
     and @after_hours.all(target => target.is_below(name_count))
 }
 
+pub fn Target.avoids(self, hosts: Set<Destination>) -> Bool {
+  if self is :address(address) { not hosts.has(address.uri.destination()) } else { true }
+}
+
+pub fn Entry.avoids(self, hosts: Set<Destination>) -> Bool {
+  @ring.all(target => target.avoids(hosts))
+    and @forward.all(target => target.avoids(hosts))
+    and @backup.all(target => target.avoids(hosts))
+    and @after_hours.all(target => target.avoids(hosts))
+}
+
 // `positions` has the place in `entries` of each name, under its `unicode.name_key`.
 pub data Directory {
   entries: List<Entry>,
   positions: Map<Text, Size>,
   time_zone: Zone,
   reply_limits: Limits = Limits {},
+  own_hosts: Set<Destination> = Set(),  // where a call would come back to this server
 }
   where every _, position in positions { position < entries.size },
-    every entry in entries { entry.only_names_below(entries.size) }
+    every entry in entries { entry.only_names_below(entries.size) },
+    every entry in entries { entry.avoids(own_hosts) }
 
 pub fn Directory.find(self, name: [u8]) -> Size? {
   @positions.get(unicode.name_key(try name.utf8()))

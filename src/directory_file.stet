@@ -8,7 +8,7 @@ import zone { Zone }
 import ./directory { Directory, Entry, Target }
 import ./hours { Hours, Period, line_includes, parse_periods, periods_include }
 import ./response { Limits }
-import ./uri
+import ./uri { Destination }
 
 data FileEntry is Json {
   ring: List<Text> = [],
@@ -72,13 +72,13 @@ spec fn are_positions_of(positions: Map<Text, Size>, names: [Text]) -> Bool {
     and every key, at in positions { at < names.size and unicode.name_key(names[at]) == key }
 }
 
-pub fn load(path: Path) -> Directory fails settings.Invalid {
-  to_directory(settings.json_file<File>(path))
+pub fn load(path: Path, listening_at: Destination) -> Directory fails settings.Invalid {
+  to_directory(settings.json_file<File>(path), listening_at)
 }
 
 fn invalid(reason: LogLine) -> settings.Invalid { settings.invalid("--directory", reason) }
 
-pub fn to_directory(file: File) -> Directory fails settings.Invalid {
+pub fn to_directory(file: File, listening_at: Destination) -> Directory fails settings.Invalid {
   // Each name has the lists, the absence and the hours that the file gives it.
   claim if succeeds {
     result.entries.size == file.names.size and every at, name in file.names.keys() {
@@ -88,7 +88,9 @@ pub fn to_directory(file: File) -> Directory fails settings.Invalid {
 
   claim if succeeds { are_positions_of(result.positions, file.names.keys()) }
   claim if succeeds { result.reply_limits == file.reply_limits }
+  claim if succeeds { result.own_hosts.has(listening_at) }
 
+  own_hosts = Set.of([listening_at])
   names = file.names.keys()
   positions = number_names(names)
   var schedules = Map<Text, Frozen<Hours>>()
@@ -107,11 +109,18 @@ pub fn to_directory(file: File) -> Directory fails settings.Invalid {
     }
 
     invariant every entry in entries { entry.only_names_below(positions.size) }
+    invariant every entry in entries { entry.avoids(own_hosts) }
 
-    entries.push(to_entry(name, file.names[name], positions, schedules))
+    entries.push(to_entry(name, file.names[name], positions, schedules, own_hosts))
   }
 
-  Directory { entries, positions, time_zone: time_zone_of(file), reply_limits: file.reply_limits }
+  Directory {
+    entries,
+    positions,
+    time_zone: time_zone_of(file),
+    reply_limits: file.reply_limits,
+    own_hosts,
+  }
 }
 
 fn to_entry(
@@ -119,17 +128,20 @@ fn to_entry(
   entry: FileEntry,
   positions: Map<Text, Size>,
   schedules: Map<Text, Frozen<Hours>>,
+  own_hosts: Set<Destination>,
 ) -> Entry {
   proved require every _, position in positions { position < positions.size }
-  claim if succeeds { result.only_names_below(positions.size) }
+  claim if succeeds {
+    result.only_names_below(positions.size) and result.avoids(own_hosts)
+  }
 
   Entry {
-    ring: to_targets(name, entry.ring, positions),
-    forward: to_targets(name, entry.forward, positions),
-    backup: to_targets(name, entry.backup, positions),
+    ring: to_targets(name, entry.ring, positions, own_hosts),
+    forward: to_targets(name, entry.forward, positions, own_hosts),
+    backup: to_targets(name, entry.backup, positions, own_hosts),
     is_away: entry.away,
     hours: hours_of(name, entry, schedules),
-    after_hours: to_targets(name, entry.after_hours, positions),
+    after_hours: to_targets(name, entry.after_hours, positions, own_hosts),
   }
 }
 
@@ -191,20 +203,35 @@ fn number_names(names: [Text]) -> Map<Text, Size> {
 }
 
 // An address has a colon, and a name never does.
-fn to_targets(owner: Str, texts: [Text], positions: Map<Text, Size>) -> List<Target> {
+fn to_targets(
+  owner: Str,
+  texts: [Text],
+  positions: Map<Text, Size>,
+  own_hosts: Set<Destination>,
+) -> List<Target> {
   proved require every _, position in positions { position < positions.size }
   claim if succeeds {
-    every target in result { target.is_below(positions.size) }
+    every target in result { target.is_below(positions.size) and target.avoids(own_hosts) }
   }
 
   claim if succeeds { are_targets_of(result, texts, positions) }
 
   texts.map(text => {
     if text.has(':') {
-      :address(uri.parse_address(text) else fail invalid("in {owner}, {text} isn't a SIP address"))
+      :address(to_address(owner, text, own_hosts))
     } else {
       position = positions.get(unicode.name_key(text))
       :name(position else fail invalid("in {owner}, {text} isn't a known name"))
     }
   })
+}
+
+// A loop through this server's own address would never end, since each request starts afresh.
+fn to_address(owner: Str, text: Str, own_hosts: Set<Destination>) -> uri.Address {
+  address = uri.parse_address(text) else fail invalid("in {owner}, {text} isn't a SIP address")
+  if own_hosts.has(address.uri.destination()) {
+    fail invalid("in {owner}, {text} points at this server, so list the person by name")
+  }
+
+  address
 }

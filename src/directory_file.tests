@@ -1,8 +1,8 @@
-import ./samples { file_with, sample_file }
+import ./samples { file_with, listening_at, sample_file }
 
 // Returns what the operator is told about a file.
 fn problem_in(text: Str) -> Text {
-  _ = to_directory(json.decode_strict<File>(text) catch e { return "{e}" }) catch e {
+  _ = to_directory(json.decode_strict<File>(text) catch e { return "{e}" }, listening_at) catch e {
     return "{e}".trim_prefix("--directory: ")
   }
 

@@ -14,6 +14,7 @@ import ./directory { Directory }
 import ./directory_file
 import ./redirector
 import ./request
+import ./uri { Destination }
 import ./via
 
 claim never uses Udp.reply except [send_reply]
@@ -131,27 +132,37 @@ fn serve(socket: net.Socket) -> Bool {
 }
 
 // If an edit has a mistake, that's logged, and calls go on using the last good directory.
-fn reload_on_change(path: Path) {
+fn reload_on_change(path: Path, listening_at: Destination) {
   settings.on_reload(
     [path],
     reload_interval,
-    _ => directory_file.load(path),
+    _ => directory_file.load(path, listening_at),
     directory => Office.replace_directory(Frozen.of(directory)),
   )
+}
+
+// `--listen :5060` is short for `--listen 0.0.0.0:5060`.
+fn destination_of(address: net.Address) -> Destination {
+  host: Str = address.host
+  Destination(if host.is_empty() { "0.0.0.0" } else { host }, u16(address.port.number()))
 }
 
 // The exit code is 2 for a bad option or directory, and 1 for any other failure.
 fn main() -> u8 {
   Options { listen: address, directory: file } = cli.read<Options>("redirector")
   path = file.path()
-  with Office = Loaded { current: Frozen.of(directory_file.load(path)) } {
+  listening_at = destination_of(address)
+  with Office = Loaded { current: Frozen.of(directory_file.load(path, listening_at)) } {
     _serving = serving.begin()
     socket = net.listen_udp(address.host, address.port)
     Console.line("listening on {address}")
     was_told_to_stop = tasks.cancel_when(
       () => serve(socket),
       () => {
-        tasks.cancel_when(() => { _ = Signal.wait_for_term() }, () => reload_on_change(path))
+        tasks.cancel_when(
+          () => { _ = Signal.wait_for_term() },
+          () => reload_on_change(path, listening_at),
+        )
       },
     )
     if was_told_to_stop { 0 } else { io.report(1, "the socket failed") }

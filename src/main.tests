@@ -407,7 +407,7 @@ const loop_through_server: Text = file_with(`
   "b": {"forward": ["sip:a@10.0.0.1"]}
   `)
 
-const loop_problem = "in a, sip:b@10.0.0.1 points at this server, so list the person by name"
+const loop_problem = `in a, "sip:b@10.0.0.1" points at this server, so list the person by name`
 
 test "the server doesn't start with a directory that forwards by its own address" {
   scenarios.run(main, autostart: false, files: [("office.json", loop_through_server)], () => {
@@ -474,6 +474,20 @@ test "a directory is refused just if an address has the server's host and port" 
     server = scenarios.start_command("--listen 10.0.0.1:{own_port} --directory office.json")
     expect server.wait_for_exit(1s) == if points_here { 2 } else { none }
     expect server.stderr().contains("points at this server") == points_here
+  })
+}
+
+test "the spelling of --listen doesn't matter either" {
+  (listen, address) = each(
+    ("[0:0::01]:5060", "sip:b@[::1]"),
+    ("[::ffff:10.0.0.1]:5060", "sip:b@10.0.0.1"),
+    ("localhost:5060", "sip:b@LocalHost"),
+    (":5060", "sip:b@0.0.0.0"),
+  )
+  file = file_with("\"a\": \{\"ring\": [\"{address}\"]}")
+  scenarios.run(main, autostart: false, files: [("office.json", file)], () => {
+    result = run_command("--listen {listen} --directory office.json")
+    expect result.exit_code == 2 and result.stderr.contains("points at this server")
   })
 }
 

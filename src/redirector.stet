@@ -34,6 +34,11 @@ pub fn answer(
 
   claim if result is some(reply) { echoes_identity(reply.identity, request) }
 
+  // No phone is sent back to this server.
+  claim if result is some(reply) {
+    every address in reply.contacts { not directory.own_hosts.has(address.uri.destination()) }
+  }
+
   // Every valid invitation is accepted.
   claim if is_invitation(request) and uri.parse(request.uri) returns some(dialed) {
     result is some(reply)

@@ -119,6 +119,9 @@ pub fn ranked_addresses(
   claim has_no_repeats(result)
   claim keeps_best_places(result, call.ranking())
   claim every address in result { address.uri != dialed and call.reaches(:address(address)) }
+  claim every address in result { not directory.own_hosts.has(address.uri.destination()) } by {
+    is_elsewhere(call, address)
+  }
 
   claim every address: Address {
     if address.uri != dialed and call.reaches(:address(address)) {

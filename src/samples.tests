@@ -4,6 +4,7 @@ import json
 import zone { LocalTime }
 import ./directory { Directory }
 import ./directory_file { File }
+import ./uri { Destination }
 
 // Ends each line as SIP does, and adds the blank line that follows the headers.
 pub fn message(lines: [Str]) -> Text { lines.join("\r\n") + "\r\n\r\n" }
@@ -11,9 +12,9 @@ pub fn message(lines: [Str]) -> Text { lines.join("\r\n") + "\r\n\r\n" }
 pub const source: addr.Endpoint = addr.Endpoint { address: :v4(0x7f00_0001), port: 5070 }
 pub const via = "Via: SIP/2.0/UDP 127.0.0.1:5070;branch=z9hG4bK1"
 
-pub fn sample_request(method: Str, uri: Str) -> Text {
+pub fn sample_request(method: Str, dialed: Str) -> Text {
   message([
-    "{method} {uri} SIP/2.0",
+    "{method} {dialed} SIP/2.0",
     via,
     "Max-Forwards: 70",
     "From: <sip:caller@office>;tag=1",
@@ -37,8 +38,10 @@ pub fn file_with(names: Str) -> Text {
   "\{{hours}, \"names\": \{{names}}}"
 }
 
+pub const listening_at: Destination = Destination("127.0.0.1", 8090)
+
 pub fn directory_of(names: Str) -> Directory {
-  directory_file.to_directory(json.decode_strict<File>(file_with(names)))
+  directory_file.to_directory(json.decode_strict<File>(file_with(names)), listening_at)
 }
 
 pub fn local_time(text: Str) -> LocalTime {

@@ -113,10 +113,13 @@ fn parse_headers(text: [u8]) -> List<Pair>? {
 // don't, since DNS can give others (RFC 3263).
 fn Uri.set_ip(edit self, ip: addr.Addr) {
   @host = "{ip.unmapped()}"
-  uses_tls = @is_secure or @parameters.has(transport("tls"))
-  if @port == (if uses_tls { 5061 } else { 5060 }) { @port = none }
+  if @port == @default_port() { @port = none }
   is_secure = @is_secure
   @parameters.retain(parameter => not is_default_transport(parameter, is_secure))
+}
+
+fn Uri.default_port(self) -> u16 {
+  if @is_secure or @parameters.has(transport("tls")) { 5061 } else { 5060 }
 }
 
 // sips: goes by TLS over TCP, which can be asked for by either name (RFC 3261, section 26.2.2).
@@ -129,6 +132,18 @@ fn transport(value: Str) -> Pair { Pair { name: "transport", value: value.bytes 
 
 // Returns the name that was dialed, without a password or a suffix such as `;phone-context=office`.
 pub fn Uri.name(self) -> [u8] { @user.name }
+
+// Where a request is sent. The host is in the same standard form as a Uri's.
+pub type Destination { host: Text, port: u16 }
+
+pub fn Destination.new(host: Str, port: u16) -> Destination {
+  ip = addr.parse(host) else return Destination { host: host.lower_ascii(), port }
+  Destination { host: "{ip.unmapped()}", port }
+}
+
+pub fn Uri.destination(self) -> Destination {
+  Destination { host: @host, port: @port else @default_port() }
+}
 
 // Somewhere that a call can be tried. `text` is how the directory spells it.
 pub type Address { pub readonly text: Text, pub readonly uri: Uri }

@@ -90,3 +90,10 @@ proof fn all_are_done(call: Call, found: [Address], is_expanded: [Bool]) {
     done_within(call, found, is_expanded, hops.count)
   }
 }
+
+// An address that a call reaches is in one of the directory's lists.
+proof fn is_elsewhere(call: Call, address: Address) {
+  claim if call.reaches(:address(address)) {
+    not call.directory.own_hosts.has(address.uri.destination())
+  }
+}
