@@ -46,7 +46,7 @@ These are the program's own choices:
 - The dialed host doesn't matter, and nor does a name's case. A name in the directory can't be blank,
   or have a colon or a semicolon.
 - A loop that leads to no address gets 480.
-- The dialed URI itself is never offered. Any other address is taken to be somewhere else.
+- The dialed URI itself is never offered.
 - Two addresses are the same if they differ only in escapes, the order of their parameters or of
   headers with different names, the case of their scheme, host, parameters or headers' names, or an
   IP address's spelling, default port or default transport. That transport is `udp` for `sip:`, and
@@ -55,5 +55,7 @@ These are the program's own choices:
   separator is an ordinary character, so `ann;2` dials `ann`, but `ann%3B2` is another name.
 - An address in the directory needs an IP address or a host's name. It can't have an empty user,
   password or parameter, or a comma after its user.
+- A host's name with a final dot is another host, so `own_hosts` has to list it separately. With
+  `--listen localhost:5060`, that name points at this server, and `127.0.0.1` has to be listed.
 - Hours include their opening minute and not their closing one. A holiday runs from midnight to
   midnight, even in the middle of a night shift.

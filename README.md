@@ -59,9 +59,14 @@ their fields is optional. The lists hold SIP addresses and other names.
 its owner's hours, absence and forwarding, and the server can't end a loop that goes through it.
 
 **An address that points at this server is a mistake,** in any of the four lists. It points here if
-its host and port are those of `--listen`. A host's case and an IP address's spelling don't matter.
-Nor do its user, parameters and headers, except that no port means 5060, or 5061 with `sips:` or
-`transport=tls`.
+its host and port are those of `--listen`, or of an item in an optional list at the top of the file:
+
+    "own_hosts": ["office.example", "10.0.0.1:5070"]
+
+An item with no port means 5060. A host's case and an IP address's spelling don't matter. Nor do an
+address's user, parameters and headers, except that no port means 5060, or 5061 with `sips:` or
+`transport=tls`. Nothing is looked up, so host names, and the addresses behind `0.0.0.0` or `[::]`,
+count only if they're listed.
 
 **Ranking.** First come the `ring` and `forward` lists, in order, with each name expanded where it
 stands. Then come the backups of all the names that were met, a team's after its members', then the
@@ -95,8 +100,9 @@ or which datagrams are read as requests.
 - The ranked list has every address that the rules lead to from the dialed name, apart from the URI
   that was dialed, and no others. So it never goes through the `ring` of someone who's closed, away
   or forwarded.
-- No reply offers an address whose host and port are among the server's own. That those include
-  `--listen`, which spellings count as one host, and the default ports, are only tested.
+- No reply offers an address whose host and port are among the server's own, which include every
+  item of `own_hosts`. That they include `--listen`, how an item is read, which spellings count as
+  one host, and the default ports, are only tested.
 
 **In what order**
 - The list is in the order that "Ranking" gives above. An address that can only be reached through

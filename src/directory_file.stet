@@ -25,6 +25,7 @@ pub data File is Json {
   time_zone: Text? = none,
   hours: Map<Text, FileHours> = Map(),
   reply_limits: Limits = Limits {},
+  own_hosts: List<Text> = [],
   names: Map<Text, FileEntry>,
 }
 
@@ -88,9 +89,13 @@ pub fn to_directory(file: File, listening_at: Destination) -> Directory fails se
 
   claim if succeeds { are_positions_of(result.positions, file.names.keys()) }
   claim if succeeds { result.reply_limits == file.reply_limits }
-  claim if succeeds { result.own_hosts.has(listening_at) }
+  claim if succeeds {
+    result.own_hosts.has(listening_at) and every text in file.own_hosts {
+      uri.parse_destination(text) is some(own) and result.own_hosts.has(own)
+    }
+  }
 
-  own_hosts = Set.of([listening_at])
+  own_hosts = own_hosts_of(file, listening_at)
   names = file.names.keys()
   positions = number_names(names)
   var schedules = Map<Text, Frozen<Hours>>()
@@ -143,6 +148,17 @@ fn to_entry(
     hours: hours_of(name, entry, schedules),
     after_hours: to_targets(name, entry.after_hours, positions, own_hosts),
   }
+}
+
+fn own_hosts_of(file: File, listening_at: Destination) -> Set<Destination> {
+  var hosts = Set.of([listening_at])
+  for text in file.own_hosts {
+    host = uri.parse_destination(text)
+      else fail invalid("in own_hosts, {text} isn't a host with an optional port from 1 to 65535")
+    hosts.add(host)
+  }
+
+  hosts
 }
 
 fn time_zone_of(file: File) -> Zone {

@@ -36,4 +36,50 @@ test "a reply's limits are checked" {
   expect problem_in("\{\"reply_limits\": {limits}, \"names\": \{}}").contains("must be 1 to")
 }
 
+fn with_own_hosts(hosts: List<Text>, names: Str) -> Text {
+  file_with(names).replace(`"names"`, "\"own_hosts\": {json.encode(hosts)}, \"names\"")
+}
+
+fn is_refused_with(own_host: Str, address: Str) -> Bool {
+  names = "\"a\": \{\"ring\": [\"{address}\"]}"
+  expect problem_with_names(names) == "nothing"
+  problem = problem_in(with_own_hosts(["first.example", own_host, "last.example"], names))
+  expect problem == "nothing" or problem.contains("points at this server")
+  problem != "nothing"
+}
+
+test is_refused_with {
+  "Office.Example", "sip:a@office.example"                    => true
+  "office.example:5060", "sip:a@office.example;transport=tcp" => true
+  "office.example", "sips:a@office.example:5060"              => true
+  "office.example", "sips:a@office.example"                   => false
+  "office.example", "sip:a@office.example;transport=tls"      => false
+  "office.example:5061", "sips:a@office.example"              => true
+  "office.example:5061", "sip:a@office.example;transport=TLS" => true
+  "office.example", "sip:a@desk.office.example"               => false
+  "office.example", "sip:a@office.example."                   => false
+  "office.example.", "sip:a@office.example."                  => true
+  "10.0.0.1:5070", "sip:a@[::ffff:10.0.0.1]:5070"             => true
+  "10.0.0.1:5070", "sip:a@10.0.0.1"                           => false
+  "[::ffff:a00:1]:65535", "sip:a@10.0.0.1:65535"              => true
+  "[FD00:0::1]", "sip:a@[fd00::01]"                           => true
+}
+
+test "each of own_hosts has to be a host with an optional port" {
+  item = each(
+    "",
+    "sip:office.example",
+    "office.example:0",
+    "10.0.0,1",
+    "office.example:",
+    "office.example:65536",
+    "office.example;lr",
+    "a@office.example",
+    " office.example",
+    "fd00::1",
+  )
+  problem = problem_in(with_own_hosts([item], ""))
+  expect problem.starts_with("in own_hosts, ") and problem.contains(item)
+}
+
 expect problem_in(sample_file.utf8_lossy()) == "nothing"

@@ -410,9 +410,8 @@ const loop_through_server: Text = file_with(`
 const loop_problem = `in a, "sip:b@10.0.0.1" points at this server, so list the person by name`
 
 test "the server doesn't start with a directory that forwards by its own address" {
-  scenarios.run(main, autostart: false, files: [("office.json", loop_through_server)], () => {
-    server = scenarios.start_command("--listen 10.0.0.1:5060 --directory office.json")
-    expect server.wait_for_exit(1s) == 2 and server.stderr().contains(loop_problem)
+  scenarios.run(main, autostart: false, () => {
+    expect refusal_of(loop_through_server)?.contains(loop_problem) == true
   })
 }
 
@@ -488,6 +487,47 @@ test "the spelling of --listen doesn't matter either" {
   scenarios.run(main, autostart: false, files: [("office.json", file)], () => {
     result = run_command("--listen {listen} --directory office.json")
     expect result.exit_code == 2 and result.stderr.contains("points at this server")
+  })
+}
+
+// Returns what a server at 10.0.0.1:5060 says as it refuses a file, or none if it starts.
+fn refusal_of(file: Str) -> Text? {
+  write_file("office.json", file)
+  server = scenarios.start_command("--listen 10.0.0.1:5060 --directory office.json")
+  exit_code = try server.wait_for_exit(1s)
+  expect exit_code == 2
+  server.stderr()
+}
+
+fn with_own_name(file: Str) -> Text {
+  file.replace(`"names"`, `"own_hosts": ["office.example"], "names"`)
+}
+
+test "a host's name points at the server once it's listed, and --listen always does" {
+  (entry, needs_listing) = each(
+    (`{"backup": ["sip:bob@OFFICE.example:5060;user=phone"]}`, true),
+    (`{"hours": "days", "after_hours": ["sip:office.example"]}`, true),
+    (`{"away": true, "ring": ["sip:bob@[::ffff:10.0.0.1]"]}`, false),
+  )
+  file = file_with("\"a\": {entry}")
+  scenarios.run(main, autostart: false, () => {
+    expect refusal_of(with_own_name(file))?.contains("points at this server") == true
+    expect (refusal_of(file) is none) == needs_listing
+  })
+}
+
+test "other ports of the server's own hosts are offered" {
+  phones: List<Text> = [
+    "sip:mailbox@10.0.0.1:5080", "sip:bob@office.example:5070", "sips:bob@10.0.0.1",
+  ]
+  file = with_own_name(file_with("\"all\": \{\"ring\": {json.encode(phones)}}"))
+  scenarios.run(main, autostart: false, () => {
+    expect refusal_of(file) is none
+    socket = net.listen_udp("10.0.0.1", 49_152)
+    expect Udp.send(socket, "10.0.0.1", 5060, sample_request("INVITE", "sip:all@office")) is :sent
+    var reply = List<u8>()
+    _ = tasks.limit_waits(1s, () => Udp.receive(socket, edit reply, max_datagram_size))
+    expect contacts_in(reply.utf8_lossy()) == phones
   })
 }
 

@@ -141,6 +141,13 @@ pub fn Destination.new(host: Str, port: u16) -> Destination {
   Destination { host: "{ip.unmapped()}", port }
 }
 
+// Reads a host with an optional port, such as `office.example` or `[fd00::1]:5070`.
+pub fn parse_destination(text: Str) -> Destination? {
+  (host, port) = try addr.split_host_port(text)
+  if not is_host(host) or port == 0 { return none }
+  Destination(host, port else 5060)
+}
+
 pub fn Uri.destination(self) -> Destination {
   Destination { host: @host, port: @port else @default_port() }
 }
