@@ -105,6 +105,13 @@ test "an address with an escaped separator isn't dropped as a repeat of one with
   with_directory(file, () => { expect contacts_in(call("all")) == phones })
 }
 
+test "addresses whose users differ only in a suffix or a password are all offered" {
+  users = each("room;ext=1 room;ext=2 room:1 room:2 room", "room;ext room;ext=")
+  phones = users.words().map(user => "sip:{user}@pbx")
+  file = file_with("\"all\": \{\"ring\": {json.encode(phones)}}")
+  with_directory(file, () => { expect contacts_in(call("all")) == phones })
+}
+
 test "a large team is cut down to its first members" {
   phones = List.filled_by(100, at => "sip:{at}@desk")
   file = file_with("\"all\": \{\"ring\": {json.encode(phones)}}")
