@@ -59,6 +59,13 @@ pub fn parse(text: [u8]) -> Uri? {
   uri
 }
 
+// No phone is taken for another because only their suffixes or passwords differ.
+pub proof fn different_users_stay_apart(a: [u8], a_user: [u8], b: [u8], b_user: [u8]) {
+  require a.size <= Size.max_items(), b.size <= Size.max_items()
+  require is_plain_uri(a, a_user), is_plain_uri(b, b_user), a_user != b_user
+  claim parse(a) != parse(b)
+}
+
 fn split_user(text: [u8]) -> ([u8], [u8]) {
   (before, after) = text.cut('@')
   if after is some(rest) { (before, rest) } else { ("", before) }

@@ -159,6 +159,27 @@ test "no two places are the same address" {
   }
 }
 
+// An equals sign that separates nothing is just another spelling of `%3D`, so it's left out.
+fn with_one_more_character(user: Str) -> List<Text> {
+  can_begin_value = not user.has(':') and user.cut_last(';').1 is some(last) and not last.has('=')
+  ["a", "A", ";", "=", ":", "%3B", "%3D", "%3A"]
+    .filter(next => next != "=" or can_begin_value)
+    .map(next => "{user}{next}")
+}
+
+// This adds the escapes and the sips: that `different_users_stay_apart` leaves out.
+test "no two users of up to five characters are the same address" {
+  scheme = each("sip", "sips")
+  var written: List<Text> = [""], seen = Map<Uri, Text>()
+  for _ in 0..5 {
+    written = written.flat_map(user => with_one_more_character(user))
+    for user in written {
+      uri = parse("{scheme}:{user}@pbx") else panic("not a user: {user}")
+      expect seen.get_or_insert(uri, user) == user
+    }
+  }
+}
+
 fn name_in(text: Str) -> Text? { (try parse(text)).name().utf8_lossy() }
 
 test name_in {
