@@ -14,6 +14,7 @@ None.
 8. A reply is sent once, and only to the IP address that its request came from, whatever the request
    says.
 9. No reply offers an address that points at this server, as README.md defines that.
+10. Two different addresses never count as one.
 
 Rule 6 depends on the directory listing people by name. So does rule 1, for a loop that goes through
 another server, or through a host that this one doesn't know as its own.
@@ -51,6 +52,8 @@ These are the program's own choices:
   headers with different names, the case of their scheme, host, parameters or headers' names, or an
   IP address's spelling, default port or default transport. That transport is `udp` for `sip:`, and
   `tcp` or `tls` for `sips:`. The best ranked spelling is the one that's sent.
+- After the host, an empty value is the same as none, so `;lr=` is `;lr`. But users that differ in
+  anything but escapes are different, even if it's only in a suffix or a password.
 - A URI with a broken escape, such as `%zz`, is malformed, wherever the escape is. An escaped
   separator is an ordinary character, so `ann;2` dials `ann`, but `ann%3B2` is another name.
 - An address in the directory needs an IP address or a host's name. It can't have an empty user,

@@ -109,6 +109,8 @@ or which datagrams are read as requests.
   a `backup` or `after_hours` never outranks one that can be reached without.
 - No address appears twice in a reply, and a repeated one keeps its best place and the spelling that
   it has there. Which spellings count as one address is only tested.
+- A plain `sip:user@host`, as described below, keeps its whole user, with its suffixes and its
+  password. So two of them whose users differ never count as one.
 - A 302 for an invitation has the top of the list, with at least one address. Shortening keeps as
   many as fit the limits.
 
@@ -144,9 +146,9 @@ fail. That doesn't cover the libraries, so each datagram has a task of its own.
 
 - **Reading a datagram into its headers,** and keeping their order. Generated invitations are
   shuffled, shortened and folded, and their whole replies are checked. Others are damaged.
-- **Spellings.** 8,192 different addresses are spelled at random, and no two may count as one.
-  Generated spellings of the same address have to. Mistyped ones have to be refused, unless they're
-  still well formed.
+- **Spellings.** 8,192 different addresses are spelled at random, and no two may count as one. Nor
+  may any two short users, with escaped separators or real ones. Generated spellings of the same
+  address have to. Mistyped ones have to be refused, unless they're still well formed.
 - **The file's JSON, time zones, reloading and the socket,** with examples and a simulated network.
 - **Size.** A script runs the built server with 10,000 people, 100 phones at once and the largest
   datagrams.

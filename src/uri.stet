@@ -15,8 +15,18 @@ pub type Uri {
 // As in `101;phone-context=office:pin`. The name is empty if the URI has no user.
 data User { name: List<u8>, parameters: List<Pair>, password: List<u8>? }
 
-// A parameter or a header. Its value is empty if it has none.
-data Pair is Ordered { name: List<u8>, value: List<u8> }
+// A parameter or a header. Its value is empty if it has none. Only a user's parameters keep
+// `has_equals_sign`, since after the host, `;lr=` means the same as `;lr`.
+data Pair is Ordered { name: List<u8>, value: List<u8>, has_equals_sign: Bool = false }
+
+// The user as it's written, if it has no escapes.
+spec fn User.written(self) -> [u8] {
+  @name + @parameters.flat_map(as_suffix) + if @password is some(word) { ":" + word } else { "" }
+}
+
+spec fn as_suffix(parameter: Pair) -> [u8] {
+  ";" + parameter.name + if parameter.has_equals_sign { "=" + parameter.value } else { "" }
+}
 
 // Whether this is `sip:user@host`, in which the host may be followed by a port, parameters and
 // headers. It has no escapes.
@@ -35,6 +45,11 @@ pub fn parse(text: [u8]) -> Uri? {
     if is_plain_uri(text, user) {
       result is some(uri) and uri.name() == user.cut(':').0.cut(';').0
     }
+  }
+
+  // Its suffixes and its password are kept too.
+  claim every user: List<u8> {
+    if is_plain_uri(text, user) { result is some(uri) and uri.user.written() == user }
   }
 
   (scheme, after_scheme) = text.cut(':')
@@ -72,6 +87,8 @@ fn split_user(text: [u8]) -> ([u8], [u8]) {
 }
 
 fn parse_user(text: [u8]) -> User? {
+  claim if not text.has('%') { result is some(user) and user.written() == text }
+
   (before_password, password) = text.cut(':')
   (name, parameters) = try split_parameters(before_password)
   User {
@@ -84,16 +101,34 @@ fn parse_user(text: [u8]) -> User? {
 // Returns what comes before the parameters, as it was written, and each of them.
 fn split_parameters(text: [u8]) -> ([u8], List<Pair>)? {
   claim if not text.has('%') { result is some((first, _)) and first == text.cut(';').0 }
+  claim if not text.has('%') and result is some((first, rest)) {
+    first + rest.flat_map(as_suffix) == text
+  }
 
   parts = text.split(';').list()
   var parameters = List<Pair>()
-  for part in parts[1..] { parameters.push(try parse_pair(part)) }
+  proof parts_have_no_escape(text, ';')
+  for at, part in parts[1..] {
+    invariant if not text.has('%') {
+      parts[0] + parameters.flat_map(as_suffix) == parts[..at + 1].join(";")
+    }
+
+    parameters.push(try parse_pair(part))
+  }
+
+  proof parts_rejoin(text, parts, ";")
   (parts[0], parameters)
 }
 
 fn parse_pair(text: [u8]) -> Pair? {
+  claim if not text.has('%') { result is some(pair) and as_suffix(pair) == ";" + text }
+
   (name, value) = text.cut('=')
-  Pair { name: try name.percent_decode(), value: try (value else "").percent_decode() }
+  Pair {
+    name: try name.percent_decode(),
+    value: try (value else "").percent_decode(),
+    has_equals_sign: value is not none,
+  }
 }
 
 fn in_lower_case(parameter: Pair) -> Pair {

@@ -28,6 +28,9 @@ test are_same {
   "sips:a@10.0.0.1", "sips:a@10.0.0.1;transport=tcp"        => true
   "sips:a@10.0.0.1", "sips:a@10.0.0.1;transport=tls"        => true
   "sips:a@10.0.0.1", "sips:a@10.0.0.1;transport=udp"        => false
+  "sip:a@h;lr?Subject", "sip:a@h;lr=?Subject="              => true
+  "sip:a;ext=1:2@h", "sip:a;%65xt=%31:%32@h"                => true
+  "sip:a=b:c;d@h", "sip:a%3Db:c%3Bd@h"                      => true
   "sips:a@h", "sips:a@h;transport=tcp"                      => false
 }
 
@@ -159,12 +162,15 @@ test "no two places are the same address" {
   }
 }
 
-// An equals sign that separates nothing is just another spelling of `%3D`, so it's left out.
+// A symbol that separates nothing, as in a password, is only another spelling of its escape.
 fn with_one_more_character(user: Str) -> List<Text> {
-  can_begin_value = not user.has(':') and user.cut_last(';').1 is some(last) and not last.has('=')
-  ["a", "A", ";", "=", ":", "%3B", "%3D", "%3A"]
-    .filter(next => next != "=" or can_begin_value)
-    .map(next => "{user}{next}")
+  var choices: List<Text> = ["a", "A", "%3B", "%3D", "%3A"]
+  if not user.has(':') {
+    choices += [";", ":"]
+    if user.cut_last(';').1 is some(suffix) and not suffix.has('=') { choices.push("=") }
+  }
+
+  choices.map(next => user + next)
 }
 
 // This adds the escapes and the sips: that `different_users_stay_apart` leaves out.
