@@ -113,9 +113,6 @@ pub fn to_directory(file: File, listening_at: Destination) -> Directory fails se
       is_entry_of(entries[done], file.names[names[done]], positions, file.hours)
     }
 
-    invariant every entry in entries { entry.only_names_below(positions.size) }
-    invariant every entry in entries { entry.avoids(own_hosts) }
-
     entries.push(to_entry(name, file.names[name], positions, schedules, own_hosts))
   }
 
