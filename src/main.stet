@@ -17,8 +17,8 @@ import ./request
 import ./uri { Destination }
 import ./via
 
-claim never uses Udp.reply except [send_reply]
-claim never uses Udp.send except [send_reply]
+// Replies are all that's ever sent.
+claim never uses network except [Udp.listen, Udp.receive, send_reply]
 claim never uses send_reply except [handle_datagram]
 
 const max_datagram_size = 65_536
@@ -94,6 +94,7 @@ spec fn is_host_of(host: [u8], sender: net.Peer) -> Bool {
 
 fn send_reply(socket: net.Socket, sender: net.Peer, port: u16, reply: [u8]) {
   // It's sent once, to this port, and only to the sender's own IP address.
+  claim never uses network except [Udp.reply, Udp.send]
   claim Udp.reply.calls.size + Udp.send.calls.size == 1
   claim before Udp.reply(_, to, bytes) {
     to == sender and sender.endpoint()?.port == port and bytes == reply
