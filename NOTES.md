@@ -29,7 +29,7 @@ The owner has decided these:
   inside that. A reply that's too large for any datagram is logged and not sent.
 - A `ring` list is ranked one after another, with no ties.
 
-These are the program's own choices:
+And also:
 - Only INVITE and OPTIONS are served, and other methods get 405, including REGISTER. OPTIONS gets
   200 if it has no name, and otherwise what a call would get.
 - ACK, CANCEL, responses, keep-alives, and requests with no SIP version, no Via or a lone carriage

@@ -135,9 +135,9 @@ or which datagrams are read as requests.
   headers' names and the closing lines.
 - Each answer is worked out from its own datagram, with the current directory and time, and is
   handed to the socket once, for the IP address that the datagram came from. Handling one never
-  changes the directory.
-- If the first hop has `rport`, the reply goes to the sending port. The other rules for choosing
-  the port are only tested.
+  changes the directory, and nothing else is ever sent.
+- If the first hop has `rport`, the reply goes to the sending port. Finding the first Via, and the
+  other rules for choosing the port, are only tested.
 
 It's also proved that reading a datagram ends, and that no index or sum in this project's code can
 fail. That doesn't cover the libraries, so each datagram has a task of its own.
@@ -149,6 +149,8 @@ fail. That doesn't cover the libraries, so each datagram has a task of its own.
 - **Spellings.** 8,192 different addresses are spelled at random, and no two may count as one. Nor
   may any two short users, with escaped separators or real ones. Generated spellings of the same
   address have to. Mistyped ones have to be refused, unless they're still well formed.
+- **A reply's port, and the server's own address.** Generated Vias are sent over a simulated network,
+  and the server is started with generated spellings of its address, in each list.
 - **The file's JSON, time zones, reloading and the socket,** with examples and a simulated network.
 - **Size.** A script runs the built server with 10,000 people, 100 phones at once and the largest
   datagrams.
