@@ -15,6 +15,11 @@ None.
    says.
 9. No reply offers an address that points at this server, as README.md defines that.
 10. Two different addresses never count as one.
+11. A style changes only order and rank. Before shortening, a call reaches just the addresses that it
+    would with no styles.
+12. An address that can only be reached through a `backup` or `after_hours` always has a lower q than
+    one that can be reached without.
+13. While the directory and who's open stay the same, the same Call-ID gets the same ranking.
 
 Rule 6 depends on the directory listing people by name. So does rule 1, for a loop that goes through
 another server, or through a host that this one doesn't know as its own.
@@ -27,7 +32,11 @@ The owner has decided these:
 - This server isn't an outbound proxy, and MESSAGE and SUBSCRIBE get 405.
 - A To that leaves a quote or a bracket open still gets its tag at the end, even if it has one
   inside that. A reply that's too large for any datagram is logged and not sent.
-- A `ring` list is ranked one after another, with no ties.
+- Addresses tie only under the `ring` of a `together` team. Every other list is ranked one after
+  another.
+- A `shared` team's order depends only on the Call-ID's value and on that team's own name, `ring` and
+  `shares`. Over 10,000 calls, each item comes first within 3 percentage points of its due, even if
+  the Call-IDs only count upwards.
 
 And also:
 - Only INVITE and OPTIONS are served, and other methods get 405, including REGISTER. OPTIONS gets
@@ -60,5 +69,10 @@ And also:
   password or parameter, or a comma after its user.
 - A host's name with a final dot is another host, so `own_hosts` has to list it separately. With
   `--listen localhost:5060`, that name points at this server, and `127.0.0.1` has to be listed.
+- A Call-ID's case matters to a `shared` team's order. The case of the team's name doesn't.
+- An address that a `shared` ring lists twice is sent in the first of those spellings. Two names are
+  two items, each with its own share, even if they lead to the same phone.
+- A share is written as a plain whole number, so `2.0` and `"2"` are mistakes. So is a `style` of
+  `null`. `style` and `shares` are checked even while their name is away or forwarded.
 - Hours include their opening minute and not their closing one. A holiday runs from midnight to
   midnight, even in the middle of a night shift.
