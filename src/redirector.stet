@@ -36,7 +36,9 @@ pub fn answer(
 
   // No phone is sent back to this server.
   claim if result is some(reply) {
-    every address in reply.contacts { not directory.own_hosts.has(address.uri.destination()) }
+    every contact in reply.contacts {
+      not directory.own_hosts.has(contact.address.uri.destination())
+    }
   }
 
   // Every valid invitation is accepted.

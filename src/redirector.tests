@@ -34,7 +34,8 @@ test "OPTIONS for a name gets the same list as a call" {
   request = requests.parse(sample_request(each("INVITE", "OPTIONS"), "sip:ann@office"))
     else panic("it wasn't read")
   reply = answer(office, request, source, Moment.epoch()) else panic("there's no reply")
-  expect reply.contacts.map(address => address.text) == ["sip:a@desk", "sip:b@desk", "sip:c@desk"]
+  expect reply.contacts.map(contact => contact.address.text)
+    == ["sip:a@desk", "sip:b@desk", "sip:c@desk"]
 }
 
 data SentHeader { title: Text, short: Text, value: Text }

@@ -30,12 +30,15 @@ type DatagramSize = Int where 1 <= it <= 65_507
 // 18.1.1).
 pub data Limits is Json { addresses: ContactCount = max_contacts, bytes: DatagramSize = 1300 }
 
+// An address to try. The best rank is 0, and addresses of one rank may ring at once.
+pub data Contact { address: Address, rank: Size }
+
 pub data Response {
   status: Status,
   routing: List<Header>,
   identity: List<Header>,
-  contacts: List<Address> = [],  // the best first
-} where contacts.size <= max_contacts
+  contacts: List<Contact> = [],  // the best first
+} where contacts.size <= max_contacts, every contact in contacts { contact.rank < max_contacts }
 
 // Whether these are the request's Via and Record-Route headers, in order. Only the first Via's
 // value may differ, and only by the stamps that tell it where the request came from.
@@ -136,8 +139,9 @@ fn tag_for(request: Request) -> Text {
 // Adds addresses from the top of the ranking, and stops at the first that doesn't fit, even if a
 // shorter one after it would. The best is added regardless, since a large reply is better than
 // none.
-pub fn Response.with_contacts(take self, ranked: [Address], limits: Limits) -> Response {
+pub fn Response.with_contacts(take self, ranked: [Contact], limits: Limits) -> Response {
   require @contacts.is_empty()
+  proved require every at, contact in ranked { contact.rank <= at }
   claim result.contacts.is_prefix_of(ranked) and result.contacts.size <= limits.addresses
   claim result.contacts.is_empty() == ranked.is_empty()
   claim result == Response { ..old self, contacts: result.contacts }
@@ -146,16 +150,16 @@ pub fn Response.with_contacts(take self, ranked: [Address], limits: Limits) -> R
   // Nothing is dropped needlessly.
   claim if result.contacts.size < min(ranked.size, limits.addresses) {
     next = result.contacts.size
-    result.datagram().size + ranked_contact(ranked[next], next).size > limits.bytes
+    result.datagram().size + ranked_contact(ranked[next]).size > limits.bytes
   }
 
   var size = @encode().size
-  for rank, address in ranked.first_items(limits.addresses) {
-    invariant @contacts == ranked[..rank] and size == @datagram().size
+  for at, contact in ranked.first_items(limits.addresses) {
+    invariant @contacts == ranked[..at] and size == @datagram().size
 
-    size += contact_line(address, rank).size
-    if rank > 0 and size > limits.bytes { break }
-    @contacts.push(address)
+    size += contact_line(contact).size
+    if at > 0 and size > limits.bytes { break }
+    @contacts.push(contact)
   }
 
   self
@@ -163,14 +167,14 @@ pub fn Response.with_contacts(take self, ranked: [Address], limits: Limits) -> R
 
 spec fn header_line(header: Header) -> [u8] { header.field.title + ": " + header.value + "\r\n" }
 
-spec fn ranked_contact(address: Address, rank: Int) -> [u8] {
-  q = if rank == 0 { "1.000" } else { "0." + zero_padded(1000 - rank, 3) }
-  "Contact: <" + address.text + ">;q=" + q + "\r\n"
+spec fn ranked_contact(contact: Contact) -> [u8] {
+  q = if contact.rank == 0 { "1.000" } else { "0." + zero_padded(1000 - contact.rank, 3) }
+  "Contact: <" + contact.address.text + ">;q=" + q + "\r\n"
 }
 
-spec fn contact_lines(contacts: [Address]) -> [u8] {
+spec fn contact_lines(contacts: [Contact]) -> [u8] {
   last = contacts.last() else return []
-  contact_lines(contacts[..contacts.size - 1]) + ranked_contact(last, contacts.size - 1)
+  contact_lines(contacts[..contacts.size - 1]) + ranked_contact(last)
 }
 
 // All that's sent for this response.
@@ -192,7 +196,7 @@ pub fn Response.encode(self) -> List<u8> {
   var bytes = "SIP/2.0 {@status.code} {@status.reason}\r\n".into_bytes()
   write_headers(edit bytes, @routing)
   write_headers(edit bytes, @identity)
-  for rank, address in @contacts { bytes.extend(contact_line(address, rank)) }
+  for contact in @contacts { bytes.extend(contact_line(contact)) }
 
   bytes.extend(last_lines(@status))
   bytes
@@ -219,10 +223,10 @@ fn write_headers(edit bytes: List<u8>, headers: [Header]) {
 
 // The next call's list may differ. With no expiry, a phone uses an address only for this call (RFC
 // 3261, section 21.3.3).
-fn contact_line(address: Address, rank: Size) -> Text {
-  require rank < max_contacts
-  claim result == ranked_contact(address, rank)
+fn contact_line(contact: Contact) -> Text {
+  require contact.rank < max_contacts
+  claim result == ranked_contact(contact)
 
-  thousandths = 1000 - rank
-  "Contact: <{address.text}>;q={thousandths / 1000}.{(thousandths % 1000).zero_pad(3)}\r\n"
+  thousandths = 1000 - contact.rank
+  "Contact: <{contact.address.text}>;q={thousandths / 1000}.{(thousandths % 1000).zero_pad(3)}\r\n"
 }

@@ -61,13 +61,17 @@ fn address_of_size(size: Size) -> Address {
   uri.parse_address("sip:{"a".repeat(size)}@desk") else panic("not an address")
 }
 
-fn redirect_to(ranked: [Address], limits: Limits) -> Response {
+fn in_order(sizes: [Size]) -> List<Contact> {
+  List.filled_by(sizes.size, rank => Contact { address: address_of_size(sizes[rank]), rank })
+}
+
+fn redirect_to(ranked: [Contact], limits: Limits) -> Response {
   request = requests.parse(sample_request("INVITE", "sip:a@office")) else panic("not a request")
   response_to(request, source, :moved).with_contacts(ranked, limits)
 }
 
 test "a reply can be exactly as large as its limit" {
-  ranked = [address_of_size(1), address_of_size(2), address_of_size(3)]
+  ranked = in_order([1, 2, 3])
   size = redirect_to(ranked, Limits {}).encode().size
   expect redirect_to(ranked, Limits { bytes: size }).contacts == ranked
   expect redirect_to(ranked, Limits { bytes: size - 1 }).contacts == ranked[..2]
@@ -75,18 +79,25 @@ test "a reply can be exactly as large as its limit" {
 }
 
 test "a short address doesn't take the place of a better one that didn't fit" {
-  ranked = [address_of_size(1), address_of_size(1300), address_of_size(2)]
+  ranked = in_order([1, 1300, 2])
   expect redirect_to(ranked, Limits {}).contacts == ranked[..1]
 }
 
 test "the best address is sent even if it doesn't fit" {
-  ranked = [address_of_size(1300), address_of_size(1)]
+  ranked = in_order([1300, 1])
   expect redirect_to(ranked, Limits {}).contacts == ranked[..1]
 }
 
 test "each of the most addresses that a reply can have gets a lower q-value than the one before" {
-  ranked = List.filled(max_contacts + 1, address_of_size(1))
+  ranked = in_order(List.filled(max_contacts + 1, Size(1)))
   reply = redirect_to(ranked, Limits { bytes: 65_507 }).encode().utf8_lossy()
   values = reply.lines().filter_map(line => (try line.cut_text(";q=").1).to_float())
   expect values == List.filled_by(1000, rank => F64(1000 - rank) / 1000.0)
+}
+
+test "addresses of one rank have the same q-value, and the list can be cut between them" {
+  ranked = [0, 0, 1, 1, 1].map(rank => Contact { address: address_of_size(1), rank })
+  reply = redirect_to(ranked, Limits { addresses: 4 }).encode().utf8_lossy()
+  values = reply.lines().filter_map(line => line.cut_text(";q=").1)
+  expect values == ["1.000", "1.000", "0.999", "0.999"]
 }

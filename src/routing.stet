@@ -3,6 +3,7 @@ part proofs/first_round, proofs/order, proofs/routing
 
 import zone { LocalTime }
 import ./directory { Directory, Target }
+import ./response { Contact }
 import ./uri { Address, Uri }
 
 pub spec data Call { directory: Directory, start: Size, now: LocalTime }
@@ -85,9 +86,9 @@ spec fn Call.at_start(self) -> Progress {
 // The addresses in the order that README.md's "Ranking" gives, with their repeats.
 pub spec fn Call.ranking(self) -> [Address] { @finish(@at_start()) }
 
-pub spec fn has_no_repeats(addresses: [Address]) -> Bool {
-  every i in 0..addresses.size {
-    every j in 0..i { addresses[i].uri != addresses[j].uri }
+pub spec fn has_no_repeats(contacts: [Contact]) -> Bool {
+  every i in 0..contacts.size {
+    every j in 0..i { contacts[i].address.uri != contacts[j].address.uri }
   }
 }
 
@@ -97,10 +98,10 @@ spec fn best_place(ranking: [Address], uri: Uri) -> Int {
 
 // Whether each address is spelled as it is in its best place in the ranking, and they're in the
 // order of those places.
-pub spec fn keeps_best_places(kept: [Address], ranking: [Address]) -> Bool {
+pub spec fn keeps_best_places(kept: [Contact], ranking: [Address]) -> Bool {
   every i in 0..kept.size {
-    ranking.get(best_place(ranking, kept[i].uri)) == kept[i] and every j in 0..i {
-      best_place(ranking, kept[j].uri) < best_place(ranking, kept[i].uri)
+    ranking.get(best_place(ranking, kept[i].address.uri)) == kept[i].address and every j in 0..i {
+      best_place(ranking, kept[j].address.uri) < best_place(ranking, kept[i].address.uri)
     }
   }
 }
@@ -112,20 +113,26 @@ pub fn ranked_addresses(
   start: Size,
   now: LocalTime,
   dialed: Uri,
-) -> List<Address> {
+) -> List<Contact> {
   require start < directory.entries.size
   claim terminates
   spec call = Call { directory, start, now }
   claim has_no_repeats(result)
   claim keeps_best_places(result, call.ranking())
-  claim every address in result { address.uri != dialed and call.reaches(:address(address)) }
-  claim every address in result { not directory.own_hosts.has(address.uri.destination()) } by {
-    is_elsewhere(call, address)
+  claim every at, listed in result { listed.rank == at }
+  claim every listed in result {
+    listed.address.uri != dialed and call.reaches(:address(listed.address))
+  }
+
+  claim every listed in result {
+    not directory.own_hosts.has(listed.address.uri.destination())
+  } by {
+    is_elsewhere(call, listed.address)
   }
 
   claim every address: Address {
     if address.uri != dialed and call.reaches(:address(address)) {
-      any listed in result { listed.uri == address.uri }
+      any listed in result { listed.address.uri == address.uri }
     }
   }
 
@@ -134,8 +141,8 @@ pub fn ranked_addresses(
     every address: Address {
       if address.uri != dialed
           and call.rings_first(:address(address))
-          and not call.rings_first(:address(listed)) {
-        any better in 0..at { result[better].uri == address.uri }
+          and not call.rings_first(:address(listed.address)) {
+        any better in 0..at { result[better].address.uri == address.uri }
       }
     }
   }
@@ -222,20 +229,22 @@ fn push_in_front(edit queue: Deque<Step>, targets: [Target], is_deferred: Bool) 
   for target in reverse targets { queue.push_front(Step { target, is_deferred }) }
 }
 
-fn without_repeats(addresses: [Address], dialed: Uri) -> List<Address> {
+fn without_repeats(addresses: [Address], dialed: Uri) -> List<Contact> {
   claim has_no_repeats(result)
   claim keeps_best_places(result, addresses)
-  claim every kept in result { kept.uri != dialed and addresses.has(kept) }
+  claim every kept in result { kept.address.uri != dialed and addresses.has(kept.address) }
   claim every address in addresses {
-    address.uri == dialed or any kept in result { kept.uri == address.uri }
+    address.uri == dialed or any kept in result { kept.address.uri == address.uri }
   }
 
-  var seen = Set<Uri>(), kept = List<Address>()
+  var seen = Set<Uri>(), kept = List<Contact>()
   for at, address in addresses {
-    invariant every earlier in kept { best_place(addresses, earlier.uri) < at }
+    invariant every earlier in kept { best_place(addresses, earlier.address.uri) < at }
     invariant every i in 0..at { addresses[i].uri == dialed or seen.has(addresses[i].uri) }
 
-    if address.uri != dialed and seen.add(address.uri) { kept.push(address) }
+    if address.uri != dialed and seen.add(address.uri) {
+      kept.push(Contact { address, rank: kept.size })
+    }
   }
 
   kept

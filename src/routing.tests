@@ -7,7 +7,7 @@ const monday_noon = "2027-01-04 12:00:00"
 
 fn ranked_at(office: Directory, start: Size, now: Str) -> List<Text> {
   dialed = uri.parse("sip:a@office") else panic("not a URI")
-  ranked_addresses(office, start, local_time(now), dialed).map(address => address.text)
+  ranked_addresses(office, start, local_time(now), dialed).map(contact => contact.address.text)
 }
 
 // Dials "a", and returns the addresses without their "sip:".
