@@ -8,6 +8,9 @@ import ./uri { Address, Destination }
 // A name is given by its place in the directory's entries.
 pub type Target = name(Size) | address(Address)
 
+// How the items of a `ring` are ranked.
+pub type Style = in_order | together
+
 // A person, a team, or any other name that can be dialed.
 pub data Entry {
   ring: List<Target> = [],     // a person's phones, or a team's members
@@ -16,10 +19,11 @@ pub data Entry {
   is_away: Bool = false,
   hours: Frozen<Hours>? = none,  // none for a name that never closes
   after_hours: List<Target> = [],
+  style: Style = :in_order,
 }
 
-// Where an entry sends its calls at the moment.
-pub data Route { first: [Target], fallbacks: [Target] }
+// Where an entry sends its calls at the moment. The style is for the first choices.
+pub data Route { first: [Target], fallbacks: [Target], style: Style = :in_order }
 
 pub spec fn Entry.is_outside_hours(self, now: LocalTime) -> Bool {
   @hours is some(hours) and not hours.include(now)
@@ -37,19 +41,26 @@ pub spec fn Entry.first_choices(self, now: LocalTime) -> [Target] {
   if @forward.is_empty() and not @is_away { @ring } else { @forward }
 }
 
+// A style governs `ring` alone.
+pub spec fn Entry.rings_as(self, style: Style, now: LocalTime) -> Bool {
+  @style == style and not @is_outside_hours(now) and @forward.is_empty() and not @is_away
+}
+
 pub spec fn Entry.fallbacks(self, now: LocalTime) -> [Target] {
   if @is_outside_hours(now) { @after_hours } else { @backup }
 }
 
 pub fn Entry.route(self, now: LocalTime) -> Route {
   claim result.first == @first_choices(now) and result.fallbacks == @fallbacks(now)
+  claim (result.style is :together) == @rings_as(:together, now)
   claim every target: Target {
     (result.first.has(target) or result.fallbacks.has(target)) == @leads_to(target, now)
   }
 
   if @is_closed(now) { return Route { first: [], fallbacks: @after_hours } }
   if not @forward.is_empty() { return Route { first: @forward, fallbacks: @backup } }
-  Route { first: if @is_away { [] } else { @ring[..] }, fallbacks: @backup }
+  if @is_away { return Route { first: [], fallbacks: @backup } }
+  Route { first: @ring, fallbacks: @backup, style: @style }
 }
 
 pub fn Entry.is_closed(self, now: LocalTime) -> Bool {

@@ -5,7 +5,7 @@ import time { Date }
 import tzdata
 import unicode
 import zone { Zone }
-import ./directory { Directory, Entry, Target }
+import ./directory { Directory, Entry, Style, Target }
 import ./hours { Hours, Period, line_includes, parse_periods, periods_include }
 import ./response { Limits }
 import ./uri { Destination }
@@ -17,6 +17,7 @@ data FileEntry is Json {
   away: Bool = false,
   hours: Text? = none,
   after_hours: List<Text> = [],
+  style: Text = "in_order",
 }
 
 data FileHours is Json { open: List<Text>, holidays: List<Date> = [] }
@@ -60,6 +61,7 @@ spec fn is_entry_of(
     and are_targets_of(entry.backup, written.backup, positions)
     and are_targets_of(entry.after_hours, written.after_hours, positions)
     and entry.is_away == written.away
+    and entry.style.name == written.style
     and if written.hours is some(name) {
       entry.hours is some(own) and hours.get(name) is some(named) and are_hours_of(own, named)
     } else {
@@ -80,7 +82,7 @@ pub fn load(path: Path, listening_at: Destination) -> Directory fails settings.I
 fn invalid(reason: LogLine) -> settings.Invalid { settings.invalid("--directory", reason) }
 
 pub fn to_directory(file: File, listening_at: Destination) -> Directory fails settings.Invalid {
-  // Each name has the lists, the absence and the hours that the file gives it.
+  // Each name has the lists, the absence, the style and the hours that the file gives it.
   claim if succeeds {
     result.entries.size == file.names.size and every at, name in file.names.keys() {
       is_entry_of(result.entries[at], file.names[name], result.positions, file.hours)
@@ -144,6 +146,7 @@ fn to_entry(
     is_away: entry.away,
     hours: hours_of(name, entry, schedules),
     after_hours: to_targets(name, entry.after_hours, positions, own_hosts),
+    style: style_of(name, entry),
   }
 }
 
@@ -189,6 +192,11 @@ fn hours_of(owner: Str, entry: FileEntry, schedules: Map<Text, Frozen<Hours>>) -
 
   if not entry.after_hours.is_empty() { fail invalid("in {owner}, after_hours needs hours") }
   none
+}
+
+fn style_of(owner: Str, entry: FileEntry) -> Style {
+  Style.from_name(entry.style)
+    else fail invalid("in {owner}, the style {entry.style} isn't in_order or together")
 }
 
 fn number_names(names: [Text]) -> Map<Text, Size> {

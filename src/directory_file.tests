@@ -24,6 +24,19 @@ test problem_with_names {
   `"ann": {"ring": ["sip:a>@desk"]}`             => `in ann, "sip:a>@desk" isn't a SIP address`
 }
 
+fn problem_with_team(fields: Str) -> Text {
+  problem_with_names(
+    "\"ann\": \{}, \"bob\": \{}, \"team\": \{\"ring\": [\"Ann\", \"sip:a@desk\"], {fields}}"
+  )
+}
+
+test problem_with_team {
+  `"style": "in_order"` => "nothing"
+  `"style": "together"` => "nothing"
+  `"style": "Together"` => "in team, the style Together isn't in_order or together"
+  `"style": ""`         => `in team, the style "" isn't in_order or together`
+}
+
 test problem_in {
   `{"names": {}}`                                    => "nothing"
   `{"time_zone": "Mars", "names": {}}`               => "the time zone Mars isn't known"

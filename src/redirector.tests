@@ -1,6 +1,11 @@
+import json
 import random
+import time
+import ./directory_file { File }
 import ./request as requests
-import ./samples { directory_of, message, sample_request, source, to_tag }
+import ./samples {
+  directory_of, listening_at, message, ranking_in, sample_request, sample_with, source, to_tag,
+}
 
 const names = `"Ann": {"ring": ["sip:ann@desk"]}, "josé": {"ring": ["sip:jose@desk"]}, "bob": {}`
 
@@ -36,6 +41,59 @@ test "OPTIONS for a name gets the same list as a call" {
   reply = answer(office, request, source, Moment.epoch()) else panic("there's no reply")
   expect reply.contacts.map(contact => contact.address.text)
     == ["sip:a@desk", "sip:b@desk", "sip:c@desk"]
+}
+
+const monday_noon = "2027-01-04T12:00:00Z"
+
+fn read(file: Str) -> Directory {
+  directory_file.to_directory(json.decode_strict<File>(file), listening_at)
+}
+
+fn reply_from(office: Directory, name: Str, now: Str = monday_noon) -> Text {
+  request =
+    requests.parse(sample_request("INVITE", "sip:{name}@office")) else panic("it wasn't read")
+  moment = time.parse(now) else panic("not a time")
+  (answer(office, request, source, moment) else panic("there's no reply")).encode().utf8_lossy()
+}
+
+fn dial(office: Directory, name: Str) -> Text { ranking_in(reply_from(office, name)) }
+
+test "a sales team that rings together has one q-value, and its backups follow" {
+  office = read(sample_with(sales: `"style": "together"`))
+  expect dial(office, each("sales", "reception"))
+    == "ann 1.000, bob 1.000, mobile 0.999, mailbox 0.998"
+  expect ranking_in(reply_from(office, "reception", "2027-01-04T20:00:00Z")) == "mailbox 1.000"
+  forwarded = read(sample_with(sales: `"style": "together", "forward": ["bob", "ann"]`))
+  expect dial(forwarded, "sales") == "bob 1.000, ann 0.999, mobile 0.998, mailbox 0.997"
+}
+
+test "a name that comes up again inside a team that rings together keeps its own ranks" {
+  office = read(sample_with(names: `
+    "pair": {"style": "together", "ring": ["sip:x@pbx", "sip:y@pbx"]},
+    "front": {"style": "together", "ring": ["ann", "cat", "help"]},
+    "help": {"ring": ["bob", "front", "sip:z@pbx", "sip:w@pbx"], "backup": ["pair"]}
+    `))
+  expect dial(office, "help")
+    == "bob 1.000, ann 0.999, z 0.998, w 0.997, mobile 0.996, x 0.995, y 0.995"
+  expect dial(office, "front")
+    == "ann 1.000, bob 1.000, z 1.000, w 1.000, mobile 0.999, x 0.998, y 0.998"
+}
+
+test "a team that adds no address takes no rank" {
+  office = read(sample_with(names: `
+    "none": {"style": "together", "ring": ["dev", "sip:bob@10.0.0.12:5060"]},
+    "gap": {"ring": ["bob", "none", "voicemail"]},
+    "empty": {"style": "together", "ring": ["dev"]}
+    `))
+  expect dial(office, "gap") == "bob 1.000, mailbox 0.999"
+  expect reply_from(office, "empty").starts_with("SIP/2.0 480 ")
+}
+
+test "the limit counts addresses, and not ranks" {
+  (limit, ranking) = each((1, "ann 1.000"), (3, "ann 1.000, bob 1.000, mobile 0.999"))
+  file = sample_with(sales: `"style": "together"`)
+    .replace(`"names"`, "\"reply_limits\": \{\"addresses\": {limit}}, \"names\"")
+  expect dial(read(file), "sales") == ranking
 }
 
 data SentHeader { title: Text, short: Text, value: Text }

@@ -39,28 +39,40 @@ pub spec fn Call.rings_first(self, target: Target) -> Bool {
   any hops: Hops { @rings_within(target, hops.count) }
 }
 
+// `team` is the outermost `together` name whose `ring` led to this address, if there's one.
+data Found { address: Address, team: Size? }
+
 // How far the ranking has got. `next_round` has the fallbacks that it has put off.
-spec data Progress { found: List<Address>, is_expanded: List<Bool>, next_round: List<Target> }
+spec data Progress { found: List<Found>, is_expanded: List<Bool>, next_round: List<Target> }
 
 spec fn Progress.names_left(self) -> Int { @is_expanded.count(is_done => not is_done) }
 
+// The team whose rank this name's first choices have, if it was met inside `outer`.
+spec fn Call.team_under(self, position: Size, outer: Size?) -> Size? {
+  if outer is not none { return outer }
+  entry = @directory.entries.get(position) else return none
+  if entry.rings_as(:together, @now) { position } else { none }
+}
+
 // Takes the targets in order. A name that's new is expanded where it stands, and its fallbacks are
 // put off until after those of its members.
-spec fn Call.visit(self, targets: [Target], before: Progress) -> Progress {
+spec fn Call.visit(self, targets: [Target], team: Size?, before: Progress) -> Progress {
   decreases (before.names_left(), targets.size)
   claim result.names_left() < before.names_left()
     or (result.is_expanded == before.is_expanded and result.next_round == before.next_round)
 
   target = targets.first() else return before
   match target {
-    :address(address) =>
-      @visit(targets[1..], Progress { ..before, found: before.found + [address] })
+    :address(address) => @visit(targets[1..], team, Progress {
+      ..before,
+      found: before.found + [Found { address, team }],
+    })
     :name(position) => {
-      if before.is_expanded.get(position) != false { return @visit(targets[1..], before) }
-      entry = @directory.entries.get(position) else return @visit(targets[1..], before)
+      if before.is_expanded.get(position) != false { return @visit(targets[1..], team, before) }
+      entry = @directory.entries.get(position) else return @visit(targets[1..], team, before)
       marked = Progress { ..before, is_expanded: before.is_expanded.with_item_at(position, true) }
-      members = @visit(entry.first_choices(@now), marked)
-      @visit(targets[1..], Progress {
+      members = @visit(entry.first_choices(@now), @team_under(position, team), marked)
+      @visit(targets[1..], team, Progress {
         ..members,
         next_round: members.next_round + entry.fallbacks(@now),
       })
@@ -68,11 +80,11 @@ spec fn Call.visit(self, targets: [Target], before: Progress) -> Progress {
   }
 }
 
-spec fn Call.finish(self, progress: Progress) -> [Address] {
+spec fn Call.finish(self, progress: Progress) -> [Found] {
   decreases (progress.names_left(), progress.next_round.size)
 
   if progress.next_round.is_empty() { return progress.found }
-  @finish(@visit(progress.next_round, Progress { ..progress, next_round: [] }))
+  @finish(@visit(progress.next_round, none, Progress { ..progress, next_round: [] }))
 }
 
 spec fn Call.at_start(self) -> Progress {
@@ -84,7 +96,7 @@ spec fn Call.at_start(self) -> Progress {
 }
 
 // The addresses in the order that README.md's "Ranking" gives, with their repeats.
-pub spec fn Call.ranking(self) -> [Address] { @finish(@at_start()) }
+spec fn Call.ranking(self) -> [Found] { @finish(@at_start()) }
 
 pub spec fn has_no_repeats(contacts: [Contact]) -> Bool {
   every i in 0..contacts.size {
@@ -92,17 +104,31 @@ pub spec fn has_no_repeats(contacts: [Contact]) -> Bool {
   }
 }
 
-spec fn best_place(ranking: [Address], uri: Uri) -> Int {
-  ranking.find_where(address => address.uri == uri) else ranking.size
+spec fn best_place(ranking: [Found], uri: Uri) -> Int {
+  ranking.find_where(found => found.address.uri == uri) else ranking.size
 }
 
 // Whether each address is spelled as it is in its best place in the ranking, and they're in the
 // order of those places.
-pub spec fn keeps_best_places(kept: [Contact], ranking: [Address]) -> Bool {
+spec fn keeps_best_places(kept: [Contact], ranking: [Found]) -> Bool {
   every i in 0..kept.size {
-    ranking.get(best_place(ranking, kept[i].address.uri)) == kept[i].address and every j in 0..i {
-      best_place(ranking, kept[j].address.uri) < best_place(ranking, kept[i].address.uri)
-    }
+    ranking.get(best_place(ranking, kept[i].address.uri))?.address == kept[i].address
+      and every j in 0..i {
+        best_place(ranking, kept[j].address.uri) < best_place(ranking, kept[i].address.uri)
+      }
+  }
+}
+
+spec fn team_of(contact: Contact, ranking: [Found]) -> Size? {
+  (try ranking.get(best_place(ranking, contact.address.uri))).team
+}
+
+// Whether the ranks count up from 0 with no gaps, and neighbors tie just if one team has them both.
+spec fn has_ranks_of(kept: [Contact], ranking: [Found]) -> Bool {
+  (kept.is_empty() or kept[0].rank == 0) and every i in 1..kept.size {
+    team = team_of(kept[i], ranking)
+    is_tied = team is not none and team == team_of(kept[i - 1], ranking)
+    kept[i].rank == kept[i - 1].rank + if is_tied { 0 } else { 1 }
   }
 }
 
@@ -118,8 +144,8 @@ pub fn ranked_addresses(
   claim terminates
   spec call = Call { directory, start, now }
   claim has_no_repeats(result)
-  claim keeps_best_places(result, call.ranking())
-  claim every at, listed in result { listed.rank == at }
+  claim keeps_best_places(result, call.ranking()) and has_ranks_of(result, call.ranking())
+  claim every at, listed in result { listed.rank <= at }
   claim every listed in result {
     listed.address.uri != dialed and call.reaches(:address(listed.address))
   }
@@ -152,20 +178,23 @@ pub fn ranked_addresses(
 }
 
 // A deferred target goes to the back of the queue when its turn comes.
-data Step { target: Target, is_deferred: Bool }
+data Step { target: Target, is_deferred: Bool, team: Size? = none }
 
 // Goes depth first through the first choices, then through the fallbacks of all the names that it
 // met, then through those names' fallbacks, and so on. A team's fallbacks follow its members' own.
 // Each name is expanded only once, which ends loops, and keeps the work linear in the directory.
-fn expand(directory: Directory, start: Size, now: LocalTime) -> List<Address> {
+fn expand(directory: Directory, start: Size, now: LocalTime) -> List<Found> {
   require start < directory.entries.size
   claim terminates
   spec call = Call { directory, start, now }
-  claim every address: Address { result.has(address) == call.reaches(:address(address)) }
+  claim every address: Address {
+    has_address(result, address) == call.reaches(:address(address))
+  }
+
   claim result == call.ranking()
 
   proof reaches_start(call)
-  var found = List<Address>(), is_expanded = List.filled(directory.entries.size, false)
+  var found = List<Found>(), is_expanded = List.filled(directory.entries.size, false)
   var queue = Deque<Step>()
   queue.push_back(Step { target: :name(start), is_deferred: false })
   spec var plan = Plan { steps: [], progress: call.at_start() }
@@ -173,7 +202,7 @@ fn expand(directory: Directory, start: Size, now: LocalTime) -> List<Address> {
     invariant plan.queue() == queue.items() and call.outcome(plan) == call.ranking()
     invariant plan.progress.found == found and plan.progress.is_expanded == is_expanded
     invariant is_expanded.size == directory.entries.size
-    invariant every address in found { call.reaches(:address(address)) }
+    invariant every one in found { call.reaches(:address(one.address)) }
     invariant every waiting in queue { call.reaches(waiting.target) }
     invariant every waiting in queue { waiting.target.is_below(directory.entries.size) }
     invariant is_covered(:name(start), found, is_expanded, queue.items())
@@ -194,7 +223,7 @@ fn expand(directory: Directory, start: Size, now: LocalTime) -> List<Address> {
     proof refill_keeps_outcome(call, plan)
     spec plan = plan.refilled()
     prove plan.steps.first() == step
-    prove queue.items() == plan.steps[1..] + steps_for(plan.progress.next_round, false)
+    prove queue.items() == plan.steps[1..] + steps_for(plan.progress.next_round, false, none)
     proof step_keeps_outcome(call, plan)
     spec plan = call.after_step(plan)
     if step.is_deferred {
@@ -203,13 +232,21 @@ fn expand(directory: Directory, start: Size, now: LocalTime) -> List<Address> {
     }
 
     match step.target {
-      :address(address) => found.push(address)
+      :address(address) => found.push(Found { address, team: step.team })
       :name(position) => if not is_expanded[position] {
         is_expanded[position] = true
         route = directory.entries[position].route(now)
         proof reaches_next(call, position)
-        push_in_front(edit queue, route.fallbacks, is_deferred: true)
-        push_in_front(edit queue, route.first, is_deferred: false)
+        push_in_front(edit queue, route.fallbacks, is_deferred: true, team: none)
+        match route.style {
+          :in_order => push_in_front(edit queue, route.first, is_deferred: false, team: step.team)
+          :together => push_in_front(
+            edit queue,
+            route.first,
+            is_deferred: false,
+            team: step.team else position,
+          )
+        }
       }
     }
   }
@@ -218,33 +255,46 @@ fn expand(directory: Directory, start: Size, now: LocalTime) -> List<Address> {
   found
 }
 
-fn push_in_front(edit queue: Deque<Step>, targets: [Target], is_deferred: Bool) {
-  claim queue.items() == steps_for(targets, is_deferred) + (old queue).items()
+fn push_in_front(edit queue: Deque<Step>, targets: [Target], is_deferred: Bool, team: Size?) {
+  claim queue.items() == steps_for(targets, is_deferred, team) + (old queue).items()
   claim every step: Step {
     queue.items().has(step)
       == ((old queue).items().has(step)
-        or (step.is_deferred == is_deferred and targets.has(step.target)))
+        or (step.is_deferred == is_deferred and step.team == team and targets.has(step.target)))
   }
 
-  for target in reverse targets { queue.push_front(Step { target, is_deferred }) }
+  for target in reverse targets { queue.push_front(Step { target, is_deferred, team }) }
 }
 
-fn without_repeats(addresses: [Address], dialed: Uri) -> List<Contact> {
+// Ranks are given as the repeats are dropped, so that those leave no gaps.
+fn without_repeats(ranking: [Found], dialed: Uri) -> List<Contact> {
   claim has_no_repeats(result)
-  claim keeps_best_places(result, addresses)
-  claim every kept in result { kept.address.uri != dialed and addresses.has(kept.address) }
-  claim every address in addresses {
-    address.uri == dialed or any kept in result { kept.address.uri == address.uri }
+  claim keeps_best_places(result, ranking) and has_ranks_of(result, ranking)
+  claim every kept in result {
+    kept.address.uri != dialed and has_address(ranking, kept.address)
   }
 
-  var seen = Set<Uri>(), kept = List<Contact>()
-  for at, address in addresses {
-    invariant every earlier in kept { best_place(addresses, earlier.address.uri) < at }
-    invariant every i in 0..at { addresses[i].uri == dialed or seen.has(addresses[i].uri) }
+  claim every found in ranking {
+    found.address.uri == dialed or any kept in result { kept.address.uri == found.address.uri }
+  }
 
-    if address.uri != dialed and seen.add(address.uri) {
-      kept.push(Contact { address, rank: kept.size })
+  var seen = Set<Uri>(), kept = List<Contact>(), last_team: Size? = none
+  for at, found in ranking {
+    invariant every earlier in kept { best_place(ranking, earlier.address.uri) < at }
+    invariant every i in 0..at {
+      ranking[i].address.uri == dialed or seen.has(ranking[i].address.uri)
     }
+
+    if found.address.uri == dialed or not seen.add(found.address.uri) { continue }
+    is_tied = found.team is not none and found.team == last_team
+    rank = if kept.last() is some(last) {
+      last.rank + if is_tied { 0 } else { 1 }
+    } else {
+      0
+    }
+
+    kept.push(Contact { address: found.address, rank })
+    last_team = found.team
   }
 
   kept

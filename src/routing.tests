@@ -1,24 +1,36 @@
 import zone { Zone }
-import ./directory { Entry }
+import ./directory { Entry, Style }
 import ./hours { Hours }
 import ./samples { directory_of, local_time }
 
 const monday_noon = "2027-01-04 12:00:00"
 
-fn ranked_at(office: Directory, start: Size, now: Str) -> List<Text> {
+fn contacts_at(office: Directory, start: Size, now: Str) -> List<Contact> {
   dialed = uri.parse("sip:a@office") else panic("not a URI")
-  ranked_addresses(office, start, local_time(now), dialed).map(contact => contact.address.text)
+  ranked_addresses(office, start, local_time(now), dialed)
 }
 
-// Dials "a", and returns the addresses without their "sip:".
+// Returns the addresses without their "sip:", and with a plus sign between those of one rank.
+fn ranked_at(office: Directory, start: Size, now: Str) -> Text {
+  var ranks = List<Text>()
+  for contact in contacts_at(office, start, now) {
+    text = contact.address.text.trim_prefix("sip:")
+    expect ranks.size - 1 <= contact.rank <= ranks.size
+    if contact.rank == ranks.size { ranks.push(text) } else { ranks[contact.rank] += "+{text}" }
+  }
+
+  ranks.join(" ")
+}
+
+// Dials "a".
 fn dial_at(names: Str, now: Str) -> Text {
   office = directory_of(names)
-  ranked_at(office, office.find("a") else panic("there's no a"), now).join(" ").replace("sip:", "")
+  ranked_at(office, office.find("a") else panic("there's no a"), now)
 }
 
 fn dial(names: Str) -> Text { dial_at(names, monday_noon) }
 
-fn dial_first(entries: [Entry]) -> List<Text> {
+fn dial_first(entries: [Entry]) -> Text {
   ranked_at(Directory { entries, positions: Map(), time_zone: Zone.new_utc() }, 0, monday_noon)
 }
 
@@ -93,6 +105,36 @@ test "an address that comes up again keeps its best place, and the spelling that
   expect dial(names) == "X Y z mail"
 }
 
+test "a team that rings together has one rank where it stands, and its backups don't" {
+  names = `
+    "a": {"ring": ["sip:x", "b", "e", "sip:y"]},
+    "b": {"style": "together", "ring": ["c", "d"], "backup": ["sip:mail1", "sip:mail2"]},
+    "c": {"forward": ["sip:c1", "sip:c2"], "backup": ["sip:c3", "sip:c4"]},
+    "d": {"style": "together", "ring": ["sip:d1", "sip:d2"]},
+    "e": {"style": "together", "ring": ["sip:e1", "sip:e2"]}
+    `
+  expect dial(names) == "x c1+c2+d1+d2 e1+e2 y c3 c4 mail1 mail2"
+}
+
+test "a style doesn't govern forward or after_hours" {
+  names = `
+    "a": {
+      "style": "together", "ring": ["sip:a"], "forward": ["sip:b", "sip:c"],
+      "hours": "days", "after_hours": ["sip:d", "sip:e"]
+    }
+    `
+  expect dial_at(names, monday_noon) == "b c"
+  expect dial_at(names, "2027-01-04 17:00:00") == "d e"
+}
+
+test "a team keeps a rank of its own when its first addresses are left out" {
+  names = `
+    "a": {"ring": ["sip:x", "b", "sip:w"]},
+    "b": {"style": "together", "ring": ["sip:X", "sip:a@office", "sip:y", "sip:x", "sip:z"]}
+    `
+  expect dial(names) == "x y+z w"
+}
+
 fn address_of(text: Str) -> Target {
   :address(uri.parse_address(text) else panic("not an address"))
 }
@@ -102,7 +144,7 @@ test "a long chain in which every name is reached twice is followed to its end" 
   var entries =
     List.filled_by(count, at => Entry { ring: [:name(at + 1), :name(at + 1), :name(0)] })
   entries.push(Entry { ring: [address_of("sip:last")] })
-  expect dial_first(entries) == ["sip:last"]
+  expect dial_first(entries) == "last"
 }
 
 // Targets 0 to 4 are names, and the others are phones. With so few, loops and repeats are common.
@@ -116,15 +158,16 @@ data SmallEntry {
   is_closed: Bool,
   is_forwarded: Bool,
   is_away: Bool,
+  style: Style,
 }
 
 // A plain, recursive version of the ranking, from README.md's words.
-type Model { seen: List<Int> = [], phones: List<Text> = [], next_round: List<Int> = [] }
+type Model { seen: List<Int> = [], ranks: List<Text> = [], next_round: List<Int> = [] }
 
 fn Model.visit(edit self, entries: [SmallEntry], target: Int) {
   if @seen.has(target) { return }
   @seen.push(target)
-  if target >= 5 { return @phones.push("sip:phone{target}") }
+  if target >= 5 { return @ranks.push("phone{target}") }
   entry = entries[target]
   if entry.is_closed {
     for next in entry.after_hours { @next_round.push(next) }
@@ -134,7 +177,12 @@ fn Model.visit(edit self, entries: [SmallEntry], target: Int) {
   if entry.is_forwarded and not entry.forward.is_empty() {
     for next in entry.forward { @visit(entries, next) }
   } else if not entry.is_away {
+    earlier = @ranks.size
     for next in entry.ring { @visit(entries, next) }
+    if entry.style is :together and @ranks.size > earlier {
+      members = @ranks.split_off(earlier)
+      @ranks.push(members.join("+"))
+    }
   }
 
   for next in entry.backup { @next_round.push(next) }
@@ -157,7 +205,8 @@ test "the ranking agrees with a plain version" (small: [SmallEntry; 5]) {
     is_away: entry.is_away,
     hours: if entry.is_closed { Frozen.of(Hours { periods: [], holidays: [] }) } else { none },
     after_hours: to_targets(entry.after_hours),
+    style: entry.style,
   })
 
-  expect dial_first(entries) == model.phones
+  expect dial_first(entries) == model.ranks.join(" ")
 }

@@ -32,6 +32,25 @@ pub fn to_tag(reply: Str) -> Text {
 
 pub const sample_file: [u8] = embed "../office.json"
 
+// The sample directory, with more fields in `sales`, or more names at the top.
+pub fn sample_with(sales: Str = "", names: Str = "") -> Text {
+  inserted_after(inserted_after(sample_file.utf8_lossy(), `"sales": {`, sales), `"names": {`, names)
+}
+
+fn inserted_after(file: Str, start: Str, members: Str) -> Text {
+  if members.is_empty() { file } else { file.replace(start, "{start}{members}, ") }
+}
+
+// The user and the q-value of each address in a reply, as in "ann 1.000, mobile 0.999".
+pub fn ranking_in(reply: Str) -> Text {
+  contacts = reply.lines().filter_map(line => {
+    user = (try line.strip_prefix("Contact: <sip:")).cut('@').0
+    "{user.replace("+447700900123", "mobile")} {try line.cut_text(";q=").1}"
+  })
+
+  contacts.join(", ")
+}
+
 // `names` is what goes between the braces of the file's "names". They can use the hours "days".
 pub fn file_with(names: Str) -> Text {
   hours = `"time_zone": "America/New_York", "hours": {"days": {"open": ["mon-fri 09:00-17:00"]}}`

@@ -17,32 +17,45 @@ spec fn Call.is_continued(self, before: Progress, after: Progress) -> Bool {
     }
 }
 
-proof fn visit_misses_nothing(call: Call, targets: [Target], before: Progress) {
+proof fn visit_misses_nothing(call: Call, targets: [Target], team: Size?, before: Progress) {
   require before.is_expanded.size == call.directory.entries.size
   require every target in targets { target.is_below(call.directory.entries.size) }
   decreases (before.names_left(), targets.size)
-  claim call.is_continued(before, call.visit(targets, before))
-  claim every target in targets { call.visit(targets, before).has(target) }
+  claim call.is_continued(before, call.visit(targets, team, before))
+  claim every target in targets { call.visit(targets, team, before).has(target) }
 
   if targets.first() is some(target) {
-    visit_first(call, targets, before)
-    middle = call.visit([target], before)
+    visit_first(call, targets, team, before)
+    middle = call.visit([target], team, before)
     if target is :name(position) and not before.is_expanded[position] {
       marked = Progress { ..before, is_expanded: before.is_expanded.with_item_at(position, true) }
-      visit_misses_nothing(call, call.directory.entries[position].first_choices(call.now), marked)
+      visit_misses_nothing(
+        call,
+        call.directory.entries[position].first_choices(call.now),
+        call.team_under(position, team),
+        marked,
+      )
       prove every other: Target { marked.has(other) == (before.has(other) or other == target) }
     }
 
     prove call.is_continued(before, middle) and middle.has(target)
-    visit_misses_nothing(call, targets[1..], middle)
+    visit_misses_nothing(call, targets[1..], team, middle)
   }
 }
 
-proof fn visit_adds_no_fallback(call: Call, targets: [Target], before: Progress, hops: Hops) {
+proof fn visit_adds_no_fallback(
+  call: Call,
+  targets: [Target],
+  team: Size?,
+  before: Progress,
+  hops: Hops,
+) {
   require every target in targets { call.rings_within(target, hops.count) }
-  require every address in before.found { call.rings_first(:address(address)) }
+  require every one in before.found { call.rings_first(:address(one.address)) }
   decreases (before.names_left(), targets.size)
-  claim every address in call.visit(targets, before).found { call.rings_first(:address(address)) }
+  claim every one in call.visit(targets, team, before).found {
+    call.rings_first(:address(one.address))
+  }
 
   if targets.first() is some(target) {
     if target is :name(position)
@@ -51,26 +64,37 @@ proof fn visit_adds_no_fallback(call: Call, targets: [Target], before: Progress,
       marked = Progress { ..before, is_expanded: before.is_expanded.with_item_at(position, true) }
       further = Hops { count: max(hops.count, 0) + 1 }
 
-      visit_adds_no_fallback(call, entry.first_choices(call.now), marked, further)
+      visit_adds_no_fallback(
+        call,
+        entry.first_choices(call.now),
+        call.team_under(position, team),
+        marked,
+        further,
+      )
     }
 
-    visit_adds_no_fallback(call, targets[1..], call.visit([target], before), hops)
+    visit_adds_no_fallback(call, targets[1..], team, call.visit([target], team, before), hops)
   }
 }
 
-proof fn visit_keeps_found(call: Call, targets: [Target], before: Progress) {
+proof fn visit_keeps_found(call: Call, targets: [Target], team: Size?, before: Progress) {
   decreases (before.names_left(), targets.size)
-  claim before.found.is_prefix_of(call.visit(targets, before).found)
+  claim before.found.is_prefix_of(call.visit(targets, team, before).found)
 
   if targets.first() is some(target) {
     if target is :name(position)
         and before.is_expanded.get(position) == false
         and call.directory.entries.get(position) is some(entry) {
       marked = Progress { ..before, is_expanded: before.is_expanded.with_item_at(position, true) }
-      visit_keeps_found(call, entry.first_choices(call.now), marked)
+      visit_keeps_found(
+        call,
+        entry.first_choices(call.now),
+        call.team_under(position, team),
+        marked,
+      )
     }
 
-    visit_keeps_found(call, targets[1..], call.visit([target], before))
+    visit_keeps_found(call, targets[1..], team, call.visit([target], team, before))
   }
 }
 
@@ -80,13 +104,13 @@ proof fn finish_keeps_found(call: Call, progress: Progress) {
 
   if not progress.next_round.is_empty() {
     emptied = Progress { ..progress, next_round: [] }
-    visit_keeps_found(call, progress.next_round, emptied)
-    finish_keeps_found(call, call.visit(progress.next_round, emptied))
+    visit_keeps_found(call, progress.next_round, none, emptied)
+    finish_keeps_found(call, call.visit(progress.next_round, none, emptied))
   }
 }
 
 spec fn Call.first_round(self) -> Progress {
-  @visit([:name(@start)], Progress { ..@at_start(), next_round: [] })
+  @visit([:name(@start)], none, Progress { ..@at_start(), next_round: [] })
 }
 
 proof fn first_round_has(call: Call, hops: Int) {
@@ -96,7 +120,11 @@ proof fn first_round_has(call: Call, hops: Int) {
     if call.rings_within(target, hops) { call.first_round().has(target) }
   }
 
-  visit_misses_nothing(call, [:name(call.start)], Progress { ..call.at_start(), next_round: [] })
+  visit_misses_nothing(call, [:name(call.start)], none, Progress {
+    ..call.at_start(),
+    next_round: [],
+  })
+
   if hops > 0 { first_round_has(call, hops - 1) }
 }
 
@@ -104,13 +132,14 @@ proof fn first_round_comes_first(call: Call) {
   require call.start < call.directory.entries.size
   claim call.first_round().found.is_prefix_of(call.ranking())
   claim every address: Address {
-    call.first_round().found.has(address) == call.rings_first(:address(address))
+    call.first_round().has(:address(address)) == call.rings_first(:address(address))
   }
 
   finish_keeps_found(call, call.first_round())
   visit_adds_no_fallback(
     call,
     [:name(call.start)],
+    none,
     Progress { ..call.at_start(), next_round: [] },
     Hops { count: 0 },
   )

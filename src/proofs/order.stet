@@ -1,8 +1,8 @@
 // Why `expand`'s one queue gives the same order as the rounds of `Call.ranking`.
 part of routing
 
-spec fn steps_for(targets: [Target], is_deferred: Bool) -> [Step] {
-  targets.map(target => Step { target, is_deferred })
+spec fn steps_for(targets: [Target], is_deferred: Bool, team: Size?) -> [Step] {
+  targets.map(target => Step { target, is_deferred, team })
 }
 
 // The progress once these steps are done, if they're all that's left of a round.
@@ -11,22 +11,22 @@ spec fn Call.run(self, steps: [Step], before: Progress) -> Progress {
   if step.is_deferred {
     @run(steps[1..], Progress { ..before, next_round: before.next_round + [step.target] })
   } else {
-    @run(steps[1..], @visit([step.target], before))
+    @run(steps[1..], @visit([step.target], step.team, before))
   }
 }
 
 // The queue has the steps that are left of this round, and then the targets of the next.
 spec data Plan { steps: List<Step>, progress: Progress }
 
-spec fn Plan.queue(self) -> [Step] { @steps + steps_for(@progress.next_round, false) }
+spec fn Plan.queue(self) -> [Step] { @steps + steps_for(@progress.next_round, false, none) }
 
-spec fn Call.outcome(self, plan: Plan) -> [Address] { @finish(@run(plan.steps, plan.progress)) }
+spec fn Call.outcome(self, plan: Plan) -> [Found] { @finish(@run(plan.steps, plan.progress)) }
 
 // Starts the next round, if this one is over.
 spec fn Plan.refilled(self) -> Plan {
   if not @steps.is_empty() { return self }
   Plan {
-    steps: steps_for(@progress.next_round, false),
+    steps: steps_for(@progress.next_round, false, none),
     progress: Progress { ..@progress, next_round: [] },
   }
 }
@@ -44,14 +44,14 @@ spec fn Call.after_step(self, plan: Plan) -> Plan {
   match step.target {
     :address(address) => Plan {
       steps: rest,
-      progress: Progress { ..before, found: before.found + [address] },
+      progress: Progress { ..before, found: before.found + [Found { address, team: step.team }] },
     }
     :name(position) => {
       if before.is_expanded.get(position) != false { return Plan { steps: rest, progress: before } }
       entry = @directory.entries.get(position) else return Plan { steps: rest, progress: before }
       Plan {
-        steps: steps_for(entry.first_choices(@now), false)
-          + (steps_for(entry.fallbacks(@now), true) + rest),
+        steps: steps_for(entry.first_choices(@now), false, @team_under(position, step.team))
+          + (steps_for(entry.fallbacks(@now), true, none) + rest),
         progress: Progress {
           ..before,
           is_expanded: before.is_expanded.with_item_at(position, true),
@@ -61,26 +61,34 @@ spec fn Call.after_step(self, plan: Plan) -> Plan {
   }
 }
 
-proof fn visit_first(call: Call, targets: [Target], before: Progress) {
+proof fn visit_first(call: Call, targets: [Target], team: Size?, before: Progress) {
   require not targets.is_empty()
-  claim call.visit(targets, before) == call.visit(targets[1..], call.visit([targets[0]], before))
+  claim call.visit(targets, team, before)
+    == call.visit(targets[1..], team, call.visit([targets[0]], team, before))
 }
 
-proof fn run_first_choices(call: Call, targets: [Target], rest: [Step], before: Progress) {
+proof fn run_first_choices(
+  call: Call,
+  targets: [Target],
+  team: Size?,
+  rest: [Step],
+  before: Progress,
+) {
   decreases targets.size
-  claim call.run(steps_for(targets, false) + rest, before)
-    == call.run(rest, call.visit(targets, before))
+  claim call.run(steps_for(targets, false, team) + rest, before)
+    == call.run(rest, call.visit(targets, team, before))
 
   if not targets.is_empty() {
-    visit_first(call, targets, before)
-    run_first_choices(call, targets[1..], rest, call.visit([targets[0]], before))
-    prove (steps_for(targets, false) + rest)[1..] == steps_for(targets[1..], false) + rest
+    visit_first(call, targets, team, before)
+    run_first_choices(call, targets[1..], team, rest, call.visit([targets[0]], team, before))
+    prove (steps_for(targets, false, team) + rest)[1..]
+      == steps_for(targets[1..], false, team) + rest
   }
 }
 
 proof fn run_fallbacks(call: Call, targets: [Target], rest: [Step], before: Progress) {
   decreases targets.size
-  claim call.run(steps_for(targets, true) + rest, before)
+  claim call.run(steps_for(targets, true, none) + rest, before)
     == call.run(rest, Progress { ..before, next_round: before.next_round + targets })
 
   if not targets.is_empty() {
@@ -89,14 +97,14 @@ proof fn run_fallbacks(call: Call, targets: [Target], rest: [Step], before: Prog
       next_round: before.next_round + [targets[0]],
     })
 
-    prove (steps_for(targets, true) + rest)[1..] == steps_for(targets[1..], true) + rest
+    prove (steps_for(targets, true, none) + rest)[1..] == steps_for(targets[1..], true, none) + rest
   }
 }
 
 proof fn refill_keeps_outcome(call: Call, plan: Plan) {
   claim call.outcome(plan.refilled()) == call.outcome(plan)
 
-  run_first_choices(call, plan.progress.next_round, [], Progress {
+  run_first_choices(call, plan.progress.next_round, none, [], Progress {
     ..plan.progress,
     next_round: [],
   })
@@ -105,12 +113,19 @@ proof fn refill_keeps_outcome(call: Call, plan: Plan) {
 proof fn step_keeps_outcome(call: Call, plan: Plan) {
   claim call.outcome(call.after_step(plan)) == call.outcome(plan)
 
-  if plan.steps.first() is some(Step { target: :name(position), is_deferred: false })
+  if plan.steps.first() is some(Step { target: :name(position), is_deferred: false, team })
       and plan.progress.is_expanded.get(position) == false
       and call.directory.entries.get(position) is some(entry) {
     marked = call.after_step(plan).progress
     (first, fallbacks) = (entry.first_choices(call.now), entry.fallbacks(call.now))
-    run_first_choices(call, first, steps_for(fallbacks, true) + plan.steps[1..], marked)
-    run_fallbacks(call, fallbacks, plan.steps[1..], call.visit(first, marked))
+    inner = call.team_under(position, team)
+    run_first_choices(
+      call,
+      first,
+      inner,
+      steps_for(fallbacks, true, none) + plan.steps[1..],
+      marked,
+    )
+    run_fallbacks(call, fallbacks, plan.steps[1..], call.visit(first, inner, marked))
   }
 }

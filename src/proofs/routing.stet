@@ -1,21 +1,23 @@
 // Why `expand` finds all that a call reaches, and nothing else.
 part of routing
 
-spec fn is_done(target: Target, found: [Address], is_expanded: [Bool]) -> Bool {
+spec fn has_address(found: [Found], address: Address) -> Bool {
+  any one in found { one.address == address }
+}
+
+spec fn is_done(target: Target, found: [Found], is_expanded: [Bool]) -> Bool {
   match target {
-    :address(address) => found.has(address)
+    :address(address) => has_address(found, address)
     :name(position) => position < is_expanded.size and is_expanded[position]
   }
 }
 
-spec fn is_covered(target: Target, found: [Address], is_expanded: [Bool], queue: [Step]) -> Bool {
-  is_done(target, found, is_expanded)
-    or queue.has(Step { target, is_deferred: true })
-    or queue.has(Step { target, is_deferred: false })
+spec fn is_covered(target: Target, found: [Found], is_expanded: [Bool], queue: [Step]) -> Bool {
+  is_done(target, found, is_expanded) or any step in queue { step.target == target }
 }
 
 // The dialed name is done, and so is all that an expanded name leads to.
-spec fn is_finished(call: Call, found: [Address], is_expanded: [Bool]) -> Bool {
+spec fn is_finished(call: Call, found: [Found], is_expanded: [Bool]) -> Bool {
   is_expanded.size == call.directory.entries.size
     and is_done(:name(call.start), found, is_expanded)
     and every position in 0..call.directory.entries.size {
@@ -66,7 +68,7 @@ proof fn within_reaches(call: Call, target: Target, hops: Hops) {
   claim call.reaches(target)
 }
 
-proof fn done_within(call: Call, found: [Address], is_expanded: [Bool], hops: Int) {
+proof fn done_within(call: Call, found: [Found], is_expanded: [Bool], hops: Int) {
   require is_finished(call, found, is_expanded)
   decreases hops
   claim every target: Target {
@@ -76,7 +78,7 @@ proof fn done_within(call: Call, found: [Address], is_expanded: [Bool], hops: In
   if hops > 0 { done_within(call, found, is_expanded, hops - 1) }
 }
 
-proof fn all_are_done(call: Call, found: [Address], is_expanded: [Bool]) {
+proof fn all_are_done(call: Call, found: [Found], is_expanded: [Bool]) {
   require is_finished(call, found, is_expanded)
   claim every target: Target {
     if call.reaches(target) { is_done(target, found, is_expanded) }
