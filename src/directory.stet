@@ -2,6 +2,7 @@
 import unicode
 import zone { LocalTime, Zone }
 import ./hours { Hours }
+import ./lottery { Draw, Ticket }
 import ./response { Limits }
 import ./uri { Address, Destination }
 
@@ -9,7 +10,7 @@ import ./uri { Address, Destination }
 pub type Target = name(Size) | address(Address)
 
 // How the items of a `ring` are ranked.
-pub type Style = in_order | together
+pub type Style = in_order | together | shared
 
 // A person, a team, or any other name that can be dialed.
 pub data Entry {
@@ -20,7 +21,8 @@ pub data Entry {
   hours: Frozen<Hours>? = none,  // none for a name that never closes
   after_hours: List<Target> = [],
   style: Style = :in_order,
-}
+  tickets: List<Ticket> = [],  // one for each item of `ring`, if it's shared
+} where tickets.size == if style is :shared { ring.size } else { 0 }
 
 // Where an entry sends its calls at the moment. The style is for the first choices.
 pub data Route { first: [Target], fallbacks: [Target], style: Style = :in_order }
@@ -53,6 +55,7 @@ pub spec fn Entry.fallbacks(self, now: LocalTime) -> [Target] {
 pub fn Entry.route(self, now: LocalTime) -> Route {
   claim result.first == @first_choices(now) and result.fallbacks == @fallbacks(now)
   claim (result.style is :together) == @rings_as(:together, now)
+  claim (result.style is :shared) == @rings_as(:shared, now)
   claim every target: Target {
     (result.first.has(target) or result.fallbacks.has(target)) == @leads_to(target, now)
   }
@@ -61,6 +64,13 @@ pub fn Entry.route(self, now: LocalTime) -> Route {
   if not @forward.is_empty() { return Route { first: @forward, fallbacks: @backup } }
   if @is_away { return Route { first: [], fallbacks: @backup } }
   Route { first: @ring, fallbacks: @backup, style: @style }
+}
+
+// A shared team's `ring`, in the order that's chosen for one call.
+pub fn Entry.drawn_ring(self, draw: Draw) -> List<Target> {
+  require @style is :shared
+
+  draw.order(@tickets).map(at => @ring[at])
 }
 
 pub fn Entry.is_closed(self, now: LocalTime) -> Bool {

@@ -7,8 +7,9 @@ import unicode
 import zone { Zone }
 import ./directory { Directory, Entry, Style, Target }
 import ./hours { Hours, Period, line_includes, parse_periods, periods_include }
+import ./lottery { Ticket }
 import ./response { Limits }
-import ./uri { Destination }
+import ./uri { Destination, Uri }
 
 data FileEntry is Json {
   ring: List<Text> = [],
@@ -139,14 +140,17 @@ fn to_entry(
     result.only_names_below(positions.size) and result.avoids(own_hosts)
   }
 
+  ring = to_targets(name, entry.ring, positions, own_hosts)
+  style = style_of(name, entry)
   Entry {
-    ring: to_targets(name, entry.ring, positions, own_hosts),
+    ring,
     forward: to_targets(name, entry.forward, positions, own_hosts),
     backup: to_targets(name, entry.backup, positions, own_hosts),
     is_away: entry.away,
     hours: hours_of(name, entry, schedules),
     after_hours: to_targets(name, entry.after_hours, positions, own_hosts),
-    style: style_of(name, entry),
+    style,
+    tickets: if style is :shared { tickets_for(name, ring) } else { [] },
   }
 }
 
@@ -196,7 +200,29 @@ fn hours_of(owner: Str, entry: FileEntry, schedules: Map<Text, Frozen<Hours>>) -
 
 fn style_of(owner: Str, entry: FileEntry) -> Style {
   Style.from_name(entry.style)
-    else fail invalid("in {owner}, the style {entry.style} isn't in_order or together")
+    else fail invalid("in {owner}, the style {entry.style} isn't in_order, together or shared")
+}
+
+// A name or an address, whatever its spelling.
+type Item = name(Size) | address(Uri)
+
+fn item_of(target: Target) -> Item {
+  match target {
+    :name(position) => :name(position)
+    :address(address) => :address(address.uri)
+  }
+}
+
+// An item that's listed again gets the same ticket, so it counts once. A ticket mustn't depend on a
+// name's position in the directory, which an unrelated edit can change.
+fn tickets_for(owner: Str, ring: [Target]) -> List<Ticket> {
+  team = unicode.name_key(owner)
+  var first_places = Map<Item, Size>(), tickets = List<Ticket>()
+  for at, target in ring {
+    tickets.push(Ticket(team, first_places.get_or_insert(item_of(target), at)))
+  }
+
+  tickets
 }
 
 fn number_names(names: [Text]) -> Map<Text, Size> {

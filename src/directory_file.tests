@@ -33,8 +33,9 @@ fn problem_with_team(fields: Str) -> Text {
 test problem_with_team {
   `"style": "in_order"` => "nothing"
   `"style": "together"` => "nothing"
-  `"style": "Together"` => "in team, the style Together isn't in_order or together"
-  `"style": ""`         => `in team, the style "" isn't in_order or together`
+  `"style": "shared"`   => "nothing"
+  `"style": "Together"` => "in team, the style Together isn't in_order, together or shared"
+  `"style": ""`         => `in team, the style "" isn't in_order, together or shared`
 }
 
 test problem_in {

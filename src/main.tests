@@ -7,7 +7,9 @@ import server/scenarios {
   checkpoint, move_clock, reload_config, wait, write_file, run_command, send_sigterm,
   udp_connect_to, udp_listen_at, write_bytes,
 }
-import ./samples { file_with, message, sample_file, sample_request, to_tag, via }
+import ./samples {
+  file_with, message, ranking_in, sample_file, sample_request, sample_with, to_tag, via,
+}
 
 with scenarios
 
@@ -124,6 +126,39 @@ test "a large team is cut down to its first members" {
 test "the directory can limit a reply further" {
   with_directory(office.replace(`"names"`, `"reply_limits": {"addresses": 1}, "names"`), () => {
     expect contacts_in(call("ann")) == ["sip:ann@10.0.0.11"]
+  })
+}
+
+fn shared_call(call: Int) -> Text {
+  sample_request("INVITE", "sip:sales@office").replace("call-1", "c{call}")
+}
+
+test "a shared team's order follows the Call-ID alone, even after a restart and an unrelated edit" {
+  with_directory(sample_with(sales: `"style": "shared"`), () => {
+    rankings = List.filled_by(100, at => ranking_in(send("phone", shared_call(at))))
+    expect Set.of(rankings).size == 2
+
+    udp_listen_at("other", 6181)
+    for at, ranking in rankings {
+      again = shared_call(at)
+        .replace(":5070;branch=z9hG4bK1", ":6181;branch=z9hG4bK2")
+        .replace("caller@office>;tag=1", "other@office>;tag=2")
+        .replace("CSeq: 7", "CSeq: 8")
+        .replace("Call-ID: ", "i:")
+      expect ranking_in(send("other", again)) == ranking
+    }
+
+    since = checkpoint()
+    send_sigterm()
+    write_file("office.json", sample_with(sales: `"style": "shared"`, names: `"zoe": {}`))
+    scenarios.start([])
+    expect since.exit_codes() == [0] and call("zoe").starts_with("SIP/2.0 480 ")
+    again = tasks.map_index(100, at => {
+      udp_listen_at("phone-{at}", net.Port(7000 + at))
+      ranking_in(send("phone-{at}", shared_call(at).replace(":5070", ":{7000 + at}")))
+    })
+
+    expect again == rankings
   })
 }
 

@@ -1,6 +1,7 @@
 // Decides how to answer a request. Nothing is remembered from one request to the next.
 import addr
 import ./directory { Directory }
+import ./lottery { Draw }
 import ./request { Request }
 import ./response { Response, Status, echoes_identity, echoes_routing, response_to }
 import ./routing
@@ -44,9 +45,15 @@ pub fn answer(
   // Every valid invitation is accepted.
   claim if is_invitation(request) and uri.parse(request.uri) returns some(dialed) {
     result is some(reply)
+      and request.value(:call_id) is some(call_id)
       and if directory.find(dialed.name()) is some(start) {
-        ranked =
-          routing.ranked_addresses(directory, start, directory.time_zone.to_local(now), dialed)
+        ranked = routing.ranked_addresses(
+          directory,
+          start,
+          directory.time_zone.to_local(now),
+          Draw(call_id),
+          dialed,
+        )
         if ranked.is_empty() {
           reply.status is :unavailable and reply.contacts.is_empty()
         } else {
@@ -78,7 +85,14 @@ pub fn answer(
   }
 
   start = directory.find(dialed.name()) else return response_to(request, source, :not_found)
-  ranked = routing.ranked_addresses(directory, start, directory.time_zone.to_local(now), dialed)
+  call_id = request.value(:call_id) else panic("a well-formed request has a Call-ID")
+  ranked = routing.ranked_addresses(
+    directory,
+    start,
+    directory.time_zone.to_local(now),
+    Draw(call_id),
+    dialed,
+  )
   if ranked.is_empty() { return response_to(request, source, :unavailable) }
   response_to(request, source, :moved).with_contacts(ranked, directory.reply_limits)
 }

@@ -49,9 +49,9 @@ fn read(file: Str) -> Directory {
   directory_file.to_directory(json.decode_strict<File>(file), listening_at)
 }
 
-fn reply_from(office: Directory, name: Str, now: Str = monday_noon) -> Text {
-  request =
-    requests.parse(sample_request("INVITE", "sip:{name}@office")) else panic("it wasn't read")
+fn reply_from(office: Directory, name: Str, now: Str = monday_noon, call_id: Str = "c0") -> Text {
+  request = requests.parse(sample_request("INVITE", "sip:{name}@office").replace("call-1", call_id))
+    else panic("it wasn't read")
   moment = time.parse(now) else panic("not a time")
   (answer(office, request, source, moment) else panic("there's no reply")).encode().utf8_lossy()
 }
@@ -94,6 +94,97 @@ test "the limit counts addresses, and not ranks" {
   file = sample_with(sales: `"style": "together"`)
     .replace(`"names"`, "\"reply_limits\": \{\"addresses\": {limit}}, \"names\"")
   expect dial(read(file), "sales") == ranking
+}
+
+// How many of 10,000 calls get each ranking.
+type Tally { counts: Map<Text, Int> = Map() }
+
+fn tally_of(file: Str, name: Str, call_id: fn(Int) -> Text) -> Tally {
+  office = read(file)
+  var tally = Tally {}
+  for at in 0..10_000 {
+    tally.counts.increment(ranking_in(reply_from(office, name, call_id: call_id(at))))
+  }
+
+  tally
+}
+
+fn tally(file: Str, name: Str) -> Tally { tally_of(file, name, at => "c{at}") }
+
+fn Tally.rankings(self) -> List<Text> { @counts.keys().sorted() }
+
+// The calls whose ranking begins this way have to be within 3 points of the percentage.
+fn Tally.expect_start(self, start: Str, percentage: Int) {
+  calls =
+    @counts.entry_list().sum(entry => if entry.key.starts_with(start) { entry.value } else { 0 })
+  expect (calls - 100 * percentage).abs() <= 300
+}
+
+test "someone who's forwarded keeps their turn in a shared team, and backups come last" {
+  calls = tally(sample_with(sales: `"style": "shared"`), "sales")
+  expect calls.rankings() == [
+    "ann 1.000, bob 0.999, mobile 0.998, mailbox 0.997",
+    "bob 1.000, ann 0.999, mobile 0.998, mailbox 0.997",
+  ]
+  calls.expect_start("bob ", 67)
+}
+
+fn without_forwarding(file: Str) -> Text { file.replace(`, "forward": ["bob"]`, "") }
+
+test "the calls of someone who's away are spread over the rest, in every order" {
+  calls = tally(without_forwarding(sample_with(sales: `"style": "shared"`)), "sales")
+  expect calls.rankings().size == 6
+  for first in ["ann", "bob", "cat"] { calls.expect_start(first, 33) }
+  for ranking in calls.rankings() {
+    calls.expect_start(ranking, 17)
+    expect ranking.ends_with(" 0.998, mobile 0.997, mailbox 0.996") and not ranking.contains("dev")
+  }
+}
+
+const regions = `
+  "east": {"style": "shared", "ring": ["sip:a@pbx", "sip:b@pbx"]},
+  "west": {"style": "shared", "ring": ["sip:c@pbx", "sip:d@pbx", "sip:c@PBX"]},
+  "all": {"style": "shared", "ring": ["east", "west", "EAST"]}
+  `
+
+test "teams inside a shared team choose independently, and a repeated item counts once" {
+  calls = tally(sample_with(names: regions), "all")
+  for first in ["a ", "b ", "c ", "d "] { calls.expect_start(first, 25) }
+  expect calls.rankings().size == 8
+  for ranking in calls.rankings() {
+    calls.expect_start(ranking, 12)
+    users = ranking.bytes.filter(c => c.is_letter())
+    expect users.contains("ab") or users.contains("ba")
+  }
+}
+
+test "a team that rings together keeps its order and its one rank inside a shared team" {
+  teams = regions.replace(`"east": {"style": "shared"`, `"east": {"style": "together"`)
+  expect tally(sample_with(names: teams), "all").rankings() == [
+    "a 1.000, b 1.000, c 0.999, d 0.998",
+    "a 1.000, b 1.000, d 0.999, c 0.998",
+    "c 1.000, d 0.999, a 0.998, b 0.998",
+    "d 1.000, c 0.999, a 0.998, b 0.998",
+  ]
+}
+
+test "members' own phones stay in their order, and their backups follow the chosen one" {
+  file = sample_with(names: `
+    "a": {"ring": ["sip:a1@pbx", "sip:a2@pbx"], "backup": ["sip:a3@pbx"]},
+    "b": {"ring": ["sip:b1@pbx"], "backup": ["sip:b2@pbx"]},
+    "all": {"style": "shared", "ring": ["a", "b"], "backup": ["sip:x@pbx", "sip:y@pbx"]}
+    `)
+  expect tally(file, "all").rankings() == [
+    "a1 1.000, a2 0.999, b1 0.998, a3 0.997, b2 0.996, x 0.995, y 0.994",
+    "b1 1.000, a1 0.999, a2 0.998, b2 0.997, a3 0.996, x 0.995, y 0.994",
+  ]
+}
+
+test "an address that a shared ring lists twice is always sent in its first spelling" {
+  office = read(sample_with(names: regions))
+  for at in 0..100 {
+    expect reply_from(office, "west", call_id: "c{at}").contains("<sip:c@pbx>")
+  }
 }
 
 data SentHeader { title: Text, short: Text, value: Text }

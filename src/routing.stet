@@ -2,11 +2,12 @@
 part proofs/first_round, proofs/order, proofs/routing
 
 import zone { LocalTime }
-import ./directory { Directory, Target }
+import ./directory { Directory, Entry, Target }
+import ./lottery { Draw }
 import ./response { Contact }
 import ./uri { Address, Uri }
 
-pub spec data Call { directory: Directory, start: Size, now: LocalTime }
+pub spec data Call { directory: Directory, start: Size, now: LocalTime, draw: Draw }
 spec data Hops { count: Int }
 
 spec fn Call.reaches_within(self, target: Target, hops: Int) -> Bool {
@@ -47,6 +48,11 @@ spec data Progress { found: List<Found>, is_expanded: List<Bool>, next_round: Li
 
 spec fn Progress.names_left(self) -> Int { @is_expanded.count(is_done => not is_done) }
 
+// An entry's first choices, in their order for this call.
+spec fn Call.choices(self, entry: Entry) -> [Target] {
+  if entry.rings_as(:shared, @now) { entry.drawn_ring(@draw) } else { entry.first_choices(@now) }
+}
+
 // The team whose rank this name's first choices have, if it was met inside `outer`.
 spec fn Call.team_under(self, position: Size, outer: Size?) -> Size? {
   if outer is not none { return outer }
@@ -71,7 +77,7 @@ spec fn Call.visit(self, targets: [Target], team: Size?, before: Progress) -> Pr
       if before.is_expanded.get(position) != false { return @visit(targets[1..], team, before) }
       entry = @directory.entries.get(position) else return @visit(targets[1..], team, before)
       marked = Progress { ..before, is_expanded: before.is_expanded.with_item_at(position, true) }
-      members = @visit(entry.first_choices(@now), @team_under(position, team), marked)
+      members = @visit(@choices(entry), @team_under(position, team), marked)
       @visit(targets[1..], team, Progress {
         ..members,
         next_round: members.next_round + entry.fallbacks(@now),
@@ -138,11 +144,12 @@ pub fn ranked_addresses(
   directory: Directory,
   start: Size,
   now: LocalTime,
+  draw: Draw,
   dialed: Uri,
 ) -> List<Contact> {
   require start < directory.entries.size
   claim terminates
-  spec call = Call { directory, start, now }
+  spec call = Call { directory, start, now, draw }
   claim has_no_repeats(result)
   claim keeps_best_places(result, call.ranking()) and has_ranks_of(result, call.ranking())
   claim every at, listed in result { listed.rank <= at }
@@ -174,7 +181,7 @@ pub fn ranked_addresses(
   }
 
   proof first_round_comes_first(call)
-  without_repeats(expand(directory, start, now), dialed)
+  without_repeats(expand(directory, start, now, draw), dialed)
 }
 
 // A deferred target goes to the back of the queue when its turn comes.
@@ -183,10 +190,10 @@ data Step { target: Target, is_deferred: Bool, team: Size? = none }
 // Goes depth first through the first choices, then through the fallbacks of all the names that it
 // met, then through those names' fallbacks, and so on. A team's fallbacks follow its members' own.
 // Each name is expanded only once, which ends loops, and keeps the work linear in the directory.
-fn expand(directory: Directory, start: Size, now: LocalTime) -> List<Found> {
+fn expand(directory: Directory, start: Size, now: LocalTime, draw: Draw) -> List<Found> {
   require start < directory.entries.size
   claim terminates
-  spec call = Call { directory, start, now }
+  spec call = Call { directory, start, now, draw }
   claim every address: Address {
     has_address(result, address) == call.reaches(:address(address))
   }
@@ -235,17 +242,15 @@ fn expand(directory: Directory, start: Size, now: LocalTime) -> List<Found> {
       :address(address) => found.push(Found { address, team: step.team })
       :name(position) => if not is_expanded[position] {
         is_expanded[position] = true
-        route = directory.entries[position].route(now)
+        entry = directory.entries[position]
+        route = entry.route(now)
         proof reaches_next(call, position)
         push_in_front(edit queue, route.fallbacks, is_deferred: true, team: none)
-        match route.style {
-          :in_order => push_in_front(edit queue, route.first, is_deferred: false, team: step.team)
-          :together => push_in_front(
-            edit queue,
-            route.first,
-            is_deferred: false,
-            team: step.team else position,
-          )
+        team = if step.team is none and route.style is :together { position } else { step.team }
+        if route.style is :shared {
+          push_in_front(edit queue, entry.drawn_ring(draw), is_deferred: false, team)
+        } else {
+          push_in_front(edit queue, route.first, is_deferred: false, team)
         }
       }
     }

@@ -1,13 +1,15 @@
 import zone { Zone }
 import ./directory { Entry, Style }
 import ./hours { Hours }
+import ./lottery { Ticket }
 import ./samples { directory_of, local_time }
 
 const monday_noon = "2027-01-04 12:00:00"
+const draw = Draw("call-1")
 
 fn contacts_at(office: Directory, start: Size, now: Str) -> List<Contact> {
   dialed = uri.parse("sip:a@office") else panic("not a URI")
-  ranked_addresses(office, start, local_time(now), dialed)
+  ranked_addresses(office, start, local_time(now), draw, dialed)
 }
 
 // Returns the addresses without their "sip:", and with a plus sign between those of one rank.
@@ -161,6 +163,16 @@ data SmallEntry {
   style: Style,
 }
 
+fn SmallEntry.tickets(self, name: Int) -> List<Ticket> {
+  if @style is not :shared { return [] }
+  @ring.map(next => Ticket("{name}", @ring.find(next) else panic("it's listed")))
+}
+
+// A shared team is ranked as if it had been written in the order that's drawn.
+fn SmallEntry.ring_for_call(self, name: Int) -> List<SmallTarget> {
+  if @style is :shared { draw.order(@tickets(name)).map(at => @ring[at]) } else { @ring }
+}
+
 // A plain, recursive version of the ranking, from README.md's words.
 type Model { seen: List<Int> = [], ranks: List<Text> = [], next_round: List<Int> = [] }
 
@@ -178,7 +190,7 @@ fn Model.visit(edit self, entries: [SmallEntry], target: Int) {
     for next in entry.forward { @visit(entries, next) }
   } else if not entry.is_away {
     earlier = @ranks.size
-    for next in entry.ring { @visit(entries, next) }
+    for next in entry.ring_for_call(target) { @visit(entries, next) }
     if entry.style is :together and @ranks.size > earlier {
       members = @ranks.split_off(earlier)
       @ranks.push(members.join("+"))
@@ -192,21 +204,44 @@ fn to_targets(targets: [SmallTarget]) -> List<Target> {
   targets.map(n => if n < 5 { :name(n) } else { address_of("sip:phone{n}") })
 }
 
+fn SmallEntry.to_entry(self, name: Int) -> Entry {
+  Entry {
+    ring: to_targets(@ring),
+    forward: if @is_forwarded { to_targets(@forward) } else { [] },
+    backup: to_targets(@backup),
+    is_away: @is_away,
+    hours: if @is_closed { Frozen.of(Hours { periods: [], holidays: [] }) } else { none },
+    after_hours: to_targets(@after_hours),
+    style: @style,
+    tickets: @tickets(name),
+  }
+}
+
 test "the ranking agrees with a plain version" (small: [SmallEntry; 5]) {
   var model = Model { next_round: [0] }
   while not model.next_round.is_empty() {
     for target in replace(edit model.next_round, []) { model.visit(small, target) }
   }
 
-  entries = small.map(entry => Entry {
-    ring: to_targets(entry.ring),
-    forward: if entry.is_forwarded { to_targets(entry.forward) } else { [] },
-    backup: to_targets(entry.backup),
-    is_away: entry.is_away,
-    hours: if entry.is_closed { Frozen.of(Hours { periods: [], holidays: [] }) } else { none },
-    after_hours: to_targets(entry.after_hours),
-    style: entry.style,
-  })
-
+  entries = List.filled_by(5, name => small[name].to_entry(name))
   expect dial_first(entries) == model.ranks.join(" ")
+}
+
+test "styles don't change which phones are reached, or let a backup ring with the rest" (
+  small: [SmallEntry; 5],
+) {
+  styled = dial_first(List.filled_by(5, name => small[name].to_entry(name)))
+  plain = List.filled_by(5, name => SmallEntry { ..small[name], style: :in_order }.to_entry(name))
+  expect styled.replace("+", " ").words().list().sorted()
+    == dial_first(plain).words().list().sorted()
+
+  // The phones that need no fallback fill the first ranks exactly.
+  first =
+    dial_first(plain.map(entry => Entry { ..entry, backup: [], after_hours: [] })).words().count()
+  var count = 0
+  for rank in styled.words() {
+    if count < first { count += rank.split('+').count() }
+  }
+
+  expect count == first
 }

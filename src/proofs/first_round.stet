@@ -31,7 +31,7 @@ proof fn visit_misses_nothing(call: Call, targets: [Target], team: Size?, before
       marked = Progress { ..before, is_expanded: before.is_expanded.with_item_at(position, true) }
       visit_misses_nothing(
         call,
-        call.directory.entries[position].first_choices(call.now),
+        call.choices(call.directory.entries[position]),
         call.team_under(position, team),
         marked,
       )
@@ -66,7 +66,7 @@ proof fn visit_adds_no_fallback(
 
       visit_adds_no_fallback(
         call,
-        entry.first_choices(call.now),
+        call.choices(entry),
         call.team_under(position, team),
         marked,
         further,
@@ -86,12 +86,7 @@ proof fn visit_keeps_found(call: Call, targets: [Target], team: Size?, before: P
         and before.is_expanded.get(position) == false
         and call.directory.entries.get(position) is some(entry) {
       marked = Progress { ..before, is_expanded: before.is_expanded.with_item_at(position, true) }
-      visit_keeps_found(
-        call,
-        entry.first_choices(call.now),
-        call.team_under(position, team),
-        marked,
-      )
+      visit_keeps_found(call, call.choices(entry), call.team_under(position, team), marked)
     }
 
     visit_keeps_found(call, targets[1..], team, call.visit([target], team, before))

@@ -50,7 +50,7 @@ spec fn Call.after_step(self, plan: Plan) -> Plan {
       if before.is_expanded.get(position) != false { return Plan { steps: rest, progress: before } }
       entry = @directory.entries.get(position) else return Plan { steps: rest, progress: before }
       Plan {
-        steps: steps_for(entry.first_choices(@now), false, @team_under(position, step.team))
+        steps: steps_for(@choices(entry), false, @team_under(position, step.team))
           + (steps_for(entry.fallbacks(@now), true, none) + rest),
         progress: Progress {
           ..before,
@@ -117,7 +117,7 @@ proof fn step_keeps_outcome(call: Call, plan: Plan) {
       and plan.progress.is_expanded.get(position) == false
       and call.directory.entries.get(position) is some(entry) {
     marked = call.after_step(plan).progress
-    (first, fallbacks) = (entry.first_choices(call.now), entry.fallbacks(call.now))
+    (first, fallbacks) = (call.choices(entry), entry.fallbacks(call.now))
     inner = call.team_under(position, team)
     run_first_choices(
       call,
