@@ -7,7 +7,7 @@ import unicode
 import zone { Zone }
 import ./directory { Directory, Entry, Style, Target }
 import ./hours { Hours, Period, line_includes, parse_periods, periods_include }
-import ./lottery { Ticket }
+import ./lottery { Share, Ticket }
 import ./response { Limits }
 import ./uri { Destination, Uri }
 
@@ -19,6 +19,7 @@ data FileEntry is Json {
   hours: Text? = none,
   after_hours: List<Text> = [],
   style: Text = "in_order",
+  shares: Map<Text, Int> = Map(),
 }
 
 data FileHours is Json { open: List<Text>, holidays: List<Date> = [] }
@@ -150,7 +151,11 @@ fn to_entry(
     hours: hours_of(name, entry, schedules),
     after_hours: to_targets(name, entry.after_hours, positions, own_hosts),
     style,
-    tickets: if style is :shared { tickets_for(name, ring) } else { [] },
+    tickets: if style is :shared {
+      tickets_for(name, ring, shares_of(name, entry, ring, positions))
+    } else {
+      []
+    },
   }
 }
 
@@ -199,8 +204,13 @@ fn hours_of(owner: Str, entry: FileEntry, schedules: Map<Text, Frozen<Hours>>) -
 }
 
 fn style_of(owner: Str, entry: FileEntry) -> Style {
-  Style.from_name(entry.style)
+  style = Style.from_name(entry.style)
     else fail invalid("in {owner}, the style {entry.style} isn't in_order, together or shared")
+  if style is not :shared and not entry.shares.is_empty() {
+    fail invalid("in {owner}, shares need the style shared")
+  }
+
+  style
 }
 
 // A name or an address, whatever its spelling.
@@ -215,14 +225,40 @@ fn item_of(target: Target) -> Item {
 
 // An item that's listed again gets the same ticket, so it counts once. A ticket mustn't depend on a
 // name's position in the directory, which an unrelated edit can change.
-fn tickets_for(owner: Str, ring: [Target]) -> List<Ticket> {
+fn tickets_for(owner: Str, ring: [Target], shares: Map<Size, Share>) -> List<Ticket> {
   team = unicode.name_key(owner)
   var first_places = Map<Item, Size>(), tickets = List<Ticket>()
   for at, target in ring {
-    tickets.push(Ticket(team, first_places.get_or_insert(item_of(target), at)))
+    place = first_places.get_or_insert(item_of(target), at)
+    share = if target is :name(position) { shares.get(position) else 1 } else { 1 }
+    tickets.push(Ticket(team, place, share))
   }
 
   tickets
+}
+
+// Returns the shares that are given, each under its name's position.
+fn shares_of(
+  owner: Str,
+  entry: FileEntry,
+  ring: [Target],
+  positions: Map<Text, Size>,
+) -> Map<Size, Share> {
+  members =
+    Set.of(ring.filter_map(target => if target is :name(position) { position } else { none }))
+  var shares = Map<Size, Share>()
+  for name, share in entry.shares {
+    position = positions.get(unicode.name_key(name))
+    if position is not some(member) or not members.has(member) {
+      fail invalid("in {owner}, {name} has a share, but isn't a name in its ring")
+    }
+
+    if shares.has(member) { fail invalid("in {owner}, {name} has two shares") }
+    shares[member] =
+      Share.of(share) else fail invalid("in {owner}, the share of {name} isn't from 1 to 10")
+  }
+
+  shares
 }
 
 fn number_names(names: [Text]) -> Map<Text, Size> {

@@ -38,6 +38,28 @@ test problem_with_team {
   `"style": ""`         => `in team, the style "" isn't in_order, together or shared`
 }
 
+test "shares need the style shared, unless they're empty" {
+  style = each("", `"style": "in_order", `, `"style": "together", `)
+  expect problem_with_team(style + `"shares": {}`) == "nothing"
+  expect problem_with_team(style + `"shares": {"ann": 1}`)
+    == "in team, shares need the style shared"
+}
+
+fn problem_with_shares(shares: Str) -> Text {
+  problem_with_team(`"style": "shared", "forward": ["bob"], "shares": ` + shares)
+}
+
+test problem_with_shares {
+  `{"ann": 1}`           => "nothing"
+  `{"ANN": 10}`          => "nothing"
+  `{"ann": 0}`           => "in team, the share of ann isn't from 1 to 10"
+  `{"ann": 11}`          => "in team, the share of ann isn't from 1 to 10"
+  `{"ann": 2, "Ann": 2}` => "in team, Ann has two shares"
+  `{"bob": 2}`           => "in team, bob has a share, but isn't a name in its ring"
+  `{"zoe": 2}`           => "in team, zoe has a share, but isn't a name in its ring"
+  `{"sip:a@desk": 2}`    => `in team, "sip:a@desk" has a share, but isn't a name in its ring`
+}
+
 test problem_in {
   `{"names": {}}`                                    => "nothing"
   `{"time_zone": "Mars", "names": {}}`               => "the time zone Mars isn't known"

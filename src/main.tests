@@ -541,6 +541,20 @@ fn refusal_of(file: Str) -> Text? {
   server.stderr()
 }
 
+test "a mistake in a style or its shares stops the server from starting, and names the entry" {
+  fields = each(
+    `"style": "Together"`,
+    `"shares": {"ann": 2}`,
+    `"style": "shared", "shares": {"voicemail": 2}`,
+    `"style": "shared", "shares": {"ann": 2, "Ann": 3}`,
+    `"style": "shared", "shares": {"ann": 0}`,
+    `"style": "shared", "shares": {"ann": 11}`,
+  )
+  scenarios.run(main, autostart: false, () => {
+    expect refusal_of(sample_with(sales: fields))?.contains("in sales, ") == true
+  })
+}
+
 fn with_own_name(file: Str) -> Text {
   file.replace(`"names"`, `"own_hosts": ["office.example"], "names"`)
 }

@@ -1,3 +1,4 @@
+import codec
 import json
 import random
 import time
@@ -139,6 +140,34 @@ test "the calls of someone who's away are spread over the rest, in every order" 
     calls.expect_start(ranking, 17)
     expect ranking.ends_with(" 0.998, mobile 0.997, mailbox 0.996") and not ranking.contains("dev")
   }
+}
+
+test "shares hold among those who are in, whether Call-IDs count up or are random" {
+  file =
+    without_forwarding(sample_with(sales: `"style": "shared", "shares": {"ANN": 2, "dev": 10}`))
+  kind = each(0..4)
+  calls = tally_of(file, "sales", at => match kind {
+    0 => "c{at}"
+    1 => "{at.zero_pad(40)}@10.0.0.11"
+    2 => "{at * 4096}"
+    else => codec.hex(random.stream(1, at).bytes(16))
+  })
+
+  calls.expect_start("ann ", 50)
+  calls.expect_start("bob ", 25)
+  calls.expect_start("cat ", 25)
+
+  // The second place follows the shares of those who are left.
+  calls.expect_start("bob 1.000, ann ", 17)
+  calls.expect_start("bob 1.000, cat ", 8)
+}
+
+test "a name that's listed twice has its share once, and an address has a share of 1" {
+  team =
+    `"all": {"style": "shared", "ring": ["bob", "sip:x@pbx", "BOB", "ann"], "shares": {"bob": 3}}`
+  calls = tally(sample_with(names: team), "all")
+  calls.expect_start("bob ", 60)
+  calls.expect_start("x ", 20)
 }
 
 const regions = `

@@ -165,7 +165,7 @@ data SmallEntry {
 
 fn SmallEntry.tickets(self, name: Int) -> List<Ticket> {
   if @style is not :shared { return [] }
-  @ring.map(next => Ticket("{name}", @ring.find(next) else panic("it's listed")))
+  @ring.map(next => Ticket("{name}", @ring.find(next) else panic("it's listed"), share: next + 1))
 }
 
 // A shared team is ranked as if it had been written in the order that's drawn.
