@@ -1,4 +1,5 @@
 // Reads the directory from its JSON file, and checks all of it before any call relies on it.
+import io
 import json { Json }
 import settings
 import time { Date }
@@ -78,7 +79,22 @@ spec fn are_positions_of(positions: Map<Text, Size>, names: [Text]) -> Bool {
 }
 
 pub fn load(path: Path, listening_at: Destination) -> Directory fails settings.Invalid {
-  to_directory(settings.json_file<File>(path), listening_at)
+  file = settings.json_file<File>(path) catch mistake { fail (style_mistake_in(path) else mistake) }
+  to_directory(file, listening_at)
+}
+
+// `json_file` gives a mistake's line but not its entry, so the file is read again to find that. If
+// it can't be, as a pipe can't, the first message has to do.
+fn style_mistake_in(path: Path) -> settings.Invalid? {
+  if (io.stat(path) catch _ { none })?.kind != :file { return none }
+  _ = json.decode_strict<File>(io.read(path) catch _ { return none }) catch e {
+    place = try e.path.strip_prefix("names.")
+    if place.ends_with(".style") or place.ends_with(".shares") or place.contains(".shares.") {
+      return invalid("the field {place} {e.reason}")
+    }
+  }
+
+  none
 }
 
 fn invalid(reason: LogLine) -> settings.Invalid { settings.invalid("--directory", reason) }

@@ -555,6 +555,35 @@ test "a mistake in a style or its shares stops the server from starting, and nam
   })
 }
 
+test "so does a style or a share of the wrong type, or a key that's repeated exactly" {
+  (fields, problem) = each(
+    (`"style": null`, "sales.style is null"),
+    (`"style": 1`, "sales.style must be a string"),
+    (`"style": "shared", "shares": ["ann"]`, "sales.shares must be an object"),
+    (`"style": "shared", "shares": {"ann": 2, "ann": 3}`, "sales.shares.ann appears twice"),
+    (`"style": "shared", "shares": {"ann": 0.5}`, "sales.shares.ann must be a whole number"),
+    (`"style": "shared", "shares": {"ann": 2.0}`, "sales.shares.ann must be a whole number"),
+    (`"style": "shared", "shares": {"ann": "2"}`, "sales.shares.ann must be a whole number"),
+    (`"style": "shared", "shares": {"ann": 99999999999999999999}`, "sales.shares.ann is out of"),
+  )
+  scenarios.run(main, autostart: false, () => {
+    expect refusal_of(sample_with(sales: fields))?.contains(problem) == true
+  })
+}
+
+test "an edit can change a style, and one with a mistake in its shares isn't used" {
+  together = "ann 1.000, bob 1.000, mobile 0.999, mailbox 0.998"
+  with_directory(sample_with(), () => {
+    reload_config([("office.json", sample_with(sales: `"style": "together"`))])
+    expect ranking_in(call("sales")) == together
+    since = checkpoint()
+    reload_config([
+      ("office.json", sample_with(sales: `"style": "shared", "shares": {"ann": 1.5}`)),
+    ])
+    expect ranking_in(call("sales")) == together and since.was_logged("sales.shares.ann must be")
+  })
+}
+
 fn with_own_name(file: Str) -> Text {
   file.replace(`"names"`, `"own_hosts": ["office.example"], "names"`)
 }
