@@ -22,6 +22,16 @@ fn large_directory() -> Text {
   "\{\"names\": \{\"all\": \{\"ring\": [{members}]}, {names.join(",")}}}"
 }
 
+// Everyone is on two teams, of which one gives them all the largest share.
+fn directory_with_styles() -> Text {
+  names = List.filled_by(people, at => "\"p{at}\": \{\"ring\": [\"sip:{at}@desk\"]}").join(",")
+  ring = "\"ring\": [{List.filled_by(people, at => "\"p{at}\"").join(",")}]"
+  shares = List.filled_by(people, at => "\"p{at}\": 10").join(",")
+  "\{\"reply_limits\": \{\"bytes\": {largest_datagram}}, \"names\": \{{names}, "
+    + "\"shared\": \{\"style\": \"shared\", {ring}, \"shares\": \{{shares}}}, "
+    + "\"together\": \{\"style\": \"together\", {ring}}}}"
+}
+
 fn invite(name: Str, extra_headers: Str = "") -> Text {
   "INVITE sip:{name}@office SIP/2.0\r\nv: SIP/2.0/UDP 127.0.0.1;rport\r\n{extra_headers}"
     + "f: <sip:caller@office>;tag=1\r\nt: <sip:{name}@office>\r\ni: {name}\r\nCSeq: 1 INVITE\r\n\r\n"
@@ -108,23 +118,58 @@ fn check_listening_port(port: net.Port) {
   _ = phone.expect_first_choice(6)
 }
 
-fn main() {
+// Returns the address and the q-value of each contact. A phone asks again after half a second.
+fn Phone.dial_promptly(self, request: Str) -> List<(Text, Text)> {
+  start = Clock.monotonic()
+  @send(request)
+  reply = @receive()
+  if Clock.monotonic() - start > 500ms { panic("the reply was too slow") }
+  reply.lines().filter_map(line => {
+    (address, q) = (try line.strip_prefix("Contact: <")).cut_text(">;q=")
+    (copy address, copy try q)
+  })
+}
+
+fn check_large_teams(port: net.Port) {
+  phone = Phone(port)
+  first: List<(Text, Text)> = List.filled_by(1000, at => ("sip:{at}@desk", "1.000"))
+  if phone.dial_promptly(invite("together")) != first { panic("the team didn't ring together") }
+
+  values = List.filled_by(1000, rank => (F64(1000 - rank) / 1000.0).to_fixed(3))
+  for call_id in ["c0", "c".repeat(30_000)] {
+    contacts = phone.dial_promptly(invite("shared").replace("i: shared", "i: {call_id}"))
+    if Set.of(contacts.map(contact => contact.0)).size != 1000
+        or contacts.map(contact => contact.1) != values {
+      panic("the shared team wasn't ranked")
+    }
+  }
+}
+
+fn with_server(directory: Str, check: fn(net.Port)) {
   program = Env.get("PROGRAM") else panic("PROGRAM isn't set")
   port = settings.port("PORT") else panic("PORT isn't set")
-  io.save("office.json", large_directory())
+  io.save("office.json", directory)
   command =
     exec.any_program(program, ["--listen", "127.0.0.1:{port}", "--directory", "office.json"])
   :started(server) = exec.start(command, exec.Start { output: :pipe, error: :inherit })
     else panic("the server didn't start")
   if Exec.stream(server, :output)?.next() is none { panic("the server didn't start") }
 
-  check_many_phones(port)
-  check_largest_requests(port)
-  check_odd_requests(port)
-  check_listening_port(port)
+  check(port)
 
   // On Windows, :term is a kill.
   if exec.stop(server, :term, 10s) is not :exited(0) and Process.system() is not :windows {
     panic("the server didn't stop cleanly")
   }
+}
+
+fn main() {
+  with_server(large_directory(), port => {
+    check_many_phones(port)
+    check_largest_requests(port)
+    check_odd_requests(port)
+    check_listening_port(port)
+  })
+
+  with_server(directory_with_styles(), check_large_teams)
 }
