@@ -69,6 +69,7 @@ pub fn Entry.route(self, now: LocalTime) -> Route {
 // A shared team's `ring`, in the order that's chosen for one call.
 pub fn Entry.drawn_ring(self, draw: Draw) -> List<Target> {
   require @style is :shared
+  claim every target: Target { result.has(target) == @ring.has(target) }
 
   draw.order(@tickets).map(at => @ring[at])
 }

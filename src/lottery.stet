@@ -31,5 +31,8 @@ fn Draw.lot(self, ticket: Ticket) -> u64 {
 
 // Returns the tickets' positions, from the lowest lot up. Those that tie stay in their order.
 pub fn Draw.order(self, tickets: [Ticket]) -> List<Size> {
+  claim result.size == tickets.size and every at in result { at < tickets.size }
+  claim every at in 0..tickets.size { result.has(at) }
+
   List.filled_by(tickets.size, at => Size(at)).sorted_by(at => @lot(tickets[at]))
 }

@@ -268,6 +268,11 @@ fn push_in_front(edit queue: Deque<Step>, targets: [Target], is_deferred: Bool, 
         or (step.is_deferred == is_deferred and step.team == team and targets.has(step.target)))
   }
 
+  claim every target: Target {
+    is_waiting(target, queue.items())
+      == (is_waiting(target, (old queue).items()) or targets.has(target))
+  }
+
   for target in reverse targets { queue.push_front(Step { target, is_deferred, team }) }
 }
 
@@ -289,6 +294,13 @@ fn without_repeats(ranking: [Found], dialed: Uri) -> List<Contact> {
     invariant every i in 0..at {
       ranking[i].address.uri == dialed or seen.has(ranking[i].address.uri)
     }
+
+    invariant every uri in seen {
+      any earlier in kept { earlier.address.uri == uri }
+    }
+
+    invariant has_ranks_of(kept, ranking)
+    invariant if kept.last() is some(last) { last_team == team_of(last, ranking) }
 
     if found.address.uri == dialed or not seen.add(found.address.uri) { continue }
     is_tied = found.team is not none and found.team == last_team

@@ -12,8 +12,12 @@ spec fn is_done(target: Target, found: [Found], is_expanded: [Bool]) -> Bool {
   }
 }
 
+spec fn is_waiting(target: Target, queue: [Step]) -> Bool {
+  any step in queue { step.target == target }
+}
+
 spec fn is_covered(target: Target, found: [Found], is_expanded: [Bool], queue: [Step]) -> Bool {
-  is_done(target, found, is_expanded) or any step in queue { step.target == target }
+  is_done(target, found, is_expanded) or is_waiting(target, queue)
 }
 
 // The dialed name is done, and so is all that an expanded name leads to.
