@@ -34,5 +34,6 @@ pub fn Draw.order(self, tickets: [Ticket]) -> List<Size> {
   claim result.size == tickets.size and every at in result { at < tickets.size }
   claim every at in 0..tickets.size { result.has(at) }
 
-  List.filled_by(tickets.size, at => Size(at)).sorted_by(at => @lot(tickets[at]))
+  lots = List.filled_by(tickets.size, at => (@lot(tickets[at]), Size(at)))
+  lots.sorted().map(((_, at)) => at)
 }
