@@ -1,5 +1,5 @@
 // Expands a dialed name into the addresses to try, with the best first.
-part proofs/first_round, proofs/order, proofs/routing
+part proofs/first_round, proofs/order, proofs/routing, proofs/ties
 
 import zone { LocalTime }
 import ./directory { Directory, Entry, Target }
@@ -138,6 +138,17 @@ spec fn has_ranks_of(kept: [Contact], ranking: [Found]) -> Bool {
   }
 }
 
+// Whether the ranks never go back, and only addresses of one team ever share one.
+spec fn ties_only_teams(kept: [Contact], ranking: [Found]) -> Bool {
+  every i in 0..kept.size {
+    every j in 0..i {
+      team = team_of(kept[i], ranking)
+      kept[j].rank < kept[i].rank
+        or (kept[j].rank == kept[i].rank and team is not none and team == team_of(kept[j], ranking))
+    }
+  }
+}
+
 // Leaves out the URI that was dialed, since the phone would only come back here with the same
 // request (RFC 3261, section 8.3).
 pub fn ranked_addresses(
@@ -178,6 +189,25 @@ pub fn ranked_addresses(
         any better in 0..at { result[better].address.uri == address.uri }
       }
     }
+  }
+
+  // Nor does it ring at the same time.
+  claim every first in result {
+    every later in result {
+      if call.rings_first(:address(first.address))
+          and not call.rings_first(:address(later.address)) {
+        first.rank < later.rank
+      }
+    }
+  } by {
+    outranks_fallback(call, result, first, later)
+  }
+
+  // Nothing ties unless the directory asks for it.
+  claim if every entry in directory.entries { entry.style is not :together } {
+    every at, listed in result { listed.rank == at }
+  } by {
+    no_teams_no_ties(call, result)
   }
 
   proof first_round_comes_first(call)
@@ -280,6 +310,7 @@ fn push_in_front(edit queue: Deque<Step>, targets: [Target], is_deferred: Bool, 
 fn without_repeats(ranking: [Found], dialed: Uri) -> List<Contact> {
   claim has_no_repeats(result)
   claim keeps_best_places(result, ranking) and has_ranks_of(result, ranking)
+  claim ties_only_teams(result, ranking)
   claim every kept in result {
     kept.address.uri != dialed and has_address(ranking, kept.address)
   }
@@ -299,7 +330,7 @@ fn without_repeats(ranking: [Found], dialed: Uri) -> List<Contact> {
       any earlier in kept { earlier.address.uri == uri }
     }
 
-    invariant has_ranks_of(kept, ranking)
+    invariant has_ranks_of(kept, ranking) and ties_only_teams(kept, ranking)
     invariant if kept.last() is some(last) { last_team == team_of(last, ranking) }
 
     if found.address.uri == dialed or not seen.add(found.address.uri) { continue }

@@ -1,0 +1,97 @@
+// Why no fallback ties with a first choice: a team's rank belongs to the round that expands it.
+part of routing
+
+// Whether each address that's been added has this team, or one that's been expanded meanwhile.
+spec fn Call.adds_new_teams(self, before: Progress, after: Progress, team: Size?) -> Bool {
+  before.found.is_prefix_of(after.found)
+    and (every position: Size {
+      if before.has(:name(position)) { after.has(:name(position)) }
+    })
+    and every at in before.found.size..after.found.size {
+      after.found[at].team == team
+        or (after.found[at].team is some(position)
+          and @is_new_team(position, before)
+          and after.has(:name(position)))
+    }
+}
+
+spec fn Call.is_new_team(self, position: Size, before: Progress) -> Bool {
+  not before.has(:name(position)) and @directory.entries.get(position)?.style == :together
+}
+
+proof fn visit_adds_new_teams(call: Call, targets: [Target], team: Size?, before: Progress) {
+  decreases (before.names_left(), targets.size)
+  claim call.adds_new_teams(before, call.visit(targets, team, before), team)
+
+  if targets.first() is some(target) {
+    visit_first(call, targets, team, before)
+    middle = call.visit([target], team, before)
+    if target is :name(position)
+        and before.is_expanded.get(position) == false
+        and call.directory.entries.get(position) is some(entry) {
+      marked = Progress { ..before, is_expanded: before.is_expanded.with_item_at(position, true) }
+      visit_adds_new_teams(call, call.choices(entry), call.team_under(position, team), marked)
+      prove marked.has(:name(position))
+    }
+
+    prove call.adds_new_teams(before, middle, team)
+    visit_adds_new_teams(call, targets[1..], team, middle)
+  }
+}
+
+proof fn finish_adds_new_teams(call: Call, progress: Progress) {
+  decreases (progress.names_left(), progress.next_round.size)
+  claim every at in progress.found.size..call.finish(progress).size {
+    if call.finish(progress)[at].team is some(position) { call.is_new_team(position, progress) }
+  }
+
+  if not progress.next_round.is_empty() {
+    emptied = Progress { ..progress, next_round: [] }
+    next = call.visit(progress.next_round, none, emptied)
+    visit_adds_new_teams(call, progress.next_round, none, emptied)
+    finish_keeps_found(call, next)
+    finish_adds_new_teams(call, next)
+  }
+}
+
+proof fn rounds_share_no_team(call: Call, early: Int, late: Int) {
+  require call.start < call.directory.entries.size
+  require 0 <= early < call.first_round().found.size <= late < call.ranking().size
+  claim call.ranking()[early].team is none
+    or call.ranking()[early].team != call.ranking()[late].team
+
+  first_round_comes_first(call)
+  visit_adds_new_teams(call, [:name(call.start)], none, Progress {
+    ..call.at_start(),
+    next_round: [],
+  })
+
+  finish_adds_new_teams(call, call.first_round())
+  prove call.ranking() == call.finish(call.first_round())
+}
+
+proof fn outranks_fallback(call: Call, kept: [Contact], first: Contact, later: Contact) {
+  require call.start < call.directory.entries.size
+  require keeps_best_places(kept, call.ranking()), ties_only_teams(kept, call.ranking())
+  require kept.has(first), kept.has(later)
+  require call.rings_first(:address(first.address)), not call.rings_first(:address(later.address))
+  claim first.rank < later.rank
+
+  first_round_comes_first(call)
+  early = best_place(call.ranking(), first.address.uri)
+  late = best_place(call.ranking(), later.address.uri)
+  prove early < call.first_round().found.size
+  prove call.first_round().found.size <= late
+  rounds_share_no_team(call, early, late)
+}
+
+proof fn no_teams_no_ties(call: Call, kept: [Contact]) {
+  require has_ranks_of(kept, call.ranking())
+  require every entry in call.directory.entries { entry.style is not :together }
+  decreases kept.size
+  claim every at, listed in kept { listed.rank == at }
+
+  finish_adds_new_teams(call, call.at_start())
+  prove every found in call.ranking() { found.team is none }
+  if not kept.is_empty() { no_teams_no_ties(call, kept[..kept.size - 1]) }
+}
