@@ -1,5 +1,5 @@
 // Expands a dialed name into the addresses to try, with the best first.
-part proofs/first_round, proofs/order, proofs/routing, proofs/ties
+part proofs/first_round, proofs/order, proofs/routing, proofs/ties, proofs/two_calls
 
 import zone { LocalTime }
 import ./directory { Directory, Entry, Target }
@@ -212,6 +212,45 @@ pub fn ranked_addresses(
 
   proof first_round_comes_first(call)
   without_repeats(expand(directory, start, now, draw), dialed)
+}
+
+spec fn differ_only_in_styles(a: Directory, b: Directory) -> Bool {
+  a.entries.size == b.entries.size and every at, entry in a.entries {
+    other = b.entries[at]
+    identical(other, Entry { ..entry, style: other.style, tickets: other.tickets })
+  }
+}
+
+// Neither styles nor the Call-ID change which addresses are listed.
+pub proof fn styles_change_only_order(a: Call, b: Call, dialed: Uri) {
+  require differ_only_in_styles(a.directory, b.directory), a.start == b.start, a.now == b.now
+  require a.start < a.directory.entries.size
+  claim if ranked_addresses(a.directory, a.start, a.now, a.draw, dialed) returns of_a
+      and ranked_addresses(b.directory, b.start, b.now, b.draw, dialed) returns of_b {
+    every listed in of_a {
+      any other in of_b { other.address.uri == listed.address.uri }
+    }
+  }
+
+  reach_the_same(a, b)
+}
+
+spec fn Call.is_alike_at(self, later: LocalTime) -> Bool {
+  every entry in @directory.entries {
+    entry.is_outside_hours(@now) == entry.is_outside_hours(later)
+  }
+}
+
+// A request that's sent again gets the same list, unless someone has opened or closed.
+pub proof fn same_call_same_ranking(call: Call, later: LocalTime, dialed: Uri) {
+  require call.start < call.directory.entries.size, call.is_alike_at(later)
+  claim if ranked_addresses(call.directory, call.start, call.now, call.draw, dialed) returns first
+      and ranked_addresses(call.directory, call.start, later, call.draw, dialed) returns again {
+    first == again
+  }
+
+  finish_is_alike(call, later, call.at_start())
+  prove call.ranking() == Call { ..call, now: later }.ranking()
 }
 
 // A deferred target goes to the back of the queue when its turn comes.

@@ -1,0 +1,65 @@
+// Why styles don't change who's reached, and why the time matters only through who's open.
+part of routing
+
+proof fn reach_the_same_within(a: Call, b: Call, hops: Int) {
+  require differ_only_in_styles(a.directory, b.directory), a.start == b.start, a.now == b.now
+  decreases hops
+  claim every target: Target {
+    a.reaches_within(target, hops) == b.reaches_within(target, hops)
+  }
+
+  if hops > 0 { reach_the_same_within(a, b, hops - 1) }
+}
+
+proof fn reach_the_same(a: Call, b: Call) {
+  require differ_only_in_styles(a.directory, b.directory), a.start == b.start, a.now == b.now
+  claim every target: Target {
+    if a.reaches(target) { b.reaches(target) }
+  }
+
+  prove every hops: Hops {
+    every target: Target {
+      a.reaches_within(target, hops.count) == b.reaches_within(target, hops.count)
+    }
+  } by {
+    reach_the_same_within(a, b, hops.count)
+  }
+}
+
+proof fn visit_is_alike(
+  call: Call,
+  later: LocalTime,
+  targets: [Target],
+  team: Size?,
+  before: Progress,
+) {
+  require call.is_alike_at(later)
+  decreases (before.names_left(), targets.size)
+  claim call.visit(targets, team, before)
+    == Call { ..call, now: later }.visit(targets, team, before)
+
+  if targets.first() is some(target) {
+    visit_first(call, targets, team, before)
+    visit_first(Call { ..call, now: later }, targets, team, before)
+    if target is :name(position)
+        and before.is_expanded.get(position) == false
+        and call.directory.entries.get(position) is some(entry) {
+      marked = Progress { ..before, is_expanded: before.is_expanded.with_item_at(position, true) }
+      visit_is_alike(call, later, call.choices(entry), call.team_under(position, team), marked)
+    }
+
+    visit_is_alike(call, later, targets[1..], team, call.visit([target], team, before))
+  }
+}
+
+proof fn finish_is_alike(call: Call, later: LocalTime, progress: Progress) {
+  require call.is_alike_at(later)
+  decreases (progress.names_left(), progress.next_round.size)
+  claim call.finish(progress) == Call { ..call, now: later }.finish(progress)
+
+  if not progress.next_round.is_empty() {
+    emptied = Progress { ..progress, next_round: [] }
+    visit_is_alike(call, later, progress.next_round, none, emptied)
+    finish_is_alike(call, later, call.visit(progress.next_round, none, emptied))
+  }
+}
