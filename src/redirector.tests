@@ -216,6 +216,28 @@ test "an address that a shared ring lists twice is always sent in its first spel
   }
 }
 
+fn rankings_of(file: Str, name: Str, prefix: Str = "c") -> List<Text> {
+  office = read(file)
+  List.filled_by(100, at => ranking_in(reply_from(office, name, call_id: "{prefix}{at}")))
+}
+
+test "a team's order follows its own name and the exact Call-ID, and not the way that it's reached" {
+  file = sample_with(sales: `"style": "shared"`)
+  rankings = rankings_of(file, "sales")
+  expect rankings_of(file, "reception") == rankings
+  expect rankings_of(file.replace("sales", "SALES"), "sales") == rankings
+  expect rankings_of(file.replace("sales", "shop"), "shop") != rankings
+  expect rankings_of(file, "sales", prefix: "C") != rankings
+}
+
+test "a shared team's forward and after_hours stay in their order" {
+  phones = `["sip:x@pbx", "sip:y@pbx"]`
+  fields = each(`"forward": `, `"hours": "closed", "after_hours": `)
+  file = sample_with(sales: `"style": "shared", ` + fields + phones)
+    .replace(`"hours": {`, `"hours": {"closed": {"open": []}, `)
+  expect rankings_of(file, "sales").all(ranking => ranking.starts_with("x 1.000, y 0.999"))
+}
+
 data SentHeader { title: Text, short: Text, value: Text }
 
 // Writes a header in any of the ways that RFC 3261's section 7.3 allows.
