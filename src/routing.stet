@@ -250,7 +250,6 @@ pub proof fn same_call_same_ranking(call: Call, later: LocalTime, dialed: Uri) {
   }
 
   finish_is_alike(call, later, call.at_start())
-  prove call.ranking() == Call { ..call, now: later }.ranking()
 }
 
 // A deferred target goes to the back of the queue when its turn comes.

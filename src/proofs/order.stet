@@ -96,8 +96,6 @@ proof fn run_fallbacks(call: Call, targets: [Target], rest: [Step], before: Prog
       ..before,
       next_round: before.next_round + [targets[0]],
     })
-
-    prove (steps_for(targets, true, none) + rest)[1..] == steps_for(targets[1..], true, none) + rest
   }
 }
 

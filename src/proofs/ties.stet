@@ -24,14 +24,12 @@ proof fn visit_adds_new_teams(call: Call, targets: [Target], team: Size?, before
   claim call.adds_new_teams(before, call.visit(targets, team, before), team)
 
   if targets.first() is some(target) {
-    visit_first(call, targets, team, before)
     middle = call.visit([target], team, before)
     if target is :name(position)
         and before.is_expanded.get(position) == false
         and call.directory.entries.get(position) is some(entry) {
       marked = Progress { ..before, is_expanded: before.is_expanded.with_item_at(position, true) }
       visit_adds_new_teams(call, call.choices(entry), call.team_under(position, team), marked)
-      prove marked.has(:name(position))
     }
 
     prove call.adds_new_teams(before, middle, team)
@@ -67,7 +65,6 @@ proof fn rounds_share_no_team(call: Call, early: Int, late: Int) {
   })
 
   finish_adds_new_teams(call, call.first_round())
-  prove call.ranking() == call.finish(call.first_round())
 }
 
 proof fn outranks_fallback(call: Call, kept: [Contact], first: Contact, later: Contact) {
@@ -80,8 +77,9 @@ proof fn outranks_fallback(call: Call, kept: [Contact], first: Contact, later: C
   first_round_comes_first(call)
   early = best_place(call.ranking(), first.address.uri)
   late = best_place(call.ranking(), later.address.uri)
-  prove early < call.first_round().found.size
-  prove call.first_round().found.size <= late
+
+  // The first round ends between the two.
+  prove early < call.first_round().found.size <= late
   rounds_share_no_team(call, early, late)
 }
 
@@ -92,6 +90,5 @@ proof fn no_teams_no_ties(call: Call, kept: [Contact]) {
   claim every at, listed in kept { listed.rank == at }
 
   finish_adds_new_teams(call, call.at_start())
-  prove every found in call.ranking() { found.team is none }
   if not kept.is_empty() { no_teams_no_ties(call, kept[..kept.size - 1]) }
 }
