@@ -49,6 +49,8 @@ their fields is optional. The lists hold SIP addresses and other names.
 | Field | Meaning |
 |-|-|
 | `ring` | A person's phones or a team's members, with the best first |
+| `style` | How `ring` is ranked: `"in_order"`, which is the default, `"together"` or `"shared"` |
+| `shares` | For a `shared` ring, how often each name comes first, as in `{"ann": 3}` |
 | `forward` | Takes the place of `ring`, unless it's empty |
 | `away` | If it's true, `ring` is skipped |
 | `backup` | Where to try after those |
@@ -71,15 +73,38 @@ count only if they're listed.
 **Ranking.** First come the `ring` and `forward` lists, in order, with each name expanded where it
 stands. Then come the backups of all the names that were met, a team's after its members', then the
 backups' own backups, and so on. So one member's voicemail doesn't answer before the rest of the
-team has rung. A name or an address that comes up again keeps its first place.
+team has rung. A name or an address that comes up again keeps its first place and rank. The
+first rank has a q of 1.000, and each later one has 0.001 less.
+
+**A style** governs its name's `ring` alone. To use one in `forward`, `backup` or `after_hours`, list
+a team there. It changes only order and rank, and never who's reached.
+
+- **`together`** gives one rank to all the addresses that the `ring` leads to, through any depth of
+  `ring` and `forward` lists. They're listed in the order that they'd otherwise have. Backups and
+  `after_hours` don't join that rank. It's up to the calling phone whether equal ranks ring at once.
+- **`shared`** puts the items of `ring` in an order that's chosen for each call, and ranks them as if
+  they'd been written that way. Each place goes to one of the remaining items in proportion to its
+  share, so the calls of someone who's away or closed are spread over the rest. Someone who's
+  forwarded keeps their turn. This evens out over many calls, and isn't strict turn-taking: one
+  person can come first several times running. The order depends only on the Call-ID and on the
+  team's own name, `ring` and `shares`, so a request that's sent again gets the same list.
+
+`shares` can give each name in a `shared` ring a whole number from 1 to 10. Other items have 1, and
+one that's listed twice counts once.
+
+    "sales": {"ring": ["ann", "bob", "cat"], "style": "shared", "shares": {"ann": 2}}
+
+Any other `style` is a mistake. So are `shares` without `"style": "shared"`, unless they're empty, a
+key that isn't a name in that `ring`, two keys for one name, and a share outside 1 to 10.
 
 **Hours** have `open` lines, such as `mon-fri 09:00-17:30` or `tue,sat-sun 22:00-06:00`, and may
 have `holidays`. They're in the file's `time_zone`, whose rules are built into the program, so build
 it again with a newer toolchain if your country changes its clocks.
 
-**Long lists** lose their lowest addresses until the reply fits in 1,300 bytes, but always keep the
-best one. To change that, add `"reply_limits": {"bytes": 4000, "addresses": 5}`, or just one of the
-two. They can be up to 65,507 and 1,000.
+**Long lists** lose their last addresses, even in the middle of a rank, until the reply fits in 1,300
+bytes, but always keep the first one. To change that, add
+`"reply_limits": {"bytes": 4000, "addresses": 5}`, or just one of the two. They can be up to 65,507
+and 1,000.
 
 **Edits** take effect within a few seconds, or at once on SIGHUP. If one has a mistake, that's
 logged, and the last good directory stays in use. At startup, a mistake means exit code 2.
@@ -92,7 +117,8 @@ or which datagrams are read as requests.
 
 **Who is rung**
 - Working out an answer always ends, whatever loops the directory has.
-- Each name has the lists, the absence, the hours and the holidays that the file gives it.
+- Each name has the lists, the absence, the style, the hours and the holidays that the file gives
+  it. Its shares are only tested.
 - The host of every address has the form of an IP address or a name.
 - Hours are open for just the minutes that their lines name, including overnight and past the end of
   the week, and never on a holiday. Which lines are accepted, and turning the clock into the
@@ -100,13 +126,20 @@ or which datagrams are read as requests.
 - The ranked list has every address that the rules lead to from the dialed name, apart from the URI
   that was dialed, and no others. So it never goes through the `ring` of someone who's closed, away
   or forwarded.
+- Before shortening, the list has the same addresses whatever the styles, the shares and the Call-ID.
 - No reply offers an address whose host and port are among the server's own, which include every
   item of `own_hosts`. That they include `--listen`, how an item is read, which spellings count as
   one host, and the default ports, are only tested.
 
 **In what order**
-- The list is in the order that "Ranking" gives above. An address that can only be reached through
-  a `backup` or `after_hours` never outranks one that can be reached without.
+- The list is in the order that "Ranking" gives above, with each `shared` ring in the order that's
+  drawn for the call. That draw neither loses nor adds an item. The rest of it is only tested.
+- The q-values go down from 1.000 with no gaps. Neighbors have the same q just if they're first met
+  under the `ring` of one `together` team, so a directory with no such team has no ties.
+- An address that can only be reached through a `backup` or `after_hours` always has a lower q than
+  one that can be reached without.
+- While the directory and who's open stay the same, the same Call-ID and dialed URI get the same
+  ranking. That it survives an unrelated edit is only tested.
 - No address appears twice in a reply, and a repeated one keeps its best place and the spelling that
   it has there. Which spellings count as one address is only tested.
 - A plain `sip:user@host`, as described below, keeps its whole user, with its suffixes and its
@@ -149,11 +182,14 @@ fail. That doesn't cover the libraries, so each datagram has a task of its own.
 - **Spellings.** 8,192 different addresses are spelled at random, and no two may count as one. Nor
   may any two short users, with escaped separators or real ones. Generated spellings of the same
   address have to. Mistyped ones have to be refused, unless they're still well formed.
+- **Sharing.** Over 10,000 calls, each item has to come first within 3 percentage points of its due,
+  for generated teams and shares. Examples cover random Call-IDs, later places, repeated items,
+  teams inside teams, and the mistakes in `style` and `shares`.
 - **A reply's port, and the server's own address.** Generated Vias are sent over a simulated network,
   and the server is started with generated spellings of its address, in each list.
 - **The file's JSON, time zones, reloading and the socket,** with examples and a simulated network.
 - **Size.** A script runs the built server with 10,000 people, 100 phones at once and the largest
-  datagrams.
+  datagrams. A team of 10,000 has to be answered within half a second, `together` or `shared`.
 
 The ranking and the hours are also compared with plain versions. The server hasn't been tried with a
 real phone.
