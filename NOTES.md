@@ -15,10 +15,10 @@ None.
    says.
 9. No reply offers an address that points at this server, as README.md defines that.
 10. Two different addresses never count as one.
-11. A style changes only order and rank. Before shortening, a call reaches just the addresses that it
-    would with no styles.
-12. An address that can only be reached through a `backup` or `after_hours` always has a lower q than
-    one that can be reached without.
+11. A style changes only order and rank. Before shortening, a call reaches just the addresses that
+    it would with no styles.
+12. An address that can only be reached through a `backup` or `after_hours` always has a lower q
+    than one that can be reached without.
 13. While the directory and who's open stay the same, the same Call-ID gets the same ranking.
 
 Rule 6 depends on the directory listing people by name. So does rule 1, for a loop that goes through
@@ -34,9 +34,9 @@ The owner has decided these:
   inside that. A reply that's too large for any datagram is logged and not sent.
 - Addresses tie only under the `ring` of a `together` team. Every other list is ranked one after
   another.
-- A `shared` team's order depends only on the Call-ID's value and on that team's own name, `ring` and
-  `shares`. Over 10,000 calls, each item comes first within 3 percentage points of its due, even if
-  the Call-IDs only count upwards.
+- A `shared` team's order depends only on the Call-ID's value and on that team's own name, `ring`
+  and `shares`. Over 10,000 calls, each item comes first within 3 percentage points of its due, even
+  if the Call-IDs only count upwards.
 
 And also:
 - Only INVITE and OPTIONS are served, and other methods get 405, including REGISTER. OPTIONS gets
@@ -53,8 +53,8 @@ And also:
   neither an IP address nor a name, if its port isn't a number from 1 to 65535, or if it leaves open
   a quote, an angle bracket or its host's square bracket. `rport` counts with or without a value.
   `maddr`, `received` and later hops never choose where a reply goes.
-- The dialed host doesn't matter, and nor does a name's case. A name in the directory can't be blank,
-  or have a colon or a semicolon.
+- The dialed host doesn't matter, and nor does a name's case. A name in the directory can't be
+  blank, or have a colon or a semicolon.
 - A loop that leads to no address gets 480.
 - The dialed URI itself is never offered.
 - Two addresses are the same if they differ only in escapes, the order of their parameters or of

@@ -76,15 +76,15 @@ backups' own backups, and so on. So one member's voicemail doesn't answer before
 team has rung. A name or an address that comes up again keeps its first place and rank. The
 first rank has a q of 1.000, and each later one has 0.001 less.
 
-**A style** governs its name's `ring` alone. To use one in `forward`, `backup` or `after_hours`, list
-a team there. It changes only order and rank, and never who's reached.
+**A style** governs its name's `ring` alone. To use one in `forward`, `backup` or `after_hours`,
+list a team there. It changes only order and rank, and never who's reached.
 
 - **`together`** gives one rank to all the addresses that the `ring` leads to, through any depth of
   `ring` and `forward` lists. They're listed in the order that they'd otherwise have. Backups and
   `after_hours` don't join that rank. It's up to the calling phone whether equal ranks ring at once.
-- **`shared`** puts the items of `ring` in an order that's chosen for each call, and ranks them as if
-  they'd been written that way. Each place goes to one of the remaining items in proportion to its
-  share, so the calls of someone who's away or closed are spread over the rest. Someone who's
+- **`shared`** puts the items of `ring` in an order that's chosen for each call, and ranks them as
+  if they'd been written that way. Each place goes to one of the remaining items in proportion to
+  its share, so the calls of someone who's away or closed are spread over the rest. Someone who's
   forwarded keeps their turn. This evens out over many calls, and isn't strict turn-taking: one
   person can come first several times running. The order depends only on the Call-ID and on the
   team's own name, `ring` and `shares`, so a request that's sent again gets the same list.
@@ -101,8 +101,8 @@ key that isn't a name in that `ring`, two keys for one name, and a share outside
 have `holidays`. They're in the file's `time_zone`, whose rules are built into the program, so build
 it again with a newer toolchain if your country changes its clocks.
 
-**Long lists** lose their last addresses, even in the middle of a rank, until the reply fits in 1,300
-bytes, but always keep the first one. To change that, add
+**Long lists** lose their last addresses, even in the middle of a rank, until the reply fits in
+1,300 bytes, but always keep the first one. To change that, add
 `"reply_limits": {"bytes": 4000, "addresses": 5}`, or just one of the two. They can be up to 65,507
 and 1,000.
 
@@ -126,7 +126,8 @@ or which datagrams are read as requests.
 - The ranked list has every address that the rules lead to from the dialed name, apart from the URI
   that was dialed, and no others. So it never goes through the `ring` of someone who's closed, away
   or forwarded.
-- Before shortening, the list has the same addresses whatever the styles, the shares and the Call-ID.
+- Before shortening, the list has the same addresses whatever the styles, the shares and the
+  Call-ID.
 - No reply offers an address whose host and port are among the server's own, which include every
   item of `own_hosts`. That they include `--listen`, how an item is read, which spellings count as
   one host, and the default ports, are only tested.
@@ -185,8 +186,8 @@ fail. That doesn't cover the libraries, so each datagram has a task of its own.
 - **Sharing.** Over 10,000 calls, each item has to come first within 3 percentage points of its due,
   for generated teams and shares. Examples cover random Call-IDs, later places, repeated items,
   teams inside teams, and the mistakes in `style` and `shares`.
-- **A reply's port, and the server's own address.** Generated Vias are sent over a simulated network,
-  and the server is started with generated spellings of its address, in each list.
+- **A reply's port, and the server's own address.** Generated Vias are sent over a simulated
+  network, and the server is started with generated spellings of its address, in each list.
 - **The file's JSON, time zones, reloading and the socket,** with examples and a simulated network.
 - **Size.** A script runs the built server with 10,000 people, 100 phones at once and the largest
   datagrams. A team of 10,000 has to be answered within half a second, `together` or `shared`.
