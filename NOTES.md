@@ -20,6 +20,10 @@ None.
 12. An address that can only be reached through a `backup` or `after_hours` always has a lower q
     than one that can be reached without.
 13. While the directory and who's open stay the same, the same Call-ID gets the same ranking.
+14. Whatever is in a name, filling it in never changes an address's scheme or anything after its
+    `@`.
+15. No offered address has a `{dialed}` mark left in it.
+16. A directory without the mark gets the replies that it would if there were no marks, as quickly.
 
 Rule 6 depends on the directory listing people by name. So does rule 1, for a loop that goes through
 another server, or through a host that this one doesn't know as its own.
@@ -37,6 +41,15 @@ The owner has decided these:
 - A `shared` team's order depends only on the Call-ID's value and on that team's own name, `ring`
   and `shares`. Over 10,000 calls, each item comes first within 3 percentage points of its due, even
   if the Call-IDs only count upwards.
+- A Call-ID's case matters to a `shared` team's order. The case of the team's name doesn't.
+- An address that a `shared` ring lists twice is sent in the first of those spellings. Two names are
+  two items, each with its own share, even if they lead to the same phone.
+- A share is written as a plain whole number, so `2.0` and `"2"` are mistakes. So is a `style` of
+  `null`. `style` and `shares` are checked even while their name is away or forwarded.
+- An address in any list can have the mark `{dialed}` between its scheme's colon and its `@`. It
+  stands for the name that the caller dialed, spelled as its key in `names` is, with every byte but
+  ASCII letters, digits and `-_.+*` escaped. It's a mistake anywhere else, and so is an address that
+  would be one with `x` in each mark's place.
 
 And also:
 - Only INVITE and OPTIONS are served, and other methods get 405, including REGISTER. OPTIONS gets
@@ -69,10 +82,11 @@ And also:
   password or parameter, or a comma after its user.
 - A host's name with a final dot is another host, so `own_hosts` has to list it separately. With
   `--listen localhost:5060`, that name points at this server, and `127.0.0.1` has to be listed.
-- A Call-ID's case matters to a `shared` team's order. The case of the team's name doesn't.
-- An address that a `shared` ring lists twice is sent in the first of those spellings. Two names are
-  two items, each with its own share, even if they lead to the same phone.
-- A share is written as a plain whole number, so `2.0` and `"2"` are mistakes. So is a `style` of
-  `null`. `style` and `shares` are checked even while their name is away or forwarded.
+- Marks are filled in before addresses are compared. So one that then repeats a better ranked
+  address, or is the dialed URI, is left out and takes no rank.
+- An address's `@` is its first one, so a mark between that and a later `@` is a mistake.
+- In a `shared` ring, two addresses count as one item only if they're the same whatever is dialed,
+  since the order can't depend on that. So `sip:{dialed}@pbx` and `sip:sales@pbx` are two items. A
+  call to `sales` gets that address once, as the one that's drawn first spells it.
 - Hours include their opening minute and not their closing one. A holiday runs from midnight to
   midnight, even in the middle of a night shift.
