@@ -4,16 +4,18 @@ import zone { LocalTime, Zone }
 import ./hours { Hours }
 import ./lottery { Draw, Ticket }
 import ./response { Limits }
-import ./uri { Address, Destination }
+import ./template { Template }
+import ./uri { Destination }
 
 // A name is given by its place in the directory's entries.
-pub type Target = name(Size) | address(Address)
+pub type Target = name(Size) | address(Template)
 
 // How the items of a `ring` are ranked.
 pub type Style = in_order | together | shared
 
 // A person, a team, or any other name that can be dialed.
 pub data Entry {
+  name: Text,                  // as its key in the file is spelled
   ring: List<Target> = [],     // a person's phones, or a team's members
   forward: List<Target> = [],  // replaces `ring`, unless it's empty
   backup: List<Target> = [],   // for when nobody answers
@@ -90,7 +92,7 @@ pub fn Entry.only_names_below(self, name_count: Size) -> Bool {
 }
 
 pub fn Target.avoids(self, hosts: Set<Destination>) -> Bool {
-  if self is :address(address) { not hosts.has(address.uri.destination()) } else { true }
+  if self is :address(address) { not hosts.has(address.destination()) } else { true }
 }
 
 pub fn Entry.avoids(self, hosts: Set<Destination>) -> Bool {

@@ -10,6 +10,7 @@ import ./directory { Directory, Entry, Style, Target }
 import ./hours { Hours, Period, line_includes, parse_periods, periods_include }
 import ./lottery { Share, Ticket }
 import ./response { Limits }
+import ./template { Template }
 import ./uri { Destination, Uri }
 
 data FileEntry is Json {
@@ -47,7 +48,7 @@ spec fn are_hours_of(hours: Hours, written: FileHours) -> Bool {
 spec fn are_targets_of(targets: [Target], written: [Text], positions: Map<Text, Size>) -> Bool {
   targets.size == written.size and every at in 0..written.size {
     match targets[at] {
-      :address(address) => address.text == written[at]
+      :address(address) => address.written() == written[at]
       :name(position) => positions.get(unicode.name_key(written[at])) == position
     }
   }
@@ -107,6 +108,7 @@ pub fn to_directory(file: File, listening_at: Destination) -> Directory fails se
     }
   }
 
+  claim if succeeds { result.entries.map(entry => entry.name) == file.names.keys() }
   claim if succeeds { are_positions_of(result.positions, file.names.keys()) }
   claim if succeeds { result.reply_limits == file.reply_limits }
   claim if succeeds {
@@ -160,6 +162,7 @@ fn to_entry(
   ring = to_targets(name, entry.ring, positions, own_hosts)
   style = style_of(name, entry)
   Entry {
+    name,
     ring,
     forward: to_targets(name, entry.forward, positions, own_hosts),
     backup: to_targets(name, entry.backup, positions, own_hosts),
@@ -230,12 +233,12 @@ fn style_of(owner: Str, entry: FileEntry) -> Style {
 }
 
 // A name or an address, whatever its spelling.
-type Item = name(Size) | address(Uri)
+type Item = name(Size) | address((Uri, Uri?))
 
 fn item_of(target: Target) -> Item {
   match target {
     :name(position) => :name(position)
-    :address(address) => :address(address.uri)
+    :address(address) => :address(address.key())
   }
 }
 
@@ -326,9 +329,16 @@ fn to_targets(
 }
 
 // A loop through this server's own address would never end, since each request starts afresh.
-fn to_address(owner: Str, text: Str, own_hosts: Set<Destination>) -> uri.Address {
-  address = uri.parse_address(text) else fail invalid("in {owner}, {text} isn't a SIP address")
-  if own_hosts.has(address.uri.destination()) {
+fn to_address(owner: Str, text: Str, own_hosts: Set<Destination>) -> Template {
+  address = template.parse(text) catch mistake {
+    fail match mistake {
+      :misplaced_mark =>
+        invalid("in {owner}, {text} can only have \{dialed} between its scheme's colon and an @")
+      :not_an_address => invalid("in {owner}, {text} isn't a SIP address")
+    }
+  }
+
+  if own_hosts.has(address.destination()) {
     fail invalid("in {owner}, {text} points at this server, so list the person by name")
   }
 

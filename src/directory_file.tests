@@ -24,6 +24,12 @@ test problem_with_names {
   `"ann": {"ring": ["sip:a>@desk"]}`             => `in ann, "sip:a>@desk" isn't a SIP address`
 }
 
+test "a misplaced mark is a mistake in any of the lists" {
+  names = `"ann": {"hours": "days", "LIST": ["sip:m@{dialed}"]}`
+  expect problem_with_names(names.replace("LIST", each("ring", "forward", "backup", "after_hours")))
+    == `in ann, "sip:m@{dialed}" can only have {dialed} between its scheme's colon and an @`
+}
+
 fn problem_with_team(fields: Str) -> Text {
   problem_with_names(
     "\"ann\": \{}, \"bob\": \{}, \"team\": \{\"ring\": [\"Ann\", \"sip:a@desk\"], {fields}}"

@@ -6,6 +6,7 @@ import ./directory_file { File }
 import ./request as requests
 import ./samples {
   directory_of, listening_at, message, ranking_in, sample_request, sample_with, source, to_tag,
+  with_mailboxes,
 }
 
 const names = `"Ann": {"ring": ["sip:ann@desk"]}, "josé": {"ring": ["sip:jose@desk"]}, "bob": {}`
@@ -236,6 +237,69 @@ test "a shared team's forward and after_hours stay in their order" {
   file = sample_with(sales: `"style": "shared", ` + fields + phones)
     .replace(`"hours": {`, `"hours": {"closed": {"open": []}, `)
   expect rankings_of(file, "sales").all(ranking => ranking.starts_with("x 1.000, y 0.999"))
+}
+
+const monday_night = "2027-01-04T20:00:00Z"
+
+// Each whole address in the reply, with its q-value.
+fn offered_by(office: Directory, name: Str, now: Str = monday_noon) -> List<Text> {
+  reply_from(office, name, now)
+    .lines()
+    .filter_map(line => (try line.strip_prefix("Contact: <")).replace(">;q=", " "))
+}
+
+test "a call to a team ends in the team's mailbox, however it's dialed" {
+  datagram = sample_request(each("INVITE", "OPTIONS"), "sip:{each("sales", "%53ALES;x=1")}@office")
+  request = requests.parse(datagram) else panic("it wasn't read")
+  reply = answer(read(with_mailboxes(sample_with())), request, source, Moment.epoch())
+    else panic("there's no reply")
+  expect ranking_in(reply.encode().utf8_lossy())
+    == "ann 1.000, bob 0.999, mobile 0.998, sales 0.997"
+  expect reply.contacts[3].address.text == "sip:sales@10.0.0.3"
+
+  together = read(with_mailboxes(sample_with(sales: `"style": "together"`)))
+  expect dial(together, "sales") == "ann 1.000, bob 1.000, mobile 0.999, sales 0.998"
+}
+
+test "each name gets its own mailbox, through any teams and forwards" {
+  office = read(with_mailboxes(sample_with()))
+  expect offered_by(office, "bob") == ["sip:bob@10.0.0.12 1.000", "sip:bob@10.0.0.3 0.999"]
+  expect offered_by(office, "cat") == ["sip:bob@10.0.0.12 1.000", "sip:cat@10.0.0.3 0.999"]
+  expect offered_by(office, "reception", monday_night) == ["sip:reception@10.0.0.3 1.000"]
+  expect offered_by(office, "voicemail") == ["sip:voicemail@10.0.0.3 1.000"]
+  expect reply_from(office, "dev").starts_with("SIP/2.0 480 ")
+  expect reply_from(office, "nobody").starts_with("SIP/2.0 404 ")
+}
+
+test "a name is filled in as its key spells it, with escapes" {
+  (key, dialed, user) = each(
+    ("Front Desk", "front%20desk", "Front%20Desk"),
+    ("Zoë", "ZO%C3%8B", "Zo%C3%AB"),
+    ("a@b", "a%40b", "a%40b"),
+    ("50%", "50%25", "50%25"),
+    (`{dialed}`, "%7bdialed%7d", "%7Bdialed%7D"),
+    ("*8+4_1.2-3", "*8+4_1.2-3", "*8+4_1.2-3"),
+    (" Zoe\u{308}", "zo%C3%AB", "%20Zoe%CC%88"),
+  )
+  office = read(with_mailboxes(sample_with(names: "\"{key}\": \{\"ring\": [\"voicemail\"]}")))
+  expect offered_by(office, dialed) == ["sip:{user}@10.0.0.3 1.000"]
+}
+
+test "marks are filled in every list, and the rest of an address is sent as it's written" {
+  file = with_mailboxes(sample_with(names: `
+    "help": {
+      "forward": ["sip:vm-{dialed};box={dialed}@PBX:5070;transport=tcp"],
+      "backup": ["sip:%7Bdialed%7D@pbx", "sips:*97{dialed}@pbx"]
+    }
+    `))
+  office =
+    read(file.replace(`"after_hours": ["voicemail"]`, `"after_hours": ["sip:night-{dialed}@pbx"]`))
+  expect offered_by(office, "help") == [
+    "sip:vm-help;box=help@PBX:5070;transport=tcp 1.000",
+    "sip:%7Bdialed%7D@pbx 0.999",
+    "sips:*97help@pbx 0.998",
+  ]
+  expect offered_by(office, "reception", monday_night) == ["sip:night-reception@pbx 1.000"]
 }
 
 data SentHeader { title: Text, short: Text, value: Text }

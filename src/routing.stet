@@ -5,6 +5,7 @@ import zone { LocalTime }
 import ./directory { Directory, Entry, Target }
 import ./lottery { Draw }
 import ./response { Contact }
+import ./template { Template }
 import ./uri { Address, Uri }
 
 pub spec data Call { directory: Directory, start: Size, now: LocalTime, draw: Draw }
@@ -40,8 +41,36 @@ pub spec fn Call.rings_first(self, target: Target) -> Bool {
   any hops: Hops { @rings_within(target, hops.count) }
 }
 
+// The dialed name, as the directory spells it.
+spec fn Call.name(self) -> [u8] {
+  entry = @directory.entries.get(@start) else return ""
+  entry.name
+}
+
+// Whether the call reaches something that becomes this address once the dialed name is filled in.
+pub spec fn Call.reaches_address(self, address: Address) -> Bool {
+  any template: Template {
+    @reaches(:address(template)) and template.gives(address, @name())
+  }
+}
+
+pub spec fn Call.rings_address_first(self, address: Address) -> Bool {
+  any template: Template {
+    @rings_first(:address(template)) and template.gives(address, @name())
+  }
+}
+
 // `team` is the outermost `together` name whose `ring` led to this address, if there's one.
-data Found { address: Address, team: Size? }
+data Found { address: Template, team: Size? }
+
+// The same, with the dialed name filled in.
+data Offer { address: Address, team: Size? }
+
+spec fn are_offers_of(offers: [Offer], found: [Found], name: [u8]) -> Bool {
+  offers.size == found.size and every at in 0..found.size {
+    found[at].address.gives(offers[at].address, name) and offers[at].team == found[at].team
+  }
+}
 
 // How far the ranking has got. `next_round` has the fallbacks that it has put off.
 spec data Progress { found: List<Found>, is_expanded: List<Bool>, next_round: List<Target> }
@@ -110,13 +139,13 @@ pub spec fn has_no_repeats(contacts: [Contact]) -> Bool {
   }
 }
 
-spec fn best_place(ranking: [Found], uri: Uri) -> Int {
-  ranking.find_where(found => found.address.uri == uri) else ranking.size
+spec fn best_place(ranking: [Offer], uri: Uri) -> Int {
+  ranking.find_where(offer => offer.address.uri == uri) else ranking.size
 }
 
 // Whether each address is spelled as it is in its best place in the ranking, and they're in the
 // order of those places.
-spec fn keeps_best_places(kept: [Contact], ranking: [Found]) -> Bool {
+spec fn keeps_best_places(kept: [Contact], ranking: [Offer]) -> Bool {
   every i in 0..kept.size {
     ranking.get(best_place(ranking, kept[i].address.uri))?.address == kept[i].address
       and every j in 0..i {
@@ -125,12 +154,12 @@ spec fn keeps_best_places(kept: [Contact], ranking: [Found]) -> Bool {
   }
 }
 
-spec fn team_of(contact: Contact, ranking: [Found]) -> Size? {
+spec fn team_of(contact: Contact, ranking: [Offer]) -> Size? {
   (try ranking.get(best_place(ranking, contact.address.uri))).team
 }
 
 // Whether the ranks count up from 0 with no gaps, and neighbors tie just if one team has them both.
-spec fn has_ranks_of(kept: [Contact], ranking: [Found]) -> Bool {
+spec fn has_ranks_of(kept: [Contact], ranking: [Offer]) -> Bool {
   (kept.is_empty() or kept[0].rank == 0) and every i in 1..kept.size {
     team = team_of(kept[i], ranking)
     is_tied = team is not none and team == team_of(kept[i - 1], ranking)
@@ -139,7 +168,7 @@ spec fn has_ranks_of(kept: [Contact], ranking: [Found]) -> Bool {
 }
 
 // Whether the ranks never go back, and only addresses of one team ever share one.
-spec fn ties_only_teams(kept: [Contact], ranking: [Found]) -> Bool {
+spec fn ties_only_teams(kept: [Contact], ranking: [Offer]) -> Bool {
   every i in 0..kept.size {
     every j in 0..i {
       team = team_of(kept[i], ranking)
@@ -162,10 +191,15 @@ pub fn ranked_addresses(
   claim terminates
   spec call = Call { directory, start, now, draw }
   claim has_no_repeats(result)
-  claim keeps_best_places(result, call.ranking()) and has_ranks_of(result, call.ranking())
+  claim any ranking: List<Offer> {
+    are_offers_of(ranking, call.ranking(), call.name())
+      and keeps_best_places(result, ranking)
+      and has_ranks_of(result, ranking)
+  }
+
   claim every at, listed in result { listed.rank <= at }
   claim every listed in result {
-    listed.address.uri != dialed and call.reaches(:address(listed.address))
+    listed.address.uri != dialed and call.reaches_address(listed.address)
   }
 
   claim every listed in result {
@@ -175,7 +209,7 @@ pub fn ranked_addresses(
   }
 
   claim every address: Address {
-    if address.uri != dialed and call.reaches(:address(address)) {
+    if address.uri != dialed and call.reaches_address(address) {
       any listed in result { listed.address.uri == address.uri }
     }
   }
@@ -184,8 +218,8 @@ pub fn ranked_addresses(
   claim every at, listed in result {
     every address: Address {
       if address.uri != dialed
-          and call.rings_first(:address(address))
-          and not call.rings_first(:address(listed.address)) {
+          and call.rings_address_first(address)
+          and not call.rings_address_first(listed.address) {
         any better in 0..at { result[better].address.uri == address.uri }
       }
     }
@@ -194,24 +228,32 @@ pub fn ranked_addresses(
   // Nor does it ring at the same time.
   claim every first in result {
     every later in result {
-      if call.rings_first(:address(first.address))
-          and not call.rings_first(:address(later.address)) {
+      if call.rings_address_first(first.address) and not call.rings_address_first(later.address) {
         first.rank < later.rank
       }
     }
-  } by {
-    outranks_fallback(call, result, first, later)
   }
 
   // Nothing ties unless the directory asks for it.
   claim if every entry in directory.entries { entry.style is not :together } {
     every at, listed in result { listed.rank == at }
-  } by {
-    no_teams_no_ties(call, result)
   }
 
   proof first_round_comes_first(call)
-  without_repeats(expand(directory, start, now, draw), dialed)
+  offers = filled_in(expand(directory, start, now, draw), directory.entries[start].name)
+  contacts = without_repeats(offers, dialed)
+  prove every first in contacts {
+    every later in contacts {
+      if call.rings_address_first(first.address) and not call.rings_address_first(later.address) {
+        first.rank < later.rank
+      }
+    }
+  } by {
+    outranks_fallback(call, offers, contacts, first, later)
+  }
+
+  proof no_teams_no_ties(call, offers, contacts)
+  contacts
 }
 
 spec fn differ_only_in_styles(a: Directory, b: Directory) -> Bool {
@@ -262,7 +304,7 @@ fn expand(directory: Directory, start: Size, now: LocalTime, draw: Draw) -> List
   require start < directory.entries.size
   claim terminates
   spec call = Call { directory, start, now, draw }
-  claim every address: Address {
+  claim every address: Template {
     has_address(result, address) == call.reaches(:address(address))
   }
 
@@ -344,21 +386,31 @@ fn push_in_front(edit queue: Deque<Step>, targets: [Target], is_deferred: Bool, 
   for target in reverse targets { queue.push_front(Step { target, is_deferred, team }) }
 }
 
+fn filled_in(take found: List<Found>, name: Str) -> List<Offer> {
+  var offers = List<Offer>()
+  offers.reserve(found.size)
+  for one in take found {
+    offers.push(Offer { address: one.address.filled(name), team: one.team })
+  }
+
+  offers
+}
+
 // Ranks are given as the repeats are dropped, so that those leave no gaps.
-fn without_repeats(ranking: [Found], dialed: Uri) -> List<Contact> {
+fn without_repeats(ranking: [Offer], dialed: Uri) -> List<Contact> {
   claim has_no_repeats(result)
   claim keeps_best_places(result, ranking) and has_ranks_of(result, ranking)
   claim ties_only_teams(result, ranking)
   claim every kept in result {
-    kept.address.uri != dialed and has_address(ranking, kept.address)
+    kept.address.uri != dialed and any offer in ranking { offer.address == kept.address }
   }
 
-  claim every found in ranking {
-    found.address.uri == dialed or any kept in result { kept.address.uri == found.address.uri }
+  claim every offer in ranking {
+    offer.address.uri == dialed or any kept in result { kept.address.uri == offer.address.uri }
   }
 
   var seen = Set<Uri>(), kept = List<Contact>(), last_team: Size? = none
-  for at, found in ranking {
+  for at, offer in ranking {
     invariant every earlier in kept { best_place(ranking, earlier.address.uri) < at }
     invariant every i in 0..at {
       ranking[i].address.uri == dialed or seen.has(ranking[i].address.uri)
@@ -371,16 +423,16 @@ fn without_repeats(ranking: [Found], dialed: Uri) -> List<Contact> {
     invariant has_ranks_of(kept, ranking) and ties_only_teams(kept, ranking)
     invariant if kept.last() is some(last) { last_team == team_of(last, ranking) }
 
-    if found.address.uri == dialed or not seen.add(found.address.uri) { continue }
-    is_tied = found.team is not none and found.team == last_team
+    if offer.address.uri == dialed or not seen.add(offer.address.uri) { continue }
+    is_tied = offer.team is not none and offer.team == last_team
     rank = if kept.last() is some(last) {
       last.rank + if is_tied { 0 } else { 1 }
     } else {
       0
     }
 
-    kept.push(Contact { address: found.address, rank })
-    last_team = found.team
+    kept.push(Contact { address: offer.address, rank })
+    last_team = offer.team
   }
 
   kept

@@ -137,15 +137,32 @@ test "a team keeps a rank of its own when its first addresses are left out" {
   expect dial(names) == "x y+z w"
 }
 
-fn address_of(text: Str) -> Target {
-  :address(uri.parse_address(text) else panic("not an address"))
+test "an address is left out if filling it in makes it a repeat, or the dialed URI" {
+  names = `
+    "A": {"ring": ["sip:{dialed}@h", "sip:A@H", "sip:x@h", "sip:%41@g", "sip:{dialed}@g", "sip:z"]}
+    `
+  expect dial(names) == "A@h x@h %41@g z"
+  expect dial(`"a": {"ring": ["sip:{dialed}@office", "sip:z"]}`) == "z"
 }
+
+test "a filled address has the rank of its place, even in a team that rings together" {
+  names = `
+    "a": {"ring": ["sip:x", "b", "sip:z"]},
+    "b": {"style": "together", "ring": ["sip:y", "sip:{dialed}@h"], "backup": ["sip:{dialed}@g"]}
+    `
+  expect dial(names) == "x y+a@h z a@g"
+}
+
+fn address_of(text: Str) -> Target { :address(template.parse(text)) }
 
 test "a long chain in which every name is reached twice is followed to its end" {
   count = 20_000
-  var entries =
-    List.filled_by(count, at => Entry { ring: [:name(at + 1), :name(at + 1), :name(0)] })
-  entries.push(Entry { ring: [address_of("sip:last")] })
+  var entries = List.filled_by(count, at => Entry {
+    name: "{at}",
+    ring: [:name(at + 1), :name(at + 1), :name(0)],
+  })
+
+  entries.push(Entry { name: "last", ring: [address_of("sip:last")] })
   expect dial_first(entries) == "last"
 }
 
@@ -206,6 +223,7 @@ fn to_targets(targets: [SmallTarget]) -> List<Target> {
 
 fn SmallEntry.to_entry(self, name: Int) -> Entry {
   Entry {
+    name: "{name}",
     ring: to_targets(@ring),
     forward: if @is_forwarded { to_targets(@forward) } else { [] },
     backup: to_targets(@backup),

@@ -37,6 +37,12 @@ pub fn sample_with(sales: Str = "", names: Str = "") -> Text {
   inserted_after(inserted_after(sample_file.utf8_lossy(), `"sales": {`, sales), `"names": {`, names)
 }
 
+// Gives the sample directory one voicemail entry for everyone, which Bob falls back on too.
+pub fn with_mailboxes(sample: Str, voicemail: Str = `sip:{dialed}@10.0.0.3`) -> Text {
+  inserted_after(sample, `"bob": {`, `"backup": ["voicemail"]`)
+    .replace("sip:mailbox@10.0.0.3", voicemail)
+}
+
 fn inserted_after(file: Str, start: Str, members: Str) -> Text {
   if members.is_empty() { file } else { file.replace(start, "{start}{members}, ") }
 }

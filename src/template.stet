@@ -12,6 +12,13 @@ pub type Template {
   sample: Address,  // with `x` in each mark's place
 }
 
+pub spec fn Template.written(self) -> [u8] { @marked else @sample.text }
+
+// Whether the address is this one as it's written, with the escaped name in each mark's place.
+pub spec fn Template.gives(self, address: Address, name: [u8]) -> Bool {
+  address.text == @written().replace(mark, name.percent_encoded(unescaped, false))
+}
+
 pub type Mistake = misplaced_mark | not_an_address
 
 pub fn parse(text: Str) -> Template fails Mistake {
@@ -38,5 +45,5 @@ pub fn Template.destination(self) -> Destination { @sample.uri.destination() }
 // Two templates have the same key if they give the same address whatever is dialed. It takes two
 // names to tell that, since one of them could be written out where the other template has a mark.
 pub fn Template.key(self) -> (Uri, Uri?) {
-  (@sample.uri, if @marked is none { none } else { @filled("y").uri })
+  (@sample.uri, if @marked is none { none } else { (copy self).filled("y").uri })
 }

@@ -126,7 +126,7 @@ proof fn first_round_has(call: Call, hops: Int) {
 proof fn first_round_comes_first(call: Call) {
   require call.start < call.directory.entries.size
   claim call.first_round().found.is_prefix_of(call.ranking())
-  claim every address: Address {
+  claim every address: Template {
     call.first_round().has(:address(address)) == call.rings_first(:address(address))
   }
 

@@ -1,7 +1,7 @@
 // Why `expand` finds all that a call reaches, and nothing else.
 part of routing
 
-spec fn has_address(found: [Found], address: Address) -> Bool {
+spec fn has_address(found: [Found], address: Template) -> Bool {
   any one in found { one.address == address }
 }
 
@@ -99,7 +99,7 @@ proof fn all_are_done(call: Call, found: [Found], is_expanded: [Bool]) {
 
 // An address that a call reaches is in one of the directory's lists.
 proof fn is_elsewhere(call: Call, address: Address) {
-  claim if call.reaches(:address(address)) {
+  claim if call.reaches_address(address) {
     not call.directory.own_hosts.has(address.uri.destination())
   }
 }

@@ -67,28 +67,36 @@ proof fn rounds_share_no_team(call: Call, early: Int, late: Int) {
   finish_adds_new_teams(call, call.first_round())
 }
 
-proof fn outranks_fallback(call: Call, kept: [Contact], first: Contact, later: Contact) {
+proof fn outranks_fallback(
+  call: Call,
+  offers: [Offer],
+  kept: [Contact],
+  first: Contact,
+  later: Contact,
+) {
   require call.start < call.directory.entries.size
-  require keeps_best_places(kept, call.ranking()), ties_only_teams(kept, call.ranking())
+  require are_offers_of(offers, call.ranking(), call.name())
+  require keeps_best_places(kept, offers), ties_only_teams(kept, offers)
   require kept.has(first), kept.has(later)
-  require call.rings_first(:address(first.address)), not call.rings_first(:address(later.address))
+  require call.rings_address_first(first.address), not call.rings_address_first(later.address)
   claim first.rank < later.rank
 
   first_round_comes_first(call)
-  early = best_place(call.ranking(), first.address.uri)
-  late = best_place(call.ranking(), later.address.uri)
+  early = best_place(offers, first.address.uri)
+  late = best_place(offers, later.address.uri)
 
   // The first round ends between the two.
   prove early < call.first_round().found.size <= late
   rounds_share_no_team(call, early, late)
 }
 
-proof fn no_teams_no_ties(call: Call, kept: [Contact]) {
-  require has_ranks_of(kept, call.ranking())
-  require every entry in call.directory.entries { entry.style is not :together }
+proof fn no_teams_no_ties(call: Call, offers: [Offer], kept: [Contact]) {
+  require are_offers_of(offers, call.ranking(), call.name()), has_ranks_of(kept, offers)
   decreases kept.size
-  claim every at, listed in kept { listed.rank == at }
+  claim if every entry in call.directory.entries { entry.style is not :together } {
+    every at, listed in kept { listed.rank == at }
+  }
 
   finish_adds_new_teams(call, call.at_start())
-  if not kept.is_empty() { no_teams_no_ties(call, kept[..kept.size - 1]) }
+  if not kept.is_empty() { no_teams_no_ties(call, offers, kept[..kept.size - 1]) }
 }
