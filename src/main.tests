@@ -9,6 +9,7 @@ import server/scenarios {
 }
 import ./samples {
   file_with, message, ranking_in, sample_file, sample_request, sample_with, to_tag, via,
+  with_mailboxes,
 }
 
 with scenarios
@@ -613,6 +614,44 @@ test "other ports of the server's own hosts are offered" {
     var reply = List<u8>()
     _ = tasks.limit_waits(1s, () => Udp.receive(socket, edit reply, max_datagram_size))
     expect contacts_in(reply.utf8_lossy()) == phones
+  })
+}
+
+test "a mistake in a marked address stops the server from starting, and names the entry" {
+  address = each(
+    `sip:{dialed}`,
+    `sip:m@{dialed}`,
+    `sip:m@pbx;box={dialed}`,
+    `sip:{Dialed}@pbx`,
+    `sip:{dialed@pbx`,
+    `sip:%4{dialed}@pbx`,
+    `sip:{dialed}@10.0.0.1`,
+  )
+  scenarios.run(main, autostart: false, () => {
+    expect refusal_of(with_mailboxes(sample_with(), address))?.contains("in voicemail, ") == true
+  })
+}
+
+test "so does a marked address at one of own_hosts" {
+  file = with_mailboxes(sample_with())
+  problem = `in voicemail, "sip:{dialed}@10.0.0.3" points at this server`
+  scenarios.run(main, autostart: false, () => {
+    listed = file.replace(`"names"`, `"own_hosts": ["10.0.0.3"], "names"`)
+    expect refusal_of(listed)?.contains(problem) == true
+    expect refusal_of(file) is none
+  })
+}
+
+test "phones that dial different names at once each get that name's mailbox" {
+  with_directory(with_mailboxes(sample_with()), () => {
+    names: List<Text> = ["sales", "bob", "cat", "voicemail"]
+    mailboxes = tasks.map_index(names.size, at => {
+      udp_listen_at("phone-{at}", net.Port(7000 + at))
+      invite = sample_request("INVITE", "sip:{names[at]}@office").replace(":5070", ":{7000 + at}")
+      contacts_in(send("phone-{at}", invite)).filter(address => address.ends_with("@10.0.0.3"))
+    })
+
+    for at, name in names { expect mailboxes[at] == ["sip:{name}@10.0.0.3"] }
   })
 }
 

@@ -302,6 +302,41 @@ test "marks are filled in every list, and the rest of an address is sent as it's
   expect offered_by(office, "reception", monday_night) == ["sip:night-reception@pbx 1.000"]
 }
 
+test "the limit on bytes counts an address as it's sent" {
+  name = each("s", "sales-and-marketing")
+  file = with_mailboxes(sample_with(names: `
+    "s": {"ring": ["sales"]}, "sales-and-marketing": {"ring": ["sales"]}
+    `))
+  size = reply_from(read(file), name).size
+  (limit, last) = each((size, ", {name} 0.997"), (size - 1, ""))
+  limited = file.replace(`"names"`, "\"reply_limits\": \{\"bytes\": {limit}}, \"names\"")
+  expect dial(read(limited), name) == "ann 1.000, bob 0.999, mobile 0.998{last}"
+}
+
+// A shared team, `all`, which can also be dialed as `other`.
+fn sharing(ring: Str) -> Text {
+  sample_with(names: `"other": {"ring": ["all"]}, "all": {"style": "shared", "ring": ` + ring + "}")
+}
+
+test "a marked address counts once in a shared ring, and isn't taken for a fixed one" {
+  ring = `["sip:{dialed}@h", "sip:x@h", "sip:{dialed}@H", "sip:%7Bdialed%7D@h"]`
+  calls = tally(sharing(ring), "all")
+  for first in ["all ", "x ", "%7Bdialed%7D "] { calls.expect_start(first, 33) }
+  office = read(sharing(ring))
+  for at in 0..100 {
+    expect reply_from(office, "all", call_id: "c{at}").contains("<sip:all@h>")
+  }
+}
+
+test "a shared team's order doesn't depend on what's filled in, even if that makes a repeat" {
+  file = sharing(`["sip:{dialed}@h", "sip:all@h", "sip:z@h"]`)
+  expected: List<Text> = rankings_of(file, "other").map(ranking => {
+    if ranking.starts_with("z ") { "z 1.000, all 0.999" } else { "all 1.000, z 0.999" }
+  })
+
+  expect rankings_of(file, "all") == expected
+}
+
 data SentHeader { title: Text, short: Text, value: Text }
 
 // Writes a header in any of the ways that RFC 3261's section 7.3 allows.

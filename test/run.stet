@@ -32,6 +32,14 @@ fn directory_with_styles() -> Text {
     + "\"together\": \{\"style\": \"together\", {ring}}}}"
 }
 
+// Everyone's address has the dialed name in it.
+fn directory_with_marks() -> Text {
+  names = List.filled_by(people, at => "\"p{at}\": \{\"ring\": [\"sip:\{dialed}{at}@h\"]}")
+  members = List.filled_by(people, at => "\"p{at}\"").join(",")
+  "\{\"reply_limits\": \{\"bytes\": {largest_datagram}}, "
+    + "\"names\": \{\"all\": \{\"ring\": [{members}]}, {names.join(",")}}}"
+}
+
 fn invite(name: Str, extra_headers: Str = "") -> Text {
   "INVITE sip:{name}@office SIP/2.0\r\nv: SIP/2.0/UDP 127.0.0.1;rport\r\n{extra_headers}"
     + "f: <sip:caller@office>;tag=1\r\nt: <sip:{name}@office>\r\ni: {name}\r\nCSeq: 1 INVITE\r\n\r\n"
@@ -130,12 +138,14 @@ fn Phone.dial_promptly(self, request: Str) -> List<(Text, Text)> {
   })
 }
 
+fn q_value(rank: Int) -> Text { (F64(1000 - rank) / 1000.0).to_fixed(3) }
+
 fn check_large_teams(port: net.Port) {
   phone = Phone(port)
   first: List<(Text, Text)> = List.filled_by(1000, at => ("sip:{at}@desk", "1.000"))
   if phone.dial_promptly(invite("together")) != first { panic("the team didn't ring together") }
 
-  values = List.filled_by(1000, rank => (F64(1000 - rank) / 1000.0).to_fixed(3))
+  values = List.filled_by(1000, rank => q_value(rank))
   for call_id in ["c0", "c".repeat(30_000)] {
     contacts = phone.dial_promptly(invite("shared").replace("i: shared", "i: {call_id}"))
     if Set.of(contacts.map(contact => contact.0)).size != 1000
@@ -143,6 +153,11 @@ fn check_large_teams(port: net.Port) {
       panic("the shared team wasn't ranked")
     }
   }
+}
+
+fn check_marks(port: net.Port) {
+  expected = List.filled_by(1000, at => ("sip:all{at}@h", q_value(at)))
+  if Phone(port).dial_promptly(invite("all")) != expected { panic("the name wasn't filled in") }
 }
 
 fn with_server(directory: Str, check: fn(net.Port)) {
@@ -172,4 +187,5 @@ fn main() {
   })
 
   with_server(directory_with_styles(), check_large_teams)
+  with_server(directory_with_marks(), check_marks)
 }
