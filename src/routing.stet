@@ -386,14 +386,8 @@ fn push_in_front(edit queue: Deque<Step>, targets: [Target], is_deferred: Bool, 
   for target in reverse targets { queue.push_front(Step { target, is_deferred, team }) }
 }
 
-fn filled_in(take found: List<Found>, name: Str) -> List<Offer> {
-  var offers = List<Offer>()
-  offers.reserve(found.size)
-  for one in take found {
-    offers.push(Offer { address: one.address.filled(name), team: one.team })
-  }
-
-  offers
+fn filled_in(found: [Found], name: Str) -> List<Offer> {
+  found.map(one => Offer { address: one.address.filled(name), team: one.team })
 }
 
 // Ranks are given as the repeats are dropped, so that those leave no gaps.

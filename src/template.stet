@@ -7,9 +7,10 @@ const mark = `{dialed}`
 const unescaped =
   ascii_set_where(c => c is 'a'..='z' | 'A'..='Z' | '0'..='9' | '-' | '_' | '.' | '+' | '*')
 
+// A call copies every template that it meets, so the large part is shared.
 pub type Template {
-  marked: Text?,    // as it's written, if it has a mark
-  sample: Address,  // with `x` in each mark's place
+  marked: Text?,            // as it's written, if it has a mark
+  sample: Frozen<Address>,  // with `x` in each mark's place
 }
 
 pub spec fn Template.written(self) -> [u8] { @marked else @sample.text }
@@ -24,7 +25,7 @@ pub type Mistake = misplaced_mark | not_an_address
 pub fn parse(text: Str) -> Template fails Mistake {
   if has_misplaced_mark(text) { fail :misplaced_mark }
   sample = uri.parse_address(text.replace(mark, "x")) else fail :not_an_address
-  Template { marked: if text.contains(mark) { text } else { none }, sample }
+  Template { marked: if text.contains(mark) { text } else { none }, sample: Frozen.of(sample) }
 }
 
 // With no `@`, there's no place for a mark.
@@ -33,7 +34,7 @@ fn has_misplaced_mark(text: Str) -> Bool {
 }
 
 // The address that's offered to someone who dialed this name, which can't be empty.
-pub fn Template.filled(take self, name: Str) -> Address {
+pub fn Template.filled(self, name: Str) -> Address {
   text = @marked else return @sample
   uri.parse_address(text.replace(mark, name.percent_encode(unescaped)))
     else panic("an escaped name can go wherever an x can")
@@ -45,5 +46,5 @@ pub fn Template.destination(self) -> Destination { @sample.uri.destination() }
 // Two templates have the same key if they give the same address whatever is dialed. It takes two
 // names to tell that, since one of them could be written out where the other template has a mark.
 pub fn Template.key(self) -> (Uri, Uri?) {
-  (@sample.uri, if @marked is none { none } else { (copy self).filled("y").uri })
+  (@sample.uri, if @marked is none { none } else { @filled("y").uri })
 }
