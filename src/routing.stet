@@ -49,14 +49,14 @@ spec fn Call.name(self) -> [u8] {
 
 // Whether the call reaches something that becomes this address once the dialed name is filled in.
 pub spec fn Call.reaches_address(self, address: Address) -> Bool {
-  any template: Template {
-    @reaches(:address(template)) and template.gives(address, @name())
+  any listed: Template {
+    @reaches(:address(listed)) and listed.gives(address, @name())
   }
 }
 
 pub spec fn Call.rings_address_first(self, address: Address) -> Bool {
-  any template: Template {
-    @rings_first(:address(template)) and template.gives(address, @name())
+  any listed: Template {
+    @rings_first(:address(listed)) and listed.gives(address, @name())
   }
 }
 
@@ -239,9 +239,18 @@ pub fn ranked_addresses(
     every at, listed in result { listed.rank == at }
   }
 
-  proof first_round_comes_first(call)
   offers = filled_in(expand(directory, start, now, draw), directory.entries[start].name)
   contacts = without_repeats(offers, dialed)
+  prove every later in contacts {
+    every address: Address {
+      if call.rings_address_first(address) and not call.rings_address_first(later.address) {
+        best_place(offers, address.uri) < best_place(offers, later.address.uri)
+      }
+    }
+  } by {
+    precedes_fallback(call, offers, address, later.address)
+  }
+
   prove every first in contacts {
     every later in contacts {
       if call.rings_address_first(first.address) and not call.rings_address_first(later.address) {
@@ -387,6 +396,8 @@ fn push_in_front(edit queue: Deque<Step>, targets: [Target], is_deferred: Bool, 
 }
 
 fn filled_in(found: [Found], name: Str) -> List<Offer> {
+  claim are_offers_of(result, found, name)
+
   found.map(one => Offer { address: one.address.filled(name), team: one.team })
 }
 

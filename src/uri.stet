@@ -200,8 +200,21 @@ pub type Address { pub readonly text: Text, pub readonly uri: Uri }
   claim parse(@text) == @uri
   claim every c in @text.bytes { c > ' ' and c is not '<' | '>' | '"' }
 
+  // It has no `{dialed}` mark, or any other brace.
+  claim not @text.has('{') and not @text.has('}')
+
   // Its host is one that a phone can send to, or look up.
   claim @uri.host.host_kind() is some(:v4(_) | :v6(_, _) | :name)
+
+// An address's user has no say in where it's sent.
+pub proof fn user_keeps_destination(a: Address, b: Address) {
+  require a.text.cut(':').0 == b.text.cut(':').0
+  require a.text.has('@'), a.text.cut('@').1 == b.text.cut('@').1
+  claim a.uri.destination() == b.uri.destination()
+
+  user_ends_at_sign(a.text)
+  user_ends_at_sign(b.text)
+}
 
 // None of these could end the angle brackets or the line of a Contact header.
 const address_symbols = ascii_set("-_.!~*'()%;/?:@&=+$,[]")
@@ -235,6 +248,14 @@ pub fn is_host(host: Str) -> Bool {
       last_label.get(0) is some(c) and c.is_letter()
     }
     :ends_in_number | :unicode => false
+  }
+}
+
+// A scheme has no `@`, so the one that ends the user is the first of all.
+proof fn user_ends_at_sign(text: [u8]) {
+  claim if text.cut(':') is (scheme, some(after_scheme))
+      and (scheme.equals_no_case_ascii("sip") or scheme.equals_no_case_ascii("sips")) {
+    after_scheme.cut('@').1 == text.cut('@').1
   }
 }
 

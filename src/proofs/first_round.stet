@@ -146,3 +146,37 @@ proof fn first_round_comes_first(call: Call) {
     first_round_has(call, hops.count)
   }
 }
+
+// An address needs no fallback just if its best place is in the first round.
+proof fn first_choice_comes_early(call: Call, offers: [Offer], address: Address) {
+  require call.start < call.directory.entries.size
+  require are_offers_of(offers, call.ranking(), call.name())
+
+  spec place = best_place(offers, address.uri)
+  claim if call.rings_address_first(address) { place < call.first_round().found.size }
+  claim if place < call.first_round().found.size and offers.get(place)?.address == address {
+    call.rings_address_first(address)
+  }
+
+  first_round_comes_first(call)
+  early = call.first_round().found
+  prove every at in 0..early.size {
+    early[at].address.gives(offers[at].address, call.name())
+      and call.rings_first(:address(early[at].address))
+  }
+
+  prove every at in 0..early.size {
+    if early[at].address.gives(address, call.name()) { offers[at].address.uri == address.uri }
+  }
+}
+
+proof fn precedes_fallback(call: Call, offers: [Offer], first: Address, later: Address) {
+  require call.start < call.directory.entries.size
+  require are_offers_of(offers, call.ranking(), call.name())
+  require offers.get(best_place(offers, later.uri))?.address == later
+  require call.rings_address_first(first), not call.rings_address_first(later)
+  claim best_place(offers, first.uri) < best_place(offers, later.uri)
+
+  first_choice_comes_early(call, offers, first)
+  first_choice_comes_early(call, offers, later)
+}

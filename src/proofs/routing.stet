@@ -102,4 +102,10 @@ proof fn is_elsewhere(call: Call, address: Address) {
   claim if call.reaches_address(address) {
     not call.directory.own_hosts.has(address.uri.destination())
   }
+
+  prove every listed: Template {
+    if listed.gives(address, call.name()) { address.uri.destination() == listed.destination() }
+  } by {
+    template.name_keeps_destination(listed, address, call.name())
+  }
 }

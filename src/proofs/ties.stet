@@ -81,7 +81,8 @@ proof fn outranks_fallback(
   require call.rings_address_first(first.address), not call.rings_address_first(later.address)
   claim first.rank < later.rank
 
-  first_round_comes_first(call)
+  first_choice_comes_early(call, offers, first.address)
+  first_choice_comes_early(call, offers, later.address)
   early = best_place(offers, first.address.uri)
   late = best_place(offers, later.address.uri)
 
