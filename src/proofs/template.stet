@@ -39,8 +39,6 @@ proof fn no_mark_spans(left: [u8], separator: u8, right: [u8]) {
       none
     }
 
-  whole = left + [separator] + right
-  if whole.find_bytes(mark) is some(at) { mark_is_on_one_side(left, separator, right, at) }
   if left.find_bytes(mark) is some(at) { mark_is_on_one_side(left, separator, right, at) }
   if right.find_bytes(mark) is some(at) {
     mark_is_on_one_side(left, separator, right, left.size + 1 + at)
