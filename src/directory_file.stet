@@ -179,6 +179,12 @@ fn to_entry(
 }
 
 fn own_hosts_of(file: File, listening_at: Destination) -> Set<Destination> {
+  claim if succeeds {
+    result.has(listening_at) and every text in file.own_hosts {
+      uri.parse_destination(text) is some(own) and result.has(own)
+    }
+  }
+
   var hosts = Set.of([listening_at])
   for text in file.own_hosts {
     host = uri.parse_destination(text)
