@@ -60,6 +60,21 @@ their fields is optional. The lists hold SIP addresses and other names.
 **List other people by name,** as `bob`. An address is handed to the phone as it stands, so it skips
 its owner's hours, absence and forwarding, and the server can't end a loop that goes through it.
 
+**One `voicemail` entry can serve everyone.** An address in any of the four lists can have the mark
+`{dialed}`, once or more, between its scheme's colon and its `@`:
+
+    "voicemail": {"ring": ["sip:{dialed}@10.0.0.3"]}
+
+Each mark is replaced by the name that the caller dialed, however many teams and forwards the call
+goes through. So a call to `sales` gets `sip:sales@10.0.0.3`, even through Bob's backup. The name is
+spelled as its key in `names` is, with a `%` escape for each byte but ASCII letters, digits and
+`-_.+*`, as in `Front%20Desk`. The address has the rank of its place, and the limit on bytes counts
+it as it's sent.
+
+The mark is a mistake anywhere else, or in an address with no `@`. So is an address that would be a
+mistake with `x` in each mark's place, and so are other braces, as in `{Dialed}`. `%7Bdialed%7D`
+isn't a mark.
+
 **An address that points at this server is a mistake,** in any of the four lists. It points here if
 its host and port are those of `--listen`, or of an item in an optional list at the top of the file:
 
@@ -117,8 +132,8 @@ or which datagrams are read as requests.
 
 **Who is rung**
 - Working out an answer always ends, whatever loops the directory has.
-- Each name has the lists, the absence, the style, the hours and the holidays that the file gives
-  it. Its shares are only tested.
+- Each name has the spelling, the lists, the absence, the style, the hours and the holidays that the
+  file gives it. Its shares are only tested.
 - The host of every address has the form of an IP address or a name.
 - Hours are open for just the minutes that their lines name, including overnight and past the end of
   the week, and never on a holiday. Which lines are accepted, and turning the clock into the
@@ -131,6 +146,15 @@ or which datagrams are read as requests.
 - No reply offers an address whose host and port are among the server's own, which include every
   item of `own_hosts`. That they include `--listen`, how an item is read, which spellings count as
   one host, and the default ports, are only tested.
+
+**Filling in `{dialed}`**
+- Each offered address is as the file writes it, with the dialed name's key, escaped, in each mark's
+  place. One without a mark is unchanged. Exactly which bytes are escaped is only tested.
+- Whatever is in a name, filling it in never changes an address's scheme or anything after its `@`,
+  and leaves no mark.
+- The other rules here are about the filled addresses, including those on repeats, on the server's
+  own address and on the limit on bytes.
+- That a filled address is well formed is checked on every call. That it always is, is only tested.
 
 **In what order**
 - The list is in the order that "Ranking" gives above, with each `shared` ring in the order that's
@@ -186,11 +210,14 @@ fail. That doesn't cover the libraries, so each datagram has a task of its own.
 - **Sharing.** Over 10,000 calls, each item has to come first within 3 percentage points of its due,
   for generated teams and shares. Examples cover random Call-IDs, later places, repeated items,
   teams inside teams, and the mistakes in `style` and `shares`.
+- **Marks.** Generated names are filled into short users of every shape, and compared with a plain
+  version. Examples cover the mistakes, and marks in a `shared` ring.
 - **A reply's port, and the server's own address.** Generated Vias are sent over a simulated
   network, and the server is started with generated spellings of its address, in each list.
 - **The file's JSON, time zones, reloading and the socket,** with examples and a simulated network.
 - **Size.** A script runs the built server with 10,000 people, 100 phones at once and the largest
-  datagrams. A team of 10,000 has to be answered within half a second, `together` or `shared`.
+  datagrams. A team of 10,000 has to be answered within half a second, whether it's `together`, is
+  `shared` or has a mark in every address.
 
 The ranking and the hours are also compared with plain versions. The server hasn't been tried with a
 real phone.
