@@ -126,26 +126,30 @@ logged, and the last good directory stays in use. At startup, a mistake means ex
 
 ## What's proved
 
-These hold for every directory, time and request. They start from the decoded JSON of the file, and
-from the list of headers that was read from the datagram. They don't say which files are accepted,
-or which datagrams are read as requests.
+These hold for every directory, time and request, once the file's JSON and the datagram's headers
+have been read. Some jobs that they rely on are only tested:
+- That reading, and deciding which files are accepted and which datagrams are requests.
+- Matching the dialed name to one in the directory.
+- Turning the clock into the office's time.
+- Deciding which spellings count as one address, or as one host.
+- Choosing the status and the list for any method but INVITE, such as OPTIONS.
 
 **Who is rung**
 - Working out an answer always ends, whatever loops the directory has.
 - Each name has the spelling, the lists, the absence, the style, the hours and the holidays that the
   file gives it. Its shares are only tested.
-- The host of every address has the form of an IP address or a name.
+- The host of every address has the form of an IP address or a name. That doesn't mean that a phone
+  can call it: some mistyped addresses are accepted, as [REVIEWS.md](REVIEWS.md) shows.
 - Hours are open for just the minutes that their lines name, including overnight and past the end of
-  the week, and never on a holiday. Which lines are accepted, and turning the clock into the
-  office's time, are only tested.
+  the week, and never on a holiday.
 - The ranked list has every address that the rules lead to from the dialed name, apart from the URI
   that was dialed, and no others. So it never goes through the `ring` of someone who's closed, away
   or forwarded.
 - Before shortening, the list has the same addresses whatever the styles, the shares and the
   Call-ID.
 - No reply offers an address whose host and port are among the server's own, which include every
-  item of `own_hosts`. That they include `--listen`, how an item is read, which spellings count as
-  one host, and the default ports, are only tested.
+  item of `own_hosts`. That they include `--listen`, how an item is read, and the default ports, are
+  only tested.
 
 **Filling in `{dialed}`**
 - Each offered address is as the file writes it, with the dialed name's key, escaped, in each mark's
@@ -154,33 +158,35 @@ or which datagrams are read as requests.
   and leaves no mark.
 - The other rules here are about the filled addresses, including those on repeats, on the server's
   own address and on the limit on bytes.
-- That a filled address is well formed is checked on every call. That it always is, is only tested.
+- On every call, each filled address is checked as the file's addresses are. If one failed, the call
+  would get no reply. That none ever fails is only tested.
 
 **In what order**
 - The list is in the order that "Ranking" gives above, with each `shared` ring in the order that's
-  drawn for the call. That draw neither loses nor adds an item. The rest of it is only tested.
+  drawn for the call. That draw neither loses nor adds an item. That it's fair, and follows the
+  shares, is only tested.
 - The q-values go down from 1.000 with no gaps. Neighbors have the same q just if they're first met
   under the `ring` of one `together` team, so a directory with no such team has no ties.
 - An address that can only be reached through a `backup` or `after_hours` always has a lower q than
   one that can be reached without.
 - While the directory and who's open stay the same, the same Call-ID and dialed URI get the same
-  ranking. That it survives an unrelated edit is only tested.
+  ranking. That an unrelated edit doesn't change it is only tested.
 - No address appears twice in a reply, and a repeated one keeps its best place and the spelling that
-  it has there. Which spellings count as one address is only tested.
-- A plain `sip:user@host`, as described below, keeps its whole user, with its suffixes and its
-  password. So two of them whose users differ never count as one.
+  it has there.
+- Two `sip:user@host` addresses with no escapes never count as one if their users differ, even if
+  it's only in a suffix or a password.
 - A 302 for an invitation has the top of the list, with at least one address. Shortening keeps as
   many as fit the limits.
 
 **Which reply**
-- An invitation is valid if it's SIP/2.0 with a Via, has one each of From, To, Call-ID and CSeq, has
-  no malformed line, wrong CSeq or length, or empty value in a header that the server uses, and
-  dials a `sip:` URI that can be read. `sip:user@host` always can be, with any port, parameters and
-  headers, if the host and port are valid and it's ASCII with no escapes. Others are only tested.
 - Every valid invitation gets 404 if its name isn't found, 480 if its list is empty, and otherwise
-  302. No invalid one gets any of those. In a URI of that plain form, the name is the user, up to
-  any colon or semicolon. Matching it to the directory's is only tested, and so are the statuses and
-  lists for other methods.
+  302. No invalid one gets any of those.
+- A valid invitation is SIP/2.0, and dials a `sip:` URI that can be read. It has a Via, and one each
+  of From, To, Call-ID and CSeq. It has no malformed line, no wrong CSeq or length, and no empty
+  value in a header that the server uses.
+- `sip:user@host` can always be read if it's ASCII with no escapes, and its host and any port are
+  valid. It may have parameters and headers. The dialed name is its user, up to any colon or
+  semicolon. Reading other URIs is only tested.
 
 **What comes back**
 - Via and Record-Route headers come back in their order, and unchanged apart from the first Via.
@@ -192,13 +198,14 @@ or which datagrams are read as requests.
   address, has a line break in it. The fixed words are only tested: each status's number, the
   headers' names and the closing lines.
 - Each answer is worked out from its own datagram, with the current directory and time, and is
-  handed to the socket once, for the IP address that the datagram came from. Handling one never
-  changes the directory, and nothing else is ever sent.
+  handed to the socket once, for the IP address that the datagram came from. The socket refuses one
+  that's too large for a datagram. No request changes the directory, and nothing else is ever sent.
 - If the first hop has `rport`, the reply goes to the sending port. Finding the first Via, and the
   other rules for choosing the port, are only tested.
 
 It's also proved that reading a datagram ends, and that no index or sum in this project's code can
-fail. That doesn't cover the libraries, so each datagram has a task of its own.
+fail. That doesn't cover the libraries, so each datagram is handled separately, and a crash there
+would lose only its own reply.
 
 ## What's only tested
 
