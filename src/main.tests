@@ -8,7 +8,7 @@ import server/scenarios {
   udp_connect_to, udp_listen_at, write_bytes,
 }
 import ./samples {
-  file_with, message, ranking_in, sample_file, sample_request, sample_with, to_tag, via,
+  file_with, message, ranking_in, readme, sample_file, sample_request, sample_with, to_tag, via,
   with_mailboxes,
 }
 
@@ -654,8 +654,6 @@ test "phones that dial different names at once each get that name's mailbox" {
     for at, name in names { expect mailboxes[at] == ["sip:{name}@10.0.0.3"] }
   })
 }
-
-const readme: [u8] = embed "../README.md"
 
 test "the call in README.md is answered, though bash sends it from any port" {
   text = readme.utf8_lossy()

@@ -5,8 +5,8 @@ import time
 import ./directory_file { File }
 import ./request as requests
 import ./samples {
-  directory_of, listening_at, message, ranking_in, sample_request, sample_with, source, to_tag,
-  with_mailboxes,
+  directory_of, inserted_after, listening_at, message, ranking_in, readme, sample_request,
+  sample_with, source, to_tag, with_mailboxes,
 }
 
 const names = `"Ann": {"ring": ["sip:ann@desk"]}, "josé": {"ring": ["sip:jose@desk"]}, "bob": {}`
@@ -269,6 +269,34 @@ test "each name gets its own mailbox, through any teams and forwards" {
   expect offered_by(office, "voicemail") == ["sip:voicemail@10.0.0.3 1.000"]
   expect reply_from(office, "dev").starts_with("SIP/2.0 480 ")
   expect reply_from(office, "nobody").starts_with("SIP/2.0 404 ")
+}
+
+// The `voicemail` entry that README.md tells an office to copy.
+fn readme_voicemail() -> Text {
+  text = readme.utf8_lossy()
+  text.lines().first_where(line => line.starts_with(`    "voicemail": `))
+    else panic("there's no example")
+}
+
+// Bob falls back on it too.
+fn with_readme_voicemail(sample: Str) -> Text {
+  inserted_after(sample, `"bob": {`, `"backup": ["voicemail"]`)
+    .replace(`"voicemail": {"ring": ["sip:mailbox@10.0.0.3"]}`, readme_voicemail())
+}
+
+test "the voicemail in README.md answers after a team's human backup" {
+  file = sample_with(names: `"boss": {"ring": ["sip:boss@10.0.0.20"]}`)
+    .replace(`"backup": ["voicemail"]`, `"backup": ["boss", "voicemail"]`)
+  office = read(with_readme_voicemail(file))
+  expect offered_by(office, "sales") == [
+    "sip:ann@10.0.0.11 1.000",
+    "sip:bob@10.0.0.12 0.999",
+    "sip:+447700900123@10.0.0.2 0.998",
+    "sip:boss@10.0.0.20 0.997",
+    "sip:sales@10.0.0.3 0.996",
+  ]
+  expect offered_by(office, "bob") == ["sip:bob@10.0.0.12 1.000", "sip:bob@10.0.0.3 0.999"]
+  expect offered_by(office, "reception", monday_night) == ["sip:reception@10.0.0.3 1.000"]
 }
 
 test "a name is filled in as its key spells it, with escapes" {

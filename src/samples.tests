@@ -30,6 +30,7 @@ pub fn to_tag(reply: Str) -> Text {
   to.cut_last('=').1 else panic("there's no tag")
 }
 
+pub const readme: [u8] = embed "../README.md"
 pub const sample_file: [u8] = embed "../office.json"
 
 // The sample directory, with more fields in `sales`, or more names at the top.
@@ -43,7 +44,7 @@ pub fn with_mailboxes(sample: Str, voicemail: Str = `sip:{dialed}@10.0.0.3`) -> 
     .replace("sip:mailbox@10.0.0.3", voicemail)
 }
 
-fn inserted_after(file: Str, start: Str, members: Str) -> Text {
+pub fn inserted_after(file: Str, start: Str, members: Str) -> Text {
   if members.is_empty() { file } else { file.replace(start, "{start}{members}, ") }
 }
 
