@@ -2,8 +2,10 @@ import codec
 import json
 import random
 import time
+import ./directory { Style }
 import ./directory_file { File }
 import ./request as requests
+import ./response { Limits }
 import ./samples {
   directory_of, inserted_after, listening_at, message, ranking_in, readme, sample_request,
   sample_with, source, to_tag, with_mailboxes,
@@ -297,6 +299,41 @@ test "the voicemail in README.md answers after a team's human backup" {
   ]
   expect offered_by(office, "bob") == ["sip:bob@10.0.0.12 1.000", "sip:bob@10.0.0.3 0.999"]
   expect offered_by(office, "reception", monday_night) == ["sip:reception@10.0.0.3 1.000"]
+}
+
+// What a list can have. None of these people has a backup, which could come after the mailbox.
+table Cover | item: Str {
+  mailbox   | "voicemail"
+  phone     | "sip:mobile@h"
+  person    | "boss"
+  forwarded | "deputy"
+  team      | "managers"
+}
+
+const covers = `
+  "boss": {"ring": ["sip:boss@h"]},
+  "deputy": {"forward": ["sip:home@h"]},
+  "managers": {"ring": ["boss", "sip:manager@h"], "style": "together"}
+  `
+
+fn list_of(items: [Cover]) -> Text { json.encode(items.map(cover => copy cover.item)) }
+
+test "the voicemail in README.md answers last, whichever backups in a team have it" (
+  member_backups: List<List<Cover>>,
+  team_backup: List<Cover>,
+  style: Style,
+) {
+  members = List.filled_by(member_backups.size, at => "m{at}")
+  var entries = "{covers}, {readme_voicemail()}, \"sales\": \{\"style\": \"{style.name}\", "
+    + "\"ring\": {json.encode(members)}, \"backup\": {list_of(team_backup + [:mailbox])}}"
+  for at, backup in member_backups {
+    entries += ", \"m{at}\": \{\"ring\": [\"sip:m{at}@h\"], \"backup\": {list_of(backup)}}"
+  }
+
+  office = Directory { ..directory_of(entries), reply_limits: Limits { bytes: 65_507 } }
+  offered = offered_by(office, "sales")
+  (last, q) = offered[offered.size - 1].cut(' ')
+  expect last == "sip:sales@10.0.0.3" and offered.count(one => one.cut(' ').1 == q) == 1
 }
 
 test "a name is filled in as its key spells it, with escapes" {
