@@ -63,7 +63,13 @@ its owner's hours, absence and forwarding, and the server can't end a loop that 
 **One `voicemail` entry can serve everyone.** An address in any of the four lists can have the mark
 `{dialed}`, once or more, between its scheme's colon and its `@`:
 
-    "voicemail": {"ring": ["sip:{dialed}@10.0.0.3"]}
+    "voicemail": {"backup": ["sip:{dialed}@10.0.0.3"]}
+
+Put the mailbox in `backup`, as here. It always answers, so nobody who's ranked after it is rung,
+and the server can't tell which address does that. Say that Bob's backup is `["voicemail"]`, and his
+team's is `["boss", "voicemail"]`. A call to the team meets Bob's backup first, so a mailbox in
+`ring` would answer before the boss. In `backup`, it comes after the boss's phones. That only goes
+one step: the boss's own backup can still come after the mailbox.
 
 Each mark is replaced by the name that the caller dialed, however many teams and forwards the call
 goes through. So a call to `sales` gets `sip:sales@10.0.0.3`, even through Bob's backup. The name is

@@ -299,6 +299,11 @@ test "the voicemail in README.md answers after a team's human backup" {
   ]
   expect offered_by(office, "bob") == ["sip:bob@10.0.0.12 1.000", "sip:bob@10.0.0.3 0.999"]
   expect offered_by(office, "reception", monday_night) == ["sip:reception@10.0.0.3 1.000"]
+
+  // This is the limit that README.md gives.
+  with_home = inserted_after(file, `"boss": {`, `"backup": ["sip:home@h"]`)
+  expect dial(read(with_readme_voicemail(with_home)), "sales")
+    .ends_with("boss 0.997, sales 0.996, home 0.995")
 }
 
 // What a list can have. None of these people has a backup, which could come after the mailbox.
