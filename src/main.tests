@@ -8,8 +8,8 @@ import server/scenarios {
   udp_connect_to, udp_listen_at, write_bytes,
 }
 import ./samples {
-  file_with, message, ranking_in, readme, sample_file, sample_request, sample_with, to_tag, via,
-  with_mailboxes,
+  file_with, message, offered_in, ranking_in, readme, sample_file, sample_request, sample_with,
+  to_tag, via, with_mailboxes,
 }
 
 with scenarios
@@ -639,6 +639,58 @@ test "so does a marked address at one of own_hosts" {
     listed = file.replace(`"names"`, `"own_hosts": ["10.0.0.3"], "names"`)
     expect refusal_of(listed)?.contains(problem) == true
     expect refusal_of(file) is none
+  })
+}
+
+const bobs_desk = "sip:bob@10.0.0.12"
+
+fn with_bob_at(address: Str) -> Text { sample_with().replace(bobs_desk, address) }
+
+test "a malformed address stops the server from starting, and names the entry" {
+  address = each(
+    "sip:bob@10.0.0.12;sip:bob@10.0.0.22",
+    "sip:[dialed]@10.0.0.3",
+    "sip:bob@10.0.0.12;transport==tcp",
+    "sip:bob@h?a=b=c",
+    "sip:bob@h?to=a@b",
+    "sip:a:b:c@h",
+    "sip::bob@10.0.0.12",
+    `sip::{dialed}@10.0.0.3`,
+    "sip:;x@h",
+    "sip:bob@10.0.0.12;=",
+    "sip:bob@h;=tcp",
+    "sip:bob@h?",
+    "sip:bob@h?a=1&",
+    "sip:bob@h?=1",
+    "sip:bob@10.0.0.12:0",
+    "sips:h:00",
+    "sip://bob@10.0.0.12",
+  )
+  scenarios.run(main, autostart: false, () => {
+    expect refusal_of(with_bob_at(address))?.contains("in bob, ") == true
+  })
+}
+
+test "an address that's unusual but well formed is offered as it's written" {
+  address = each(
+    "sip:10.0.0.12",
+    "sip:a/b@front_desk:1",
+    "sip:bob@[fd00::12]:65535;maddr=[fd00::13]",
+    "sip:bob@h;lr=?Subject",
+    "sip:%5Bdialed%5D@pbx",
+    "sip:vm@pbx;target=sip:bob%40pbx;cause=486",
+    "sip:+44123;phone-context=office:pin@pbx;user=phone?Subject=a%20b&Priority=urgent",
+    "sip:sip:bob@h",
+  )
+  with_directory(with_bob_at(address), () => {
+    expect offered_in(call("bob")) == ["{address} 1.000"]
+  })
+}
+
+test "a dialed URI isn't held to the rules for the directory's addresses" {
+  dialed = each("sip:bob@office?", "sip:bob@office;x==1", "sip:bob@office:0;maddr")
+  with_directory(sample_with(), () => {
+    expect offered_in(send("phone", sample_request("INVITE", dialed))) == ["{bobs_desk} 1.000"]
   })
 }
 

@@ -7,8 +7,8 @@ import ./directory_file { File }
 import ./request as requests
 import ./response { Limits }
 import ./samples {
-  directory_of, inserted_after, listening_at, message, ranking_in, readme, sample_request,
-  sample_with, source, to_tag, with_mailboxes,
+  directory_of, inserted_after, listening_at, message, offered_in, ranking_in, readme,
+  sample_request, sample_with, source, to_tag, with_mailboxes,
 }
 
 const names = `"Ann": {"ring": ["sip:ann@desk"]}, "josé": {"ring": ["sip:jose@desk"]}, "bob": {}`
@@ -243,11 +243,8 @@ test "a shared team's forward and after_hours stay in their order" {
 
 const monday_night = "2027-01-04T20:00:00Z"
 
-// Each whole address in the reply, with its q-value.
 fn offered_by(office: Directory, name: Str, now: Str = monday_noon) -> List<Text> {
-  reply_from(office, name, now)
-    .lines()
-    .filter_map(line => (try line.strip_prefix("Contact: <")).replace(">;q=", " "))
+  offered_in(reply_from(office, name, now))
 }
 
 test "a call to a team ends in the team's mailbox, however it's dialed" {
@@ -353,6 +350,12 @@ test "a name is filled in as its key spells it, with escapes" {
   )
   office = read(with_mailboxes(sample_with(names: "\"{key}\": \{\"ring\": [\"voicemail\"]}")))
   expect offered_by(office, dialed) == ["sip:{user}@10.0.0.3 1.000"]
+}
+
+test "a name that would be a malformed user or password is escaped" {
+  (key, escaped) = each(("//a", "%2F%2Fa"), ("[b]", "%5Bb%5D"))
+  office = read(sample_with(names: "\"{key}\": " + `{"ring": ["sip:{dialed}:{dialed}@pbx"]}`))
+  expect offered_by(office, escaped) == ["sip:{escaped}:{escaped}@pbx 1.000"]
 }
 
 test "marks are filled in every list, and the rest of an address is sent as it's written" {

@@ -58,6 +58,11 @@ pub fn ranking_in(reply: Str) -> Text {
   contacts.join(", ")
 }
 
+// Each whole address in a reply, with its q-value.
+pub fn offered_in(reply: Str) -> List<Text> {
+  reply.lines().filter_map(line => (try line.strip_prefix("Contact: <")).replace(">;q=", " "))
+}
+
 // `names` is what goes between the braces of the file's "names". They can use the hours "days".
 pub fn file_with(names: Str) -> Text {
   hours = `"time_zone": "America/New_York", "hours": {"days": {"open": ["mon-fri 09:00-17:00"]}}`
