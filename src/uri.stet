@@ -206,6 +206,9 @@ pub type Address { pub readonly text: Text, pub readonly uri: Uri }
   // Its host is one that a phone can send to, or look up.
   claim @uri.host.host_kind() is some(:v4(_) | :v6(_, _) | :name)
 
+  // Its port is one that a phone can listen on.
+  claim @uri.port != 0
+
 // An address's user has no say in where it's sent.
 pub proof fn user_keeps_destination(a: Address, b: Address) {
   require a.text.cut(':').0 == b.text.cut(':').0

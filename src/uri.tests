@@ -276,3 +276,70 @@ test "an address is accepted however it's spelled, but not with a stray separato
     }
   }
 }
+
+// A plain version of README.md's rules for an address, which reads one character at a time.
+table Part        | also_allowed: Str | may_be_empty: Bool {
+  user            | "&=+$,;?/"        | false
+  password        | "&=+$,"           | false
+  host            | "[]:"             | false
+  parameter       | "[]/:&+$"         | false
+  parameter_value | "[]/:&+$"         | true
+  header          | "[]/?:+$"         | false
+  header_value    | "[]/?:+$"         | true
+}
+
+table part_after(current: Part, separator: u8) -> Part? {
+  :user                                   | ':' => :password
+  :user or :password                      | '@' => :host
+  :host or :parameter or :parameter_value | ';' => :parameter
+  :host or :parameter or :parameter_value | '?' => :header
+  :parameter                              | '=' => :parameter_value
+  :header                                 | '=' => :header_value
+  :header or :header_value                | '&' => :header
+  _                                       | _   => none
+}
+
+fn Part.allows(self, text: Str) -> Bool {
+  if text.is_empty() { return @may_be_empty }
+  symbols = "-_.!~*'()%" + @also_allowed
+  text.bytes.all(c => c.is_letter() or c.is_digit() or symbols.bytes.has(c))
+    and text.percent_decode() is not none
+    and match self {
+      :user => not text.starts_with(";") and not text.starts_with("//")
+      :host => addr.split_host_port(text) is some((host, port)) and is_host(host) and port != 0
+      else => true
+    }
+}
+
+fn follows_rules(after_scheme: Str) -> Bool {
+  var current: Part = if after_scheme.has('@') { :user } else { :host }, start = 0
+  for at, c in after_scheme.bytes {
+    next = part_after(current, c) else continue
+    if not current.allows(after_scheme[start..at]) { return false }
+    current = next
+    start = at + 1
+  }
+
+  current.allows(after_scheme[start..])
+}
+
+fn expect_judged_by_rules(after_scheme: Str) {
+  text = "sip:{after_scheme}"
+  expect parse_address(text)?.text == if follows_rules(after_scheme) { text } else { none }
+}
+
+test "an address with a slip in any part is accepted just if it still follows the rules" {
+  meant = each("/a;b=%41:p@h:10;lr;x=1?s=a&t", "[fd00::1]:65535;x=1?s=a", "a@10.0.0.1")
+  expect follows_rules(meant)
+  keys = List.filled_by(256, code => "{Char(u8(code))}").join("")
+  for slip in slips_in(meant, keys) { expect_judged_by_rules(slip) }
+}
+
+test "an address of up to five pieces is accepted just if it follows the rules" {
+  pieces: List<Text> = ["h", "0", "@h", ":", ";", "=", "?", "&", "/"]
+  var written: List<Text> = [""]
+  for _ in 0..5 {
+    written = written.flat_map(text => pieces.map(piece => text + piece))
+    for text in written { expect_judged_by_rules(text) }
+  }
+}
