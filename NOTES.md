@@ -24,6 +24,8 @@ None.
     `@`.
 15. No offered address has a `{dialed}` mark left in it.
 16. A directory without the mark gets the replies that it would if there were no marks, as quickly.
+17. No reply offers an address that's malformed, as README.md defines that, whatever name is filled
+    into it.
 
 Rule 6 depends on the directory listing people by name. So does rule 1, for a loop that goes through
 another server, or through a host that this one doesn't know as its own.
@@ -78,13 +80,13 @@ And also:
   anything but escapes are different, even if it's only in a suffix or a password.
 - A URI with a broken escape, such as `%zz`, is malformed, wherever the escape is. An escaped
   separator is an ordinary character, so `ann;2` dials `ann`, but `ann%3B2` is another name.
-- An address in the directory needs an IP address or a host's name. It can't have an empty user,
-  password or parameter, or a comma after its user.
+- Only parameters after the host need a name. Before it, `;` and `=` are characters of the user, so
+  `sip:bob;@pbx` is accepted.
 - A host's name with a final dot is another host, so `own_hosts` has to list it separately. With
   `--listen localhost:5060`, that name points at this server, and `127.0.0.1` has to be listed.
 - Marks are filled in before addresses are compared. So one that then repeats a better ranked
   address, or is the dialed URI, is left out and takes no rank.
-- An address's `@` is its first one, so a mark between that and a later `@` is a mistake.
+- An address's user runs up to its `@`, so `sip:pbx?to=a@b` has the host `b`.
 - In a `shared` ring, two addresses count as one item only if they're the same whatever is dialed,
   since the order can't depend on that. So `sip:{dialed}@pbx` and `sip:sales@pbx` are two items. A
   call to `sales` gets that address once, as the one that's drawn first spells it.

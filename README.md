@@ -60,6 +60,21 @@ their fields is optional. The lists hold SIP addresses and other names.
 **List other people by name,** as `bob`. An address is handed to the phone as it stands, so it skips
 its owner's hours, absence and forwarding, and the server can't end a loop that goes through it.
 
+**A malformed address is a mistake.** Its host has to be an IP address or a name, and any port is
+from 1 to 65535. Besides ASCII letters, digits, `%` escapes, `-_.!~*'()` and the marks below, its
+other parts may have only these:
+
+| Part | Also allowed |
+|-|-|
+| User, up to any colon | `&=+$,;?/` |
+| Password, after that colon | `&=+$,` |
+| A parameter's name or value, after the host | `[]/:&+$` |
+| A header's name or value | `[]/?:+$` |
+
+A user or a password can be left out, but can't be empty, and a user can't begin, as written, with
+`;` or `//`. Every parameter and header needs a name, but needs no value. A slip that fits these
+rules isn't caught: `sip:sip:bob@h` has the user `sip` and the password `bob`.
+
 **One `voicemail` entry can serve everyone.** An address in any of the four lists can have the mark
 `{dialed}`, once or more, between its scheme's colon and its `@`:
 
@@ -144,8 +159,9 @@ have been read. Some jobs that they rely on are only tested:
 - Working out an answer always ends, whatever loops the directory has.
 - Each name has the spelling, the lists, the absence, the style, the hours and the holidays that the
   file gives it. Its shares are only tested.
-- The host of every address has the form of an IP address or a name. That doesn't mean that a phone
-  can call it: some mistyped addresses are accepted, as [REVIEWS.md](REVIEWS.md) shows.
+- The host of every address has the form of an IP address or a name, and its port isn't 0. Its other
+  parts have passed the check for a malformed address. That this check follows the rules above, and
+  refuses nothing else, is only tested.
 - Hours are open for just the minutes that their lines name, including overnight and past the end of
   the week, and never on a holiday.
 - The ranked list has every address that the rules lead to from the dialed name, apart from the URI
@@ -219,7 +235,9 @@ would lose only its own reply.
   shuffled, shortened and folded, and their whole replies are checked. Others are damaged.
 - **Spellings.** 8,192 different addresses are spelled at random, and no two may count as one. Nor
   may any two short users, with escaped separators or real ones. Generated spellings of the same
-  address have to. Mistyped ones have to be refused, unless they're still well formed.
+  address have to.
+- **Malformed addresses.** Every one-key slip in each part of an address, and 66,000 short
+  addresses, have to be accepted just if a plain version of the rules accepts them.
 - **Sharing.** Over 10,000 calls, each item has to come first within 3 percentage points of its due,
   for generated teams and shares. Examples cover random Call-IDs, later places, repeated items,
   teams inside teams, and the mistakes in `style` and `shares`.

@@ -22,6 +22,7 @@ test mistake_in {
   `sip:%4{dialed}@pbx`             => :not_an_address
   `sip:%{dialed}{dialed}@pbx`      => :not_an_address
   `sip:{dialed}:@pbx`              => :not_an_address
+  `sip:;{dialed}@pbx`              => :not_an_address
   `tel:{dialed}@pbx`               => :not_an_address
 }
 
@@ -67,21 +68,22 @@ fn users_of(pieces: [Str], count: Int) -> List<Text> {
 type Name = Text where not it.is_empty()
 
 test "any name can be filled in wherever an x can, and changes only the user" (name: Name) {
-  for user in users_of([mark, "4", "%", ";", "=", ":", "?"], 3) {
-    text = "sips:{user}@PBX:5070;lr?To=a@b"
+  for user in users_of([mark, "4", "%", ";", "=", ":", "?", "/"], 3) {
+    text = "sips:{user}@PBX:5070;lr?To=a%40b"
     is_address = uri.parse_address(text.replace(mark, "x")) is not none
     expect (mistake_in(text) is none) == is_address
     if not is_address { continue }
 
     address = parse(text).filled(name)
-    expect address.text == "sips:{user.split_text(mark).join(escaped(name))}@PBX:5070;lr?To=a@b"
+    expect address.text == "sips:{user.split_text(mark).join(escaped(name))}@PBX:5070;lr?To=a%40b"
     expect address.uri.destination() == Destination("pbx", 5070)
   }
 }
 
 test "two templates have one key just if they give the same address whatever is dialed" {
-  templates =
-    users_of([mark, "%7Bdialed%7D", "x", "%78", "y", ";"], 3).map(user => parse("sip:{user}@h"))
+  templates = users_of([mark, "%7Bdialed%7D", "x", "%78", "y", ";"], 3)
+    .filter(user => not user.starts_with(";"))
+    .map(user => parse("sip:{user}@h"))
   keys = templates.map(template => template.key())
   uris =
     templates.map(template => ["x", "y", "xy", "ann", mark].map(name => template.filled(name).uri))

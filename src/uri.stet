@@ -209,6 +209,9 @@ pub type Address { pub readonly text: Text, pub readonly uri: Uri }
   // Its port is one that a phone can listen on.
   claim @uri.port != 0
 
+  // Any user, password, parameters and headers are well formed.
+  claim has_valid_parts(@text)
+
 // An address's user has no say in where it's sent.
 pub proof fn user_keeps_destination(a: Address, b: Address) {
   require a.text.cut(':').0 == b.text.cut(':').0
@@ -219,27 +222,56 @@ pub proof fn user_keeps_destination(a: Address, b: Address) {
   user_ends_at_sign(b.text)
 }
 
+// What any part of an address may have, and these symbols too. `parse` checks the escapes.
+fn characters_with(symbols: Str) -> AsciiSet {
+  ascii_set_where(c => c.is_letter() or c.is_digit() or ("-_.!~*'()%" + symbols).bytes.has(c))
+}
+
 // None of these could end the angle brackets or the line of a Contact header.
-const address_symbols = ascii_set("-_.!~*'()%;/?:@&=+$,[]")
+const address_characters = characters_with(";/?:@&=+$,[]")
+
+const user_characters = characters_with("&=+$,;?/")
+const password_characters = characters_with("&=+$,")
+const parameter_characters = characters_with("[]/:&+$")
+const header_characters = characters_with("[]/?:+$")
 
 // This is stricter than `parse`, since a phone has to be able to call the result.
 pub fn parse_address(text: Str) -> Address? {
-  if not text.bytes.all(c => c.is_letter() or c.is_digit() or address_symbols.has(c)) {
-    return none
-  }
-
+  if not has_only(text, address_characters) or not has_valid_parts(text) { return none }
   uri = try parse(text)
-  if has_stray_separator(text) or not is_host(uri.host) { return none }
+  if not is_host(uri.host) or uri.port == 0 { return none }
   Address { text, uri }
 }
 
-// Whether a user, a password or a parameter is empty, or a comma runs two addresses together.
-fn has_stray_separator(text: [u8]) -> Bool {
-  (scheme_and_user, after_user) = split_user(text)
-  scheme_and_user.ends_with(":")
-    or after_user.has(',')
-    or after_user.cut('?').0.split(';').any(part => part.is_empty())
+// Judges what's on each side of the host and port, as it's written.
+fn has_valid_parts(text: [u8]) -> Bool {
+  after_scheme = text.cut(':').1 else return false
+  (user, after_user) = after_scheme.cut('@')
+  (before_headers, headers) = (after_user else after_scheme).cut('?')
+  (after_user is none or is_user(user))
+    and are_pairs(before_headers.cut(';').1, ';', parameter_characters)
+    and are_pairs(headers, '&', header_characters)
 }
+
+// RFC 3261 lets a user begin with `;` or `//`, but that's a slip, as in `sip://bob@pbx`.
+fn is_user(text: [u8]) -> Bool {
+  (user, password) = text.cut(':')
+  if user.is_empty() or user.starts_with(";") or user.starts_with("//") { return false }
+  if not has_only(user, user_characters) { return false }
+  word = password else return true
+  not word.is_empty() and has_only(word, password_characters)
+}
+
+// Judges the parameters or the headers, if there are any. Each needs a name, but needs no value.
+fn are_pairs(text: [u8]?, separator: u8, allowed: AsciiSet) -> Bool {
+  pairs = text else return true
+  pairs.split(separator).all(pair => {
+    (name, value) = pair.cut('=')
+    not name.is_empty() and has_only(name, allowed) and has_only(value else "", allowed)
+  })
+}
+
+fn has_only(text: [u8], allowed: AsciiSet) -> Bool { text.skip(0, allowed) == text.size }
 
 // A domain's last label begins with a letter (RFC 3261, section 25.1), so `10.0.0.1l` isn't one.
 pub fn is_host(host: Str) -> Bool {

@@ -303,7 +303,7 @@ fn Part.allows(self, text: Str) -> Bool {
   if text.is_empty() { return @may_be_empty }
   symbols = "-_.!~*'()%" + @also_allowed
   text.bytes.all(c => c.is_letter() or c.is_digit() or symbols.bytes.has(c))
-    and text.percent_decode() is not none
+    and text.bytes.percent_decode() is not none
     and match self {
       :user => not text.starts_with(";") and not text.starts_with("//")
       :host => addr.split_host_port(text) is some((host, port)) and is_host(host) and port != 0
