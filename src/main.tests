@@ -8,8 +8,8 @@ import server/scenarios {
   udp_connect_to, udp_listen_at, write_bytes,
 }
 import ./samples {
-  file_with, message, offered_in, ranking_in, readme, sample_file, sample_request, sample_with,
-  to_tag, via, with_mailboxes,
+  file_with, inserted_after, message, offered_in, ranking_in, readme, sample_file, sample_request,
+  sample_with, to_tag, via, with_mailboxes,
 }
 
 with scenarios
@@ -691,6 +691,61 @@ test "a dialed URI isn't held to the rules for the directory's addresses" {
   dialed = each("sip:bob@office?", "sip:bob@office;x==1", "sip:bob@office:0;maddr")
   with_directory(sample_with(), () => {
     expect offered_in(send("phone", sample_request("INVITE", dialed))) == ["{bobs_desk} 1.000"]
+  })
+}
+
+fn with_own_hosts(file: Str) -> Text {
+  file.replace(`"names"`, `"own_hosts": ["10.0.0.1", "office.example:5061"], "names"`)
+}
+
+fn with_bobs_backup(address: Str) -> Text {
+  with_own_hosts(inserted_after(sample_with(), `"bob": {`, "\"backup\": [\"{address}\"]"))
+}
+
+test "a maddr that points at the server, or isn't just a host, stops it from starting" {
+  (address, problem) = each(
+    ("sip:b@pbx;maddr=10.0.0.1", "points at this server"),
+    (`sip:{dialed}@pbx:5060;MADDR=%310.0.0.1`, "points at this server"),
+    ("sip:b@pbx;maddr=10.0.0.2;maddr=[::ffff:10.0.0.1]", "points at this server"),
+    ("sips:b@pbx;maddr=Office.Example", "points at this server"),
+    ("sip:b@10.0.0.1;maddr=10.0.0.2", "points at this server"),
+    ("sip:b@pbx;maddr", "isn't a SIP address"),
+    ("sip:b@pbx;maddr=10.0.0.1l", "isn't a SIP address"),
+    ("sip:b@pbx;maddr=10.0.0.2:5060", "isn't a SIP address"),
+  )
+  scenarios.run(main, autostart: false, files: [("office.json", with_bobs_backup(address))], () => {
+    result = run_command("--listen 127.0.0.1:8090 --directory office.json")
+    expect result.exit_code == 2
+    expect result.stderr.contains("in bob, ") and result.stderr.contains(problem)
+  })
+}
+
+test "a maddr that leads elsewhere is offered, and so is what only looks like one" {
+  address = each(
+    "sip:b@pbx;maddr=10.0.0.2",
+    "sip:b@pbx:5080;maddr=10.0.0.1",
+    "sip:b@pbx;maddr=office.example",
+    "sip:b;maddr=10.0.0.1@pbx",
+    "sip:b@pbx?maddr=10.0.0.1",
+  )
+  with_directory(with_bobs_backup(address), () => {
+    expect offered_in(call("bob")) == ["{bobs_desk} 1.000", "{address} 0.999"]
+  })
+}
+
+test "an edit that joins two addresses, or comes back by maddr, doesn't replace a good one" {
+  with_directory(with_own_hosts(sample_with()), () => {
+    for (address, is_mistake) in [
+      ("sip:bob@10.0.0.12;sip:bob@10.0.0.22", true),
+      ("sip:bob@pbx;maddr=10.0.0.1", true),
+      ("sip:bob@10.0.0.22", false),
+    ] {
+      since = checkpoint()
+      write_file("office.json", with_own_hosts(with_bob_at(address)))
+      wait(reload_interval * 3)
+      expect offered_in(call("bob")) == ["{if is_mistake { bobs_desk } else { address }} 1.000"]
+      expect since.was_logged("in bob, ") == is_mistake
+    }
   })
 }
 
