@@ -484,13 +484,14 @@ table ListedPort | text: Str | number: Int? {
   secure         | ":5061"   | 5061
 }
 
-table ListedUri | text: Str                    | default_port: Int {
-  bare          | "sip:HOST"                   | 5060
+table ListedUri | text: Str                                       | default_port: Int {
+  bare          | "sip:HOST"                                      | 5060
   full          | "SIP:b;ext=1:pin@HOST;maddr=10.0.0.2;transport=tcp?Subject=a" | 5060
-  lookalike     | "sip:10.0.0.1;transport=tls@HOST;maddr=10.0.0.1?transport=tls" | 5060
-  secure        | "sips:b@HOST"                | 5061
-  secure_by_tcp | "sips:b@HOST;transport=tcp"  | 5061
-  by_tls        | "sip:b@HOST;Transport=TL%53" | 5061
+  lookalike     | "sip:10.0.0.1;transport=tls@HOST?transport=tls" | 5060
+  no_maddr      | "sip:b;maddr=10.0.0.1@HOST;maddrs=10.0.0.1?maddr=10.0.0.1" | 5060
+  secure        | "sips:b@HOST"                                   | 5061
+  secure_by_tcp | "sips:b@HOST;transport=tcp"                     | 5061
+  by_tls        | "sip:b@HOST;Transport=TL%53"                    | 5061
 }
 
 table Listing     | text: Str {
@@ -501,17 +502,31 @@ table Listing     | text: Str {
   after_hours     | `"hours": "days", "after_hours": ["URI"]`
 }
 
-test "a directory is refused just if an address has the server's host and port" (
+data ListedMaddr { host: ListedHost, is_upper_case: Bool, is_escaped: Bool }
+
+fn ListedMaddr.parameter(self) -> Text { ";{@spell("maddr")}={@spell(@host.text)}" }
+
+fn ListedMaddr.spell(self, text: Str) -> Text {
+  cased = if @is_upper_case { text.upper_ascii() } else { text.lower_ascii() }
+  if @is_escaped { cased.bytes.map(c => "%{Int(c).hex(2)}").join("") } else { cased }
+}
+
+test "a directory is refused just if an address has the server's port, and its host or maddr" (
   host: ListedHost,
+  first_maddr: ListedMaddr?,
+  second_maddr: ListedMaddr?,
   port: ListedPort,
   form: ListedUri,
   listing: Listing,
   is_on_usual_port: Bool,
 ) {
-  address = form.text.replace("HOST", host.text + port.text)
+  maddrs = [first_maddr, second_maddr].filter_map(maddr => maddr)
+  parameters = maddrs.map(maddr => maddr.parameter()).join("")
+  address = form.text.replace("HOST", host.text + port.text + parameters)
   file = file_with("\"z\": \{}, \"a\": \{{listing.text.replace("URI", address)}}")
   own_port = if is_on_usual_port { 5060 } else { 5061 }
-  points_here = host.is_own and (port.number else form.default_port) == own_port
+  points_here = (host.is_own or maddrs.any(maddr => maddr.host.is_own))
+    and (port.number else form.default_port) == own_port
   scenarios.run(main, autostart: false, files: [("office.json", file)], () => {
     server = scenarios.start_command("--listen 10.0.0.1:{own_port} --directory office.json")
     expect server.wait_for_exit(1s) == if points_here { 2 } else { none }

@@ -35,10 +35,10 @@ pub fn answer(
 
   claim if result is some(reply) { echoes_identity(reply.identity, request) }
 
-  // No phone is sent back to this server.
+  // No phone is sent back to this server, by a host or by a `maddr`.
   claim if result is some(reply) {
     every contact in reply.contacts {
-      not directory.own_hosts.has(contact.address.uri.destination())
+      every own in directory.own_hosts { not contact.address.uri.may_go_to(own) }
     }
   }
 

@@ -194,6 +194,17 @@ pub fn Uri.destination(self) -> Destination {
   Destination { host: @host, port: @port else @default_port() }
 }
 
+// Whether a phone could send its call there. It may take any `maddr` in place of the host, and keep
+// the port (RFC 3261, section 19.1.1).
+pub spec fn Uri.may_go_to(self, place: Destination) -> Bool {
+  place == @destination() or any parameter in @parameters {
+    parameter.name == "maddr"
+      and parameter.value.utf8() is some(value)
+      and addr.split_host_port(value) is some((host, _))
+      and place == Destination(host, @destination().port)
+  }
+}
+
 // Somewhere that a call can be tried. `text` is how the directory spells it.
 pub type Address { pub readonly text: Text, pub readonly uri: Uri }
   // What's compared for repeats is the URI that's sent, and it can't break out of its header.

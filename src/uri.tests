@@ -252,7 +252,11 @@ test "a mistyped host is accepted just if it's still an IP address or a name" {
   meant = each("10.0.0.11", "192.168.100.254", "desk-1.example.com", "front_desk", "3cx")
   for host in slips_in(meant, "09lO.-_,!~*'()%/&=+$[] ") {
     is_host = addr.parse(host) is not none or is_host_name(host.trim_suffix("."))
-    for address in ["sip:{host}", "sips:ann@{host}:5070;lr?Subject=a"] {
+    for address in [
+      "sip:{host}",
+      "sips:ann@{host}:5070;lr?Subject=a",
+      "sip:h;maddr={host.percent_encode()}",
+    ] {
       expect parse_address(address)?.text == if is_host { address } else { none }
     }
   }
