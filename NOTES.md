@@ -13,7 +13,8 @@ None.
 7. Nothing that's sent to the server stops it, or changes its answer to anyone else.
 8. A reply is sent once, and only to the IP address that its request came from, whatever the request
    says.
-9. No reply offers an address that points at this server, as README.md defines that.
+9. No reply offers an address that points at this server, by its host or by `maddr`, as README.md
+   defines that.
 10. Two different addresses never count as one.
 11. A style changes only order and rank. Before shortening, a call reaches just the addresses that
     it would with no styles.
@@ -82,6 +83,8 @@ And also:
   separator is an ordinary character, so `ann;2` dials `ann`, but `ann%3B2` is another name.
 - Only parameters after the host need a name. Before it, `;` and `=` are characters of the user, so
   `sip:bob;@pbx` is accepted.
+- A `maddr`'s escapes are decoded, and then it's judged as an address's host is, so an IPv6 address
+  needs its brackets.
 - A host's name with a final dot is another host, so `own_hosts` has to list it separately. With
   `--listen localhost:5060`, that name points at this server, and `127.0.0.1` has to be listed.
 - Marks are filled in before addresses are compared. So one that then repeats a better ranked

@@ -102,9 +102,14 @@ its host and port are those of `--listen`, or of an item in an optional list at 
     "own_hosts": ["office.example", "10.0.0.1:5070"]
 
 An item with no port means 5060. A host's case and an IP address's spelling don't matter. Nor do an
-address's user, parameters and headers, except that no port means 5060, or 5061 with `sips:` or
+address's user and headers. An address with no port means 5060, or 5061 with `sips:` or
 `transport=tls`. Nothing is looked up, so host names, and the addresses behind `0.0.0.0` or `[::]`,
 count only if they're listed.
+
+An address also points here if it would with the value of any of its `maddr` parameters in its
+host's place, as in `sip:bob@pbx;maddr=office.example`. Only parameters after the host count, and
+their case and escapes don't matter. A `maddr` whose value isn't just a host is a mistake. An
+address whose own host points here is refused whatever its `maddr`.
 
 **Ranking.** First come the `ring` and `forward` lists, in order, with each name expanded where it
 stands. Then come the backups of all the names that were met, a team's after its members', then the
@@ -169,9 +174,9 @@ have been read. Some jobs that they rely on are only tested:
   or forwarded.
 - Before shortening, the list has the same addresses whatever the styles, the shares and the
   Call-ID.
-- No reply offers an address whose host and port are among the server's own, which include every
-  item of `own_hosts`. That they include `--listen`, how an item is read, and the default ports, are
-  only tested.
+- No reply offers an address whose host or any `maddr`, with its port, is among the server's own,
+  which include every item of `own_hosts`. That they include `--listen`, how an item and an
+  address's parameters are read, and the default ports, are only tested.
 
 **Filling in `{dialed}`**
 - Each offered address is as the file writes it, with the dialed name's key, escaped, in each mark's
@@ -244,7 +249,8 @@ would lose only its own reply.
 - **Marks.** Generated names are filled into short users of every shape, and compared with a plain
   version. Examples cover the mistakes, and marks in a `shared` ring.
 - **A reply's port, and the server's own address.** Generated Vias are sent over a simulated
-  network, and the server is started with generated spellings of its address, in each list.
+  network, and the server is started with generated spellings of its address, as a host or a
+  `maddr`, in each list.
 - **The file's JSON, time zones, reloading and the socket,** with examples and a simulated network.
 - **Size.** A script runs the built server with 10,000 people, 100 phones at once and the largest
   datagrams. A team of 10,000 has to be answered within half a second, whether it's `together`, is

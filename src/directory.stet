@@ -92,7 +92,7 @@ pub fn Entry.only_names_below(self, name_count: Size) -> Bool {
 }
 
 pub fn Target.avoids(self, hosts: Set<Destination>) -> Bool {
-  if self is :address(address) { not hosts.has(address.destination()) } else { true }
+  if self is :address(address) { not address.points_at(hosts) } else { true }
 }
 
 pub fn Entry.avoids(self, hosts: Set<Destination>) -> Bool {

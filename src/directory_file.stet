@@ -344,7 +344,7 @@ fn to_address(owner: Str, text: Str, own_hosts: Set<Destination>) -> Template {
     }
   }
 
-  if own_hosts.has(address.destination()) {
+  if address.points_at(own_hosts) {
     fail invalid("in {owner}, {text} points at this server, so list the person by name")
   }
 

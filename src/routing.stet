@@ -6,7 +6,7 @@ import ./directory { Directory, Entry, Target }
 import ./lottery { Draw }
 import ./response { Contact }
 import ./template { Template }
-import ./uri { Address, Uri }
+import ./uri { Address, Destination, Uri }
 
 pub spec data Call { directory: Directory, start: Size, now: LocalTime, draw: Draw }
 spec data Hops { count: Int }
@@ -203,7 +203,7 @@ pub fn ranked_addresses(
   }
 
   claim every listed in result {
-    not directory.own_hosts.has(listed.address.uri.destination())
+    every own in directory.own_hosts { not listed.address.uri.may_go_to(own) }
   } by {
     is_elsewhere(call, listed.address)
   }

@@ -70,7 +70,7 @@ pub proof fn name_stays_in_user(template: Template, name: [u8]) {
 
 pub proof fn name_keeps_destination(template: Template, address: Address, name: [u8]) {
   require template.gives(address, name)
-  claim address.uri.destination() == template.destination()
+  claim every place: Destination { address.uri.may_go_to(place) == template.may_go_to(place) }
 
   name_stays_in_user(template, name)
   name_stays_in_user(template, "x")
@@ -78,7 +78,9 @@ pub proof fn name_keeps_destination(template: Template, address: Address, name: 
 }
 
 // This is the same whatever is dialed.
-pub fn Template.destination(self) -> Destination { @sample.uri.destination() }
+pub spec fn Template.may_go_to(self, place: Destination) -> Bool { @sample.uri.may_go_to(place) }
+
+pub fn Template.points_at(self, places: Set<Destination>) -> Bool { @sample.points_at(places) }
 
 // Two templates have the same key if they give the same address whatever is dialed. It takes two
 // names to tell that, since one of them could be written out where the other template has a mark.

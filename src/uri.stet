@@ -223,11 +223,28 @@ pub type Address { pub readonly text: Text, pub readonly uri: Uri }
   // Any user, password, parameters and headers are well formed.
   claim has_valid_parts(@text)
 
+  // There's no doubt about where a `maddr` leads.
+  claim every parameter in @uri.parameters {
+    if parameter.name == "maddr" { parse_host(parameter.value) is not none }
+  }
+
+// Whether its host or any `maddr`, with its port, is one of these.
+pub fn Address.points_at(self, places: Set<Destination>) -> Bool {
+  claim result == any place in places { @uri.may_go_to(place) }
+
+  destination = @uri.destination()
+  places.has(destination) or @uri.parameters.any(parameter => {
+    parameter.name == "maddr"
+      and parse_host(parameter.value) is some(host)
+      and places.has(Destination(host, destination.port))
+  })
+}
+
 // An address's user has no say in where it's sent.
 pub proof fn user_keeps_destination(a: Address, b: Address) {
   require a.text.cut(':').0 == b.text.cut(':').0
   require a.text.has('@'), a.text.cut('@').1 == b.text.cut('@').1
-  claim a.uri.destination() == b.uri.destination()
+  claim every place: Destination { a.uri.may_go_to(place) == b.uri.may_go_to(place) }
 
   user_ends_at_sign(a.text)
   user_ends_at_sign(b.text)
@@ -250,8 +267,18 @@ const header_characters = characters_with("[]/?:+$")
 pub fn parse_address(text: Str) -> Address? {
   if not has_only(text, address_characters) or not has_valid_parts(text) { return none }
   uri = try parse(text)
-  if not is_host(uri.host) or uri.port == 0 { return none }
+  if not is_host(uri.host) or uri.port == 0 or uri.parameters.any(is_bad_maddr) { return none }
   Address { text, uri }
+}
+
+fn is_bad_maddr(parameter: Pair) -> Bool {
+  parameter.name == "maddr" and parse_host(parameter.value) is none
+}
+
+// Reads a host with no port. An IPv6 address loses its brackets.
+fn parse_host(text: [u8]) -> Str? {
+  (host, port) = try addr.split_host_port(try text.utf8())
+  if port is none and is_host(host) { host } else { none }
 }
 
 // Judges what's on each side of the host and port, as it's written.

@@ -347,3 +347,20 @@ test "an address of up to five pieces is accepted just if it follows the rules" 
     for text in written { expect_judged_by_rules(text) }
   }
 }
+
+fn is_address(text: Str) -> Bool { parse_address(text) is not none }
+
+test is_address {
+  "sip:h;maddr=%5Bfd00%3A%3A1%5D" => true
+  "sip:h;maddrs;x=maddr?maddr"    => true
+  "sip:a;maddr@h"                 => true
+  "sip:h;maddr="                  => false
+  "sip:h;maddr=fd00::1"           => false
+  "sip:h;maddr=[fd00::1]:5060"    => false
+  "sip:h;maddr=[10.0.0.2]"        => false
+  "sip:h;maddr=pbx:"              => false
+  "sip:h;maddr=pbx%3A5060"        => false
+  "sip:h;maddr=%2570bx"           => false
+  "sip:h;maddr=%FF"               => false
+  "sip:h;maddr=pbx;%4Daddr=x..y"  => false
+}
