@@ -185,7 +185,7 @@ have been read. Some jobs that they rely on are only tested:
   and leaves no mark.
 - The other rules here are about the filled addresses, including those on repeats, on the server's
   own address and on the limit on bytes.
-- On every call, each filled address is checked as the file's addresses are. If one failed, the call
+- On every call, each filled user and password is checked as the file's are. If one failed, the call
   would get no reply. That none ever fails is only tested.
 
 **In what order**

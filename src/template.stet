@@ -49,7 +49,7 @@ pub fn Template.filled(self, name: Str) -> Address {
   claim @gives(result, name)
 
   text = @marked else return @sample
-  uri.parse_address(text.replace(mark, name.percent_encode(unescaped)))
+  @sample.with_user_of(text.replace(mark, name.percent_encode(unescaped)))
     else panic("an escaped name can go wherever an x can")
 }
 

@@ -76,6 +76,7 @@ test "any name can be filled in wherever an x can, and changes only the user" (n
 
     address = parse(text).filled(name)
     expect address.text == "sips:{user.split_text(mark).join(escaped(name))}@PBX:5070;lr?To=a%40b"
+    expect uri.parse_address(address.text) == address
     expect address.uri.destination() == Destination("pbx", 5070)
   }
 }

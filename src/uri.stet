@@ -271,6 +271,16 @@ pub fn parse_address(text: Str) -> Address? {
   Address { text, uri }
 }
 
+// Reads an address that differs from this one only in its user and password. It's quicker than
+// `parse_address`, since the rest has been read and judged already.
+pub fn Address.with_user_of(self, text: Str) -> Address? {
+  (scheme, after_scheme) = text.bytes.cut(':')
+  (user, after_user) = (try after_scheme).cut('@')
+  if scheme != @text.bytes.cut(':').0 or (try after_user) != @text.bytes.cut('@').1 { return none }
+  if not has_only(text, address_characters) or not is_user(user) { return none }
+  Address { text, uri: Uri { ..@uri, user: try parse_user(user) } }
+}
+
 fn is_bad_maddr(parameter: Pair) -> Bool {
   parameter.name == "maddr" and parse_host(parameter.value) is none
 }
