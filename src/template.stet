@@ -80,7 +80,11 @@ pub proof fn name_keeps_destination(template: Template, address: Address, name: 
 // This is the same whatever is dialed.
 pub spec fn Template.may_go_to(self, place: Destination) -> Bool { @sample.uri.may_go_to(place) }
 
-pub fn Template.points_at(self, places: Set<Destination>) -> Bool { @sample.points_at(places) }
+pub fn Template.points_at(self, places: Set<Destination>) -> Bool {
+  claim result == any place in places { @may_go_to(place) }
+
+  @sample.points_at(places)
+}
 
 // Two templates have the same key if they give the same address whatever is dialed. It takes two
 // names to tell that, since one of them could be written out where the other template has a mark.

@@ -104,6 +104,10 @@ proof fn is_elsewhere(call: Call, address: Address) {
   }
 
   prove every listed: Template {
+    if call.reaches(:address(listed)) { not listed.points_at(call.directory.own_hosts) }
+  }
+
+  prove every listed: Template {
     if listed.gives(address, call.name()) {
       every place: Destination { address.uri.may_go_to(place) == listed.may_go_to(place) }
     }
