@@ -53,6 +53,15 @@ The owner has decided these:
   stands for the name that the caller dialed, spelled as its key in `names` is, with every byte but
   ASCII letters, digits and `-_.+*` escaped. It's a mistake anywhere else, and so is an address that
   would be one with `x` in each mark's place.
+- The ranking makes no exception for an address that always answers, such as a mailbox.
+- An extension has its own mailbox: a call to `101` fills in `101`, and not `ann`.
+- Nothing warns of a list that's shortened, of a forwarding loop, or of hours that look mistaken,
+  such as `09:00-05:30` or the zone `EST`.
+- `localhost` and `0.0.0.0` point at this server only if `--listen` or `own_hosts` has them.
+- A name's case follows Unicode's default rules, so `ipek` doesn't dial `İpek`.
+- An extra parameter, such as `;ob`, makes another address. Callers can be offered their own phones.
+- An edit that keeps the file's size and modification time needs SIGHUP. A SIGHUP while the
+  directory is first being read ends the server.
 
 And also:
 - Only INVITE and OPTIONS are served, and other methods get 405, including REGISTER. OPTIONS gets

@@ -1,5 +1,8 @@
 # Reviews
 
+The bugs in the two reviews below have been fixed, and the owner has decided their questions.
+README.md and NOTES.md say what holds today.
+
 ## 2027-01-07, of dfc8619
 
 One small bug was found. All of this was run against the built server, on loopback.
