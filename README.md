@@ -252,9 +252,9 @@ would lose only its own reply.
   network, and the server is started with generated spellings of its address, as a host or a
   `maddr`, in each list.
 - **The file's JSON, time zones, reloading and the socket,** with examples and a simulated network.
-- **Size.** A script runs the built server with 10,000 people, 100 phones at once and the largest
-  datagrams. A team of 10,000 has to be answered within half a second, whether it's `together`, is
-  `shared` or has a mark in every address.
+- **Size.** A script runs the built server with 10,000 people, 100 phones at once, and the largest
+  datagrams and addresses. A team of 10,000 has to be answered within half a second, whether it's
+  `together`, is `shared` or has a mark in every address.
 
 The ranking and the hours are also compared with plain versions. The server hasn't been tried with a
 real phone.

@@ -40,6 +40,13 @@ fn directory_with_marks() -> Text {
     + "\"names\": \{\"all\": \{\"ring\": [{members}]}, {names.join(",")}}}"
 }
 
+// Nearly a whole datagram of parameters, each of which has to be judged and compared.
+fn long_address(user: Str) -> Text { "sip:{user}@h" + ";maddr=10.0.0.2".repeat(4300) }
+
+fn directory_with_long_address() -> Text {
+  "\{\"names\": \{\"all\": \{\"ring\": [\"{long_address(`{dialed}`)}\"]}}}"
+}
+
 fn invite(name: Str, extra_headers: Str = "") -> Text {
   "INVITE sip:{name}@office SIP/2.0\r\nv: SIP/2.0/UDP 127.0.0.1;rport\r\n{extra_headers}"
     + "f: <sip:caller@office>;tag=1\r\nt: <sip:{name}@office>\r\ni: {name}\r\nCSeq: 1 INVITE\r\n\r\n"
@@ -160,6 +167,11 @@ fn check_marks(port: net.Port) {
   if Phone(port).dial_promptly(invite("all")) != expected { panic("the name wasn't filled in") }
 }
 
+fn check_long_address(port: net.Port) {
+  expected: List<(Text, Text)> = [(long_address("all"), "1.000")]
+  if Phone(port).dial_promptly(invite("all")) != expected { panic("the address wasn't offered") }
+}
+
 fn with_server(directory: Str, check: fn(net.Port)) {
   program = Env.get("PROGRAM") else panic("PROGRAM isn't set")
   port = settings.port("PORT") else panic("PORT isn't set")
@@ -188,4 +200,5 @@ fn main() {
 
   with_server(directory_with_styles(), check_large_teams)
   with_server(directory_with_marks(), check_marks)
+  with_server(directory_with_long_address(), check_long_address)
 }
