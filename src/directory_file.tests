@@ -1,11 +1,8 @@
-import ./samples { file_with, listening_at, sample_file }
+import ./samples { directory_of, file_ringing, file_with, sample_file, with_setting }
 
 // Returns what the operator is told about a file.
-fn problem_in(text: Str) -> Text {
-  _ = to_directory(json.decode_strict<File>(text) catch e { return "{e}" }, listening_at) catch e {
-    return "{e}".trim_prefix("--directory: ")
-  }
-
+fn problem_in(file: Str) -> Text {
+  _ = directory_of(file) catch e { return "{e}".trim_prefix("--directory: ") }
   "nothing"
 }
 
@@ -78,14 +75,11 @@ test "a reply's limits are checked" {
   expect problem_in("\{\"reply_limits\": {limits}, \"names\": \{}}").contains("must be 1 to")
 }
 
-fn with_own_hosts(hosts: List<Text>, names: Str) -> Text {
-  file_with(names).replace(`"names"`, "\"own_hosts\": {json.encode(hosts)}, \"names\"")
-}
-
 fn is_refused_with(own_host: Str, address: Str) -> Bool {
-  names = "\"a\": \{\"ring\": [\"{address}\"]}"
-  expect problem_with_names(names) == "nothing"
-  problem = problem_in(with_own_hosts(["first.example", own_host, "last.example"], names))
+  file = file_ringing([address])
+  expect problem_in(file) == "nothing"
+  hosts: List<Text> = ["first.example", own_host, "last.example"]
+  problem = problem_in(with_setting(file, "own_hosts", json.encode(hosts)))
   expect problem == "nothing" or problem.contains("points at this server")
   problem != "nothing"
 }
@@ -120,7 +114,7 @@ test "each of own_hosts has to be a host with an optional port" {
     " office.example",
     "fd00::1",
   )
-  problem = problem_in(with_own_hosts([item], ""))
+  problem = problem_in(with_setting(file_with(""), "own_hosts", "[\"{item}\"]"))
   expect problem.starts_with("in own_hosts, ") and problem.contains(item)
 }
 

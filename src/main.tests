@@ -1,15 +1,14 @@
 // These tests run the real main on a simulated network and clock.
 import addr
-import json
 import tasks
 import time
 import server/scenarios {
-  checkpoint, move_clock, reload_config, wait, write_file, run_command, send_sigterm,
-  udp_connect_to, udp_listen_at, write_bytes,
+  checkpoint, move_clock, reload_config, wait, write_file, send_sigterm, udp_connect_to,
+  udp_listen_at, write_bytes,
 }
 import ./samples {
-  file_with, inserted_after, message, offered_in, ranking_in, readme, sample_file, sample_request,
-  sample_with, to_tag, via, with_mailboxes,
+  contacts_in, file_ringing, file_with, in_brief, in_order, inserted_after, message, readme,
+  sample_file, sample_request, sample_with, to_tag, via, with_mailboxes, with_setting,
 }
 
 with scenarios
@@ -84,17 +83,15 @@ test "an unknown name and an unavailable person get different refusals" {
   })
 }
 
-fn contacts_in(reply: Str) -> List<Text> {
-  reply.lines().filter_map(line => (try line.strip_prefix("Contact: <")).cut('>').0)
-}
-
 test "two spellings of one address are listed once, as the better ranked one spells it" {
   (better, worse) = each(
     ("sip:a@h?Subject=%61", "sip:a@h?Subject=a"),
     ("sips:a@10.0.0.1", "sips:a@10.0.0.1;transport=tcp"),
   )
-  file = file_with("\"all\": \{\"ring\": {json.encode([better, "sip:b@h", worse])}}")
-  with_directory(file, () => { expect contacts_in(call("all")) == [better, "sip:b@h"] })
+  file = file_ringing([better, "sip:b@h", worse])
+  with_directory(file, () => {
+    expect contacts_in(call("all")) == in_order([better, "sip:b@h"])
+  })
 }
 
 test "an escaped colon or semicolon doesn't end the dialed name" {
@@ -104,29 +101,29 @@ test "an escaped colon or semicolon doesn't end the dialed name" {
 
 test "an address with an escaped separator isn't dropped as a repeat of one with a real one" {
   phones: List<Text> = ["sip:room:1@pbx", "sip:room%3A1@pbx"]
-  file = file_with("\"all\": \{\"ring\": {json.encode(phones)}}")
-  with_directory(file, () => { expect contacts_in(call("all")) == phones })
+  file = file_ringing(phones)
+  with_directory(file, () => { expect contacts_in(call("all")) == in_order(phones) })
 }
 
 test "addresses whose users differ only in a suffix or a password are all offered" {
   users = each("room;ext=1 room;ext=2 room:1 room:2 room", "room;ext room;ext=")
   phones = users.words().map(user => "sip:{user}@pbx")
-  file = file_with("\"all\": \{\"ring\": {json.encode(phones)}}")
-  with_directory(file, () => { expect contacts_in(call("all")) == phones })
+  file = file_ringing(phones)
+  with_directory(file, () => { expect contacts_in(call("all")) == in_order(phones) })
 }
 
 test "a large team is cut down to its first members" {
   phones = List.filled_by(100, at => "sip:{at}@desk")
-  file = file_with("\"all\": \{\"ring\": {json.encode(phones)}}")
+  file = file_ringing(phones)
   with_directory(file, () => {
     reply = call("all")
-    expect contacts_in(reply) == phones[..34] and 1300 - 32 < reply.size <= 1300
+    expect contacts_in(reply) == in_order(phones[..34]) and 1300 - 32 < reply.size <= 1300
   })
 }
 
 test "the directory can limit a reply further" {
-  with_directory(office.replace(`"names"`, `"reply_limits": {"addresses": 1}, "names"`), () => {
-    expect contacts_in(call("ann")) == ["sip:ann@10.0.0.11"]
+  with_directory(with_setting(office, "reply_limits", `{"addresses": 1}`), () => {
+    expect contacts_in(call("ann")) == in_order(["sip:ann@10.0.0.11"])
   })
 }
 
@@ -136,7 +133,7 @@ fn shared_call(call: Int) -> Text {
 
 test "a shared team's order follows the Call-ID alone, even after a restart and an unrelated edit" {
   with_directory(sample_with(sales: `"style": "shared"`), () => {
-    rankings = List.filled_by(100, at => ranking_in(send("phone", shared_call(at))))
+    rankings = List.filled_by(100, at => contacts_in(send("phone", shared_call(at))))
     expect Set.of(rankings).size == 2
 
     udp_listen_at("other", 6181)
@@ -146,7 +143,7 @@ test "a shared team's order follows the Call-ID alone, even after a restart and 
         .replace("caller@office>;tag=1", "other@office>;tag=2")
         .replace("CSeq: 7", "CSeq: 8")
         .replace("Call-ID: ", "i:")
-      expect ranking_in(send("other", again)) == ranking
+      expect contacts_in(send("other", again)) == ranking
     }
 
     since = checkpoint()
@@ -156,7 +153,7 @@ test "a shared team's order follows the Call-ID alone, even after a restart and 
     expect since.exit_codes() == [0] and call("zoe").starts_with("SIP/2.0 480 ")
     again = tasks.map_index(100, at => {
       udp_listen_at("phone-{at}", net.Port(7000 + at))
-      ranking_in(send("phone-{at}", shared_call(at).replace(":5070", ":{7000 + at}")))
+      contacts_in(send("phone-{at}", shared_call(at).replace(":5070", ":{7000 + at}")))
     })
 
     expect again == rankings
@@ -207,7 +204,7 @@ test "an edit to the directory takes effect without a restart" {
   with_server(() => {
     write_file("office.json", office.replace(`"away": true`, `"forward": ["ann"]`))
     wait(reload_interval * 3)
-    expect contacts_in(call("bob")) == ["sip:ann@10.0.0.11", "sip:ann@10.0.0.21"]
+    expect contacts_in(call("bob")) == in_order(["sip:ann@10.0.0.11", "sip:ann@10.0.0.21"])
   })
 }
 
@@ -215,7 +212,7 @@ test "an edit with a mistake is logged, and the last good directory stays in use
   with_server(() => {
     since = checkpoint()
     reload_config([("office.json", file_with(`"ann": {"forward": ["zoe"]}`))])
-    expect contacts_in(call("ann")) == ["sip:ann@10.0.0.11", "sip:ann@10.0.0.21"]
+    expect contacts_in(call("ann")) == in_order(["sip:ann@10.0.0.11", "sip:ann@10.0.0.21"])
     expect since.was_logged("in ann, zoe isn't a known name")
   })
 }
@@ -234,7 +231,7 @@ test "an edit that mistypes an address is a mistake too" {
   with_server(() => {
     since = checkpoint()
     reload_config([("office.json", office.replace("sip:ann@10.0.0.11", mistyped))])
-    expect contacts_in(call("ann")) == ["sip:ann@10.0.0.11", "sip:ann@10.0.0.21"]
+    expect contacts_in(call("ann")) == in_order(["sip:ann@10.0.0.11", "sip:ann@10.0.0.21"])
     expect since.was_logged("isn't a SIP address")
   })
 }
@@ -251,26 +248,20 @@ test "phones that call during a reload each get their own reply, from one direct
         udp_listen_at("phone-{at}", net.Port(5070 + at))
         reply = send("phone-{at}", invite.replace(":5070", ":{5070 + at}"))
         expect reply.contains("\r\nCall-ID: call-{at}\r\n")
-        expect contacts_in(reply) == ["sip:ann@10.0.0.11", "sip:ann@10.0.0.21"]
-          or contacts_in(reply) == ["sip:new@10.0.0.11", "sip:new@10.0.0.21"]
+        expect contacts_in(reply) == in_order(["sip:ann@10.0.0.11", "sip:ann@10.0.0.21"])
+          or contacts_in(reply) == in_order(["sip:new@10.0.0.11", "sip:new@10.0.0.21"])
       })
     })
 
-    expect contacts_in(call("ann")) == ["sip:new@10.0.0.11", "sip:new@10.0.0.21"]
+    expect contacts_in(call("ann")) == in_order(["sip:new@10.0.0.11", "sip:new@10.0.0.21"])
   })
 }
 
 test "the server doesn't start with a directory that's missing or has a mistake" {
-  scenarios.run(
-    main,
-    autostart: false,
-    files: [("typo.json", office.replace("ring", "rnig"))],
-    () => {
-      (file, problem) = each(("typo.json", "rnig"), ("missing.json", "missing.json"))
-      result = run_command("--listen 127.0.0.1:8090 --directory {file}")
-      expect result.exit_code == 2 and result.stderr.contains(problem)
-    },
-  )
+  before_startup(() => {
+    expect refusal_of(none)?.contains("office.json") == true
+    expect refusal_of(office.replace("ring", "rnig"))?.contains("rnig") == true
+  })
 }
 
 test "a phone that doesn't escape a space in the name is told so" {
@@ -300,9 +291,8 @@ test "an ACK, a CANCEL, a response, noise and a request with no Via get no reply
 
 // Runs the server at 10.0.0.1:5060, with the sample directory.
 fn on_office_network(scenario: fn()) {
-  scenarios.run(main, autostart: false, files: [("office.json", sample_file)], () => {
-    _ = scenarios.start_command("--listen 10.0.0.1:5060 --directory office.json")
-    wait(1s)
+  before_startup(() => {
+    expect refusal_of(sample_with()) is none
     scenario()
   })
 }
@@ -453,7 +443,7 @@ const loop_through_server: Text = file_with(`
 const loop_problem = `in a, "sip:b@10.0.0.1" points at this server, so list the person by name`
 
 test "the server doesn't start with a directory that forwards by its own address" {
-  scenarios.run(main, autostart: false, () => {
+  before_startup(() => {
     expect refusal_of(loop_through_server)?.contains(loop_problem) == true
   })
 }
@@ -527,10 +517,9 @@ test "a directory is refused just if an address has the server's port, and its h
   own_port = if is_on_usual_port { 5060 } else { 5061 }
   points_here = (host.is_own or maddrs.any(maddr => maddr.host.is_own))
     and (port.number else form.default_port) == own_port
-  scenarios.run(main, autostart: false, files: [("office.json", file)], () => {
-    server = scenarios.start_command("--listen 10.0.0.1:{own_port} --directory office.json")
-    expect server.wait_for_exit(1s) == if points_here { 2 } else { none }
-    expect server.stderr().contains("points at this server") == points_here
+  before_startup(() => {
+    refusal = refusal_of(file, listen: "10.0.0.1:{own_port}")
+    expect refusal?.contains("points at this server") == if points_here { true } else { none }
   })
 }
 
@@ -541,17 +530,18 @@ test "the spelling of --listen doesn't matter either" {
     ("localhost:5060", "sip:b@LocalHost"),
     (":5060", "sip:b@0.0.0.0"),
   )
-  file = file_with("\"a\": \{\"ring\": [\"{address}\"]}")
-  scenarios.run(main, autostart: false, files: [("office.json", file)], () => {
-    result = run_command("--listen {listen} --directory office.json")
-    expect result.exit_code == 2 and result.stderr.contains("points at this server")
+  before_startup(() => {
+    expect refusal_of(file_ringing([address]), listen)?.contains("points at this server") == true
   })
 }
 
-// Returns what a server at 10.0.0.1:5060 says as it refuses a file, or none if it starts.
-fn refusal_of(file: Str) -> Text? {
-  write_file("office.json", file)
-  server = scenarios.start_command("--listen 10.0.0.1:5060 --directory office.json")
+fn before_startup(scenario: fn()) { scenarios.run(main, autostart: false, scenario) }
+
+// Returns what the server says as it refuses a file, or none if it starts. If `file` is none, it
+// isn't written.
+fn refusal_of(file: Text?, listen: Str = "10.0.0.1:5060") -> Text? {
+  if file is some(text) { write_file("office.json", text) }
+  server = scenarios.start_command("--listen {listen} --directory office.json")
   exit_code = try server.wait_for_exit(1s)
   expect exit_code == 2
   server.stderr()
@@ -566,12 +556,12 @@ test "a mistake in a style or its shares stops the server from starting, and nam
     `"style": "shared", "shares": {"ann": 0}`,
     `"style": "shared", "shares": {"ann": 11}`,
   )
-  scenarios.run(main, autostart: false, () => {
+  before_startup(() => {
     expect refusal_of(sample_with(sales: fields))?.contains("in sales, ") == true
   })
 }
 
-test "so does a style or a share of the wrong type, or a key that's repeated exactly" {
+test "a style or a share of the wrong type, or a repeated key, stops the server from starting" {
   (fields, problem) = each(
     (`"style": null`, "sales.style is null"),
     (`"style": 1`, "sales.style must be a string"),
@@ -582,7 +572,7 @@ test "so does a style or a share of the wrong type, or a key that's repeated exa
     (`"style": "shared", "shares": {"ann": "2"}`, "sales.shares.ann must be a whole number"),
     (`"style": "shared", "shares": {"ann": 99999999999999999999}`, "sales.shares.ann is out of"),
   )
-  scenarios.run(main, autostart: false, () => {
+  before_startup(() => {
     expect refusal_of(sample_with(sales: fields))?.contains(problem) == true
   })
 }
@@ -591,17 +581,14 @@ test "an edit can change a style, and one with a mistake in its shares isn't use
   together = "ann 1.000, bob 1.000, mobile 0.999, mailbox 0.998"
   with_directory(sample_with(), () => {
     reload_config([("office.json", sample_with(sales: `"style": "together"`))])
-    expect ranking_in(call("sales")) == together
+    expect in_brief(contacts_in(call("sales"))) == together
     since = checkpoint()
     reload_config([
       ("office.json", sample_with(sales: `"style": "shared", "shares": {"ann": 1.5}`)),
     ])
-    expect ranking_in(call("sales")) == together and since.was_logged("sales.shares.ann must be")
+    expect in_brief(contacts_in(call("sales"))) == together
+      and since.was_logged("sales.shares.ann must be")
   })
-}
-
-fn with_own_name(file: Str) -> Text {
-  file.replace(`"names"`, `"own_hosts": ["office.example"], "names"`)
 }
 
 test "a host's name points at the server once it's listed, and --listen always does" {
@@ -611,8 +598,10 @@ test "a host's name points at the server once it's listed, and --listen always d
     (`{"away": true, "ring": ["sip:bob@[::ffff:10.0.0.1]"]}`, false),
   )
   file = file_with("\"a\": {entry}")
-  scenarios.run(main, autostart: false, () => {
-    expect refusal_of(with_own_name(file))?.contains("points at this server") == true
+  before_startup(() => {
+    expect refusal_of(with_setting(file, "own_hosts", `["office.example"]`))
+        ?.contains("points at this server")
+      == true
     expect (refusal_of(file) is none) == needs_listing
   })
 }
@@ -621,14 +610,14 @@ test "other ports of the server's own hosts are offered" {
   phones: List<Text> = [
     "sip:mailbox@10.0.0.1:5080", "sip:bob@office.example:5070", "sips:bob@10.0.0.1",
   ]
-  file = with_own_name(file_with("\"all\": \{\"ring\": {json.encode(phones)}}"))
-  scenarios.run(main, autostart: false, () => {
+  file = with_setting(file_ringing(phones), "own_hosts", `["office.example"]`)
+  before_startup(() => {
     expect refusal_of(file) is none
     socket = net.listen_udp("10.0.0.1", 49_152)
     expect Udp.send(socket, "10.0.0.1", 5060, sample_request("INVITE", "sip:all@office")) is :sent
     var reply = List<u8>()
     _ = tasks.limit_waits(1s, () => Udp.receive(socket, edit reply, max_datagram_size))
-    expect contacts_in(reply.utf8_lossy()) == phones
+    expect contacts_in(reply.utf8_lossy()) == in_order(phones)
   })
 }
 
@@ -642,16 +631,15 @@ test "a mistake in a marked address stops the server from starting, and names th
     `sip:%4{dialed}@pbx`,
     `sip:{dialed}@10.0.0.1`,
   )
-  scenarios.run(main, autostart: false, () => {
-    expect refusal_of(with_mailboxes(sample_with(), address))?.contains("in voicemail, ") == true
-  })
+  file = with_mailboxes(sample_with()).replace(`sip:{dialed}@10.0.0.3`, address)
+  before_startup(() => { expect refusal_of(file)?.contains("in voicemail, ") == true })
 }
 
-test "so does a marked address at one of own_hosts" {
+test "a marked address at one of own_hosts stops the server from starting" {
   file = with_mailboxes(sample_with())
   problem = `in voicemail, "sip:{dialed}@10.0.0.3" points at this server`
-  scenarios.run(main, autostart: false, () => {
-    listed = file.replace(`"names"`, `"own_hosts": ["10.0.0.3"], "names"`)
+  before_startup(() => {
+    listed = with_setting(file, "own_hosts", `["10.0.0.3"]`)
     expect refusal_of(listed)?.contains(problem) == true
     expect refusal_of(file) is none
   })
@@ -681,7 +669,7 @@ test "a malformed address stops the server from starting, and names the entry" {
     "sips:h:00",
     "sip://bob@10.0.0.12",
   )
-  scenarios.run(main, autostart: false, () => {
+  before_startup(() => {
     expect refusal_of(with_bob_at(address))?.contains("in bob, ") == true
   })
 }
@@ -698,23 +686,25 @@ test "an address that's unusual but well formed is offered as it's written" {
     "sip:sip:bob@h",
   )
   with_directory(with_bob_at(address), () => {
-    expect offered_in(call("bob")) == ["{address} 1.000"]
+    expect contacts_in(call("bob")) == ["{address} 1.000"]
   })
 }
 
 test "a dialed URI isn't held to the rules for the directory's addresses" {
   dialed = each("sip:bob@office?", "sip:bob@office;x==1", "sip:bob@office:0;maddr")
   with_directory(sample_with(), () => {
-    expect offered_in(send("phone", sample_request("INVITE", dialed))) == ["{bobs_desk} 1.000"]
+    expect contacts_in(send("phone", sample_request("INVITE", dialed))) == ["{bobs_desk} 1.000"]
   })
 }
 
-fn with_own_hosts(file: Str) -> Text {
-  file.replace(`"names"`, `"own_hosts": ["10.0.0.1", "office.example:5061"], "names"`)
-}
+const own_hosts = `["10.0.0.1", "office.example:5061"]`
 
 fn with_bobs_backup(address: Str) -> Text {
-  with_own_hosts(inserted_after(sample_with(), `"bob": {`, "\"backup\": [\"{address}\"]"))
+  with_setting(
+    inserted_after(sample_with(), `"bob": {`, "\"backup\": [\"{address}\"]"),
+    "own_hosts",
+    own_hosts,
+  )
 }
 
 test "a maddr that points at the server, or isn't just a host, stops it from starting" {
@@ -728,10 +718,9 @@ test "a maddr that points at the server, or isn't just a host, stops it from sta
     ("sip:b@pbx;maddr=10.0.0.1l", "isn't a SIP address"),
     ("sip:b@pbx;maddr=10.0.0.2:5060", "isn't a SIP address"),
   )
-  scenarios.run(main, autostart: false, files: [("office.json", with_bobs_backup(address))], () => {
-    result = run_command("--listen 127.0.0.1:8090 --directory office.json")
-    expect result.exit_code == 2
-    expect result.stderr.contains("in bob, ") and result.stderr.contains(problem)
+  before_startup(() => {
+    refusal = refusal_of(with_bobs_backup(address), "127.0.0.1:8090") else panic("it started")
+    expect refusal.contains("in bob, ") and refusal.contains(problem)
   })
 }
 
@@ -744,21 +733,21 @@ test "a maddr that leads elsewhere is offered, and so is what only looks like on
     "sip:b@pbx?maddr=10.0.0.1",
   )
   with_directory(with_bobs_backup(address), () => {
-    expect offered_in(call("bob")) == ["{bobs_desk} 1.000", "{address} 0.999"]
+    expect contacts_in(call("bob")) == ["{bobs_desk} 1.000", "{address} 0.999"]
   })
 }
 
 test "an edit that joins two addresses, or comes back by maddr, doesn't replace a good one" {
-  with_directory(with_own_hosts(sample_with()), () => {
+  with_directory(with_setting(sample_with(), "own_hosts", own_hosts), () => {
     for (address, is_mistake) in [
       ("sip:bob@10.0.0.12;sip:bob@10.0.0.22", true),
       ("sip:bob@pbx;maddr=10.0.0.1", true),
       ("sip:bob@10.0.0.22", false),
     ] {
       since = checkpoint()
-      write_file("office.json", with_own_hosts(with_bob_at(address)))
+      write_file("office.json", with_setting(with_bob_at(address), "own_hosts", own_hosts))
       wait(reload_interval * 3)
-      expect offered_in(call("bob")) == ["{if is_mistake { bobs_desk } else { address }} 1.000"]
+      expect contacts_in(call("bob")) == ["{if is_mistake { bobs_desk } else { address }} 1.000"]
       expect since.was_logged("in bob, ") == is_mistake
     }
   })
@@ -770,10 +759,12 @@ test "phones that dial different names at once each get that name's mailbox" {
     mailboxes = tasks.map_index(names.size, at => {
       udp_listen_at("phone-{at}", net.Port(7000 + at))
       invite = sample_request("INVITE", "sip:{names[at]}@office").replace(":5070", ":{7000 + at}")
-      contacts_in(send("phone-{at}", invite)).filter(address => address.ends_with("@10.0.0.3"))
+      contacts_in(send("phone-{at}", invite)).filter(contact => contact.contains("@10.0.0.3 "))
     })
 
-    for at, name in names { expect mailboxes[at] == ["sip:{name}@10.0.0.3"] }
+    for at, q in ["0.997", "0.999", "0.999", "1.000"] {
+      expect mailboxes[at] == ["sip:{names[at]}@10.0.0.3 {q}"]
+    }
   })
 }
 

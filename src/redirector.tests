@@ -3,18 +3,22 @@ import json
 import random
 import time
 import ./directory { Style }
-import ./directory_file { File }
 import ./request as requests
 import ./response { Limits }
 import ./samples {
-  directory_of, inserted_after, listening_at, message, offered_in, ranking_in, readme,
-  sample_request, sample_with, source, to_tag, with_mailboxes,
+  contacts_in, directory_of, file_with, in_brief, inserted_after, message, readme, sample_request,
+  sample_with, source, to_tag, with_mailboxes, with_setting,
 }
 
 const names = `"Ann": {"ring": ["sip:ann@desk"]}, "josé": {"ring": ["sip:jose@desk"]}, "bob": {}`
 
 fn status_for(datagram: [u8]) -> Status? {
-  answer(directory_of(names), try requests.parse(datagram), source, Moment.epoch())?.status
+  answer(
+    directory_of(file_with(names)),
+    try requests.parse(datagram),
+    source,
+    Moment.epoch(),
+  )?.status
 }
 
 fn status_of(method: Str, target: Str) -> Status? { status_for(sample_request(method, target)) }
@@ -39,7 +43,9 @@ test status_of {
 }
 
 test "OPTIONS for a name gets the same list as a call" {
-  office = directory_of(`"ann": {"ring": ["sip:a@desk", "sip:b@desk"], "backup": ["sip:c@desk"]}`)
+  office = directory_of(
+    file_with(`"ann": {"ring": ["sip:a@desk", "sip:b@desk"], "backup": ["sip:c@desk"]}`)
+  )
   request = requests.parse(sample_request(each("INVITE", "OPTIONS"), "sip:ann@office"))
     else panic("it wasn't read")
   reply = answer(office, request, source, Moment.epoch()) else panic("there's no reply")
@@ -49,10 +55,6 @@ test "OPTIONS for a name gets the same list as a call" {
 
 const monday_noon = "2027-01-04T12:00:00Z"
 
-fn read(file: Str) -> Directory {
-  directory_file.to_directory(json.decode_strict<File>(file), listening_at)
-}
-
 fn reply_from(office: Directory, name: Str, now: Str = monday_noon, call_id: Str = "c0") -> Text {
   request = requests.parse(sample_request("INVITE", "sip:{name}@office").replace("call-1", call_id))
     else panic("it wasn't read")
@@ -60,19 +62,21 @@ fn reply_from(office: Directory, name: Str, now: Str = monday_noon, call_id: Str
   (answer(office, request, source, moment) else panic("there's no reply")).encode().utf8_lossy()
 }
 
-fn dial(office: Directory, name: Str) -> Text { ranking_in(reply_from(office, name)) }
+fn dial(office: Directory, name: Str, now: Str = monday_noon, call_id: Str = "c0") -> Text {
+  in_brief(contacts_in(reply_from(office, name, now, call_id)))
+}
 
 test "a sales team that rings together has one q-value, and its backups follow" {
-  office = read(sample_with(sales: `"style": "together"`))
+  office = directory_of(sample_with(sales: `"style": "together"`))
   expect dial(office, each("sales", "reception"))
     == "ann 1.000, bob 1.000, mobile 0.999, mailbox 0.998"
-  expect ranking_in(reply_from(office, "reception", "2027-01-04T20:00:00Z")) == "mailbox 1.000"
-  forwarded = read(sample_with(sales: `"style": "together", "forward": ["bob", "ann"]`))
+  expect dial(office, "reception", "2027-01-04T20:00:00Z") == "mailbox 1.000"
+  forwarded = directory_of(sample_with(sales: `"style": "together", "forward": ["bob", "ann"]`))
   expect dial(forwarded, "sales") == "bob 1.000, ann 0.999, mobile 0.998, mailbox 0.997"
 }
 
 test "a name that comes up again inside a team that rings together keeps its own ranks" {
-  office = read(sample_with(names: `
+  office = directory_of(sample_with(names: `
     "pair": {"style": "together", "ring": ["sip:x@pbx", "sip:y@pbx"]},
     "front": {"style": "together", "ring": ["ann", "cat", "help"]},
     "help": {"ring": ["bob", "front", "sip:z@pbx", "sip:w@pbx"], "backup": ["pair"]}
@@ -84,7 +88,7 @@ test "a name that comes up again inside a team that rings together keeps its own
 }
 
 test "a team that adds no address takes no rank" {
-  office = read(sample_with(names: `
+  office = directory_of(sample_with(names: `
     "none": {"style": "together", "ring": ["dev", "sip:bob@10.0.0.12:5060"]},
     "gap": {"ring": ["bob", "none", "voicemail"]},
     "empty": {"style": "together", "ring": ["dev"]}
@@ -96,18 +100,18 @@ test "a team that adds no address takes no rank" {
 test "the limit counts addresses, and not ranks" {
   (limit, ranking) = each((1, "ann 1.000"), (3, "ann 1.000, bob 1.000, mobile 0.999"))
   file = sample_with(sales: `"style": "together"`)
-    .replace(`"names"`, "\"reply_limits\": \{\"addresses\": {limit}}, \"names\"")
-  expect dial(read(file), "sales") == ranking
+  limited = with_setting(file, "reply_limits", "\{\"addresses\": {limit}}")
+  expect dial(directory_of(limited), "sales") == ranking
 }
 
 // How many of 10,000 calls get each ranking.
 type Tally { counts: Map<Text, Int> = Map() }
 
 fn tally_of(file: Str, name: Str, call_id: fn(Int) -> Text) -> Tally {
-  office = read(file)
+  office = directory_of(file)
   var tally = Tally {}
   for at in 0..10_000 {
-    tally.counts.increment(ranking_in(reply_from(office, name, call_id: call_id(at))))
+    tally.counts.increment(dial(office, name, call_id: call_id(at)))
   }
 
   tally
@@ -213,15 +217,15 @@ test "members' own phones stay in their order, and their backups follow the chos
 }
 
 test "an address that a shared ring lists twice is always sent in its first spelling" {
-  office = read(sample_with(names: regions))
+  office = directory_of(sample_with(names: regions))
   for at in 0..100 {
     expect reply_from(office, "west", call_id: "c{at}").contains("<sip:c@pbx>")
   }
 }
 
 fn rankings_of(file: Str, name: Str, prefix: Str = "c") -> List<Text> {
-  office = read(file)
-  List.filled_by(100, at => ranking_in(reply_from(office, name, call_id: "{prefix}{at}")))
+  office = directory_of(file)
+  List.filled_by(100, at => dial(office, name, call_id: "{prefix}{at}"))
 }
 
 test "a team's order follows its own name and the exact Call-ID, and not the way that it's reached" {
@@ -244,24 +248,24 @@ test "a shared team's forward and after_hours stay in their order" {
 const monday_night = "2027-01-04T20:00:00Z"
 
 fn offered_by(office: Directory, name: Str, now: Str = monday_noon) -> List<Text> {
-  offered_in(reply_from(office, name, now))
+  contacts_in(reply_from(office, name, now))
 }
 
 test "a call to a team ends in the team's mailbox, however it's dialed" {
   datagram = sample_request(each("INVITE", "OPTIONS"), "sip:{each("sales", "%53ALES;x=1")}@office")
   request = requests.parse(datagram) else panic("it wasn't read")
-  reply = answer(read(with_mailboxes(sample_with())), request, source, Moment.epoch())
+  reply = answer(directory_of(with_mailboxes(sample_with())), request, source, Moment.epoch())
     else panic("there's no reply")
-  expect ranking_in(reply.encode().utf8_lossy())
+  expect in_brief(contacts_in(reply.encode().utf8_lossy()))
     == "ann 1.000, bob 0.999, mobile 0.998, sales 0.997"
   expect reply.contacts[3].address.text == "sip:sales@10.0.0.3"
 
-  together = read(with_mailboxes(sample_with(sales: `"style": "together"`)))
+  together = directory_of(with_mailboxes(sample_with(sales: `"style": "together"`)))
   expect dial(together, "sales") == "ann 1.000, bob 1.000, mobile 0.999, sales 0.998"
 }
 
 test "each name gets its own mailbox, through any teams and forwards" {
-  office = read(with_mailboxes(sample_with()))
+  office = directory_of(with_mailboxes(sample_with()))
   expect offered_by(office, "bob") == ["sip:bob@10.0.0.12 1.000", "sip:bob@10.0.0.3 0.999"]
   expect offered_by(office, "cat") == ["sip:bob@10.0.0.12 1.000", "sip:cat@10.0.0.3 0.999"]
   expect offered_by(office, "reception", monday_night) == ["sip:reception@10.0.0.3 1.000"]
@@ -277,16 +281,10 @@ fn readme_voicemail() -> Text {
     else panic("there's no example")
 }
 
-// Bob falls back on it too.
-fn with_readme_voicemail(sample: Str) -> Text {
-  inserted_after(sample, `"bob": {`, `"backup": ["voicemail"]`)
-    .replace(`"voicemail": {"ring": ["sip:mailbox@10.0.0.3"]}`, readme_voicemail())
-}
-
 test "the voicemail in README.md answers after a team's human backup" {
   file = sample_with(names: `"boss": {"ring": ["sip:boss@10.0.0.20"]}`)
     .replace(`"backup": ["voicemail"]`, `"backup": ["boss", "voicemail"]`)
-  office = read(with_readme_voicemail(file))
+  office = directory_of(with_mailboxes(file, readme_voicemail()))
   expect offered_by(office, "sales") == [
     "sip:ann@10.0.0.11 1.000",
     "sip:bob@10.0.0.12 0.999",
@@ -299,7 +297,7 @@ test "the voicemail in README.md answers after a team's human backup" {
 
   // This is the limit that README.md gives.
   with_home = inserted_after(file, `"boss": {`, `"backup": ["sip:home@h"]`)
-  expect dial(read(with_readme_voicemail(with_home)), "sales")
+  expect dial(directory_of(with_mailboxes(with_home, readme_voicemail())), "sales")
     .ends_with("boss 0.997, sales 0.996, home 0.995")
 }
 
@@ -332,7 +330,7 @@ test "the voicemail in README.md answers last, whichever backups in a team have 
     entries += ", \"m{at}\": \{\"ring\": [\"sip:m{at}@h\"], \"backup\": {list_of(backup)}}"
   }
 
-  office = Directory { ..directory_of(entries), reply_limits: Limits { bytes: 65_507 } }
+  office = Directory { ..directory_of(file_with(entries)), reply_limits: Limits { bytes: 65_507 } }
   offered = offered_by(office, "sales")
   (last, q) = offered[offered.size - 1].cut(' ')
   expect last == "sip:sales@10.0.0.3" and offered.count(one => one.cut(' ').1 == q) == 1
@@ -348,13 +346,15 @@ test "a name is filled in as its key spells it, with escapes" {
     ("*8+4_1.2-3", "*8+4_1.2-3", "*8+4_1.2-3"),
     (" Zoe\u{308}", "zo%C3%AB", "%20Zoe%CC%88"),
   )
-  office = read(with_mailboxes(sample_with(names: "\"{key}\": \{\"ring\": [\"voicemail\"]}")))
+  office =
+    directory_of(with_mailboxes(sample_with(names: "\"{key}\": \{\"ring\": [\"voicemail\"]}")))
   expect offered_by(office, dialed) == ["sip:{user}@10.0.0.3 1.000"]
 }
 
 test "a name that would be a malformed user or password is escaped" {
   (key, escaped) = each(("//a", "%2F%2Fa"), ("[b]", "%5Bb%5D"))
-  office = read(sample_with(names: "\"{key}\": " + `{"ring": ["sip:{dialed}:{dialed}@pbx"]}`))
+  office =
+    directory_of(sample_with(names: "\"{key}\": " + `{"ring": ["sip:{dialed}:{dialed}@pbx"]}`))
   expect offered_by(office, escaped) == ["sip:{escaped}:{escaped}@pbx 1.000"]
 }
 
@@ -365,8 +365,9 @@ test "marks are filled in every list, and the rest of an address is sent as it's
       "backup": ["sip:%7Bdialed%7D@pbx", "sips:*97{dialed}@pbx"]
     }
     `))
-  office =
-    read(file.replace(`"after_hours": ["voicemail"]`, `"after_hours": ["sip:night-{dialed}@pbx"]`))
+  office = directory_of(
+    file.replace(`"after_hours": ["voicemail"]`, `"after_hours": ["sip:night-{dialed}@pbx"]`)
+  )
   expect offered_by(office, "help") == [
     "sip:vm-help;box=help@PBX:5070;transport=tcp 1.000",
     "sip:%7Bdialed%7D@pbx 0.999",
@@ -380,10 +381,10 @@ test "the limit on bytes counts an address as it's sent" {
   file = with_mailboxes(sample_with(names: `
     "s": {"ring": ["sales"]}, "sales-and-marketing": {"ring": ["sales"]}
     `))
-  size = reply_from(read(file), name).size
+  size = reply_from(directory_of(file), name).size
   (limit, last) = each((size, ", {name} 0.997"), (size - 1, ""))
-  limited = file.replace(`"names"`, "\"reply_limits\": \{\"bytes\": {limit}}, \"names\"")
-  expect dial(read(limited), name) == "ann 1.000, bob 0.999, mobile 0.998{last}"
+  limited = with_setting(file, "reply_limits", "\{\"bytes\": {limit}}")
+  expect dial(directory_of(limited), name) == "ann 1.000, bob 0.999, mobile 0.998{last}"
 }
 
 // A shared team, `all`, which can also be dialed as `other`.
@@ -395,7 +396,7 @@ test "a marked address counts once in a shared ring, and isn't taken for a fixed
   ring = `["sip:{dialed}@h", "sip:x@h", "sip:{dialed}@H", "sip:%7Bdialed%7D@h"]`
   calls = tally(sharing(ring), "all")
   for first in ["all ", "x ", "%7Bdialed%7D "] { calls.expect_start(first, 33) }
-  office = read(sharing(ring))
+  office = directory_of(sharing(ring))
   for at in 0..100 {
     expect reply_from(office, "all", call_id: "c{at}").contains("<sip:all@h>")
   }
@@ -458,8 +459,8 @@ test "a valid invitation gets its own headers back, however it's written" (
   lines = headers.map(header => written(header, edit rng)).join("")
   request = requests.parse(concat(["INVITE {dialed} SIP/2.0\r\n{lines}\r\n", body]))
     else panic("it wasn't read")
-  response =
-    answer(directory_of(names), request, source, Moment.epoch()) else panic("there's no reply")
+  response = answer(directory_of(file_with(names)), request, source, Moment.epoch())
+    else panic("there's no reply")
   reply = response.encode().utf8_lossy()
   expect reply == message([
     "SIP/2.0 302 Moved Temporarily",
@@ -483,7 +484,7 @@ test "a damaged request can't add a line to its reply" (edits: List<(u8, u8, Lis
   }
 
   request = requests.parse(datagram) else return
-  reply = answer(directory_of(names), request, source, Moment.epoch()) else return
+  reply = answer(directory_of(file_with(names)), request, source, Moment.epoch()) else return
   for header in reply.routing + reply.identity {
     expect not header.value.has('\r') and not header.value.has('\n')
   }

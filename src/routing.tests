@@ -2,7 +2,7 @@ import zone { Zone }
 import ./directory { Entry, Style }
 import ./hours { Hours }
 import ./lottery { Ticket }
-import ./samples { directory_of, local_time }
+import ./samples { directory_of, file_with, local_time }
 
 const monday_noon = "2027-01-04 12:00:00"
 const draw = Draw("call-1")
@@ -26,7 +26,7 @@ fn ranked_at(office: Directory, start: Size, now: Str) -> Text {
 
 // Dials "a".
 fn dial_at(names: Str, now: Str) -> Text {
-  office = directory_of(names)
+  office = directory_of(file_with(names))
   ranked_at(office, office.find("a") else panic("there's no a"), now)
 }
 

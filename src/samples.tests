@@ -38,29 +38,42 @@ pub fn sample_with(sales: Str = "", names: Str = "") -> Text {
   inserted_after(inserted_after(sample_file.utf8_lossy(), `"sales": {`, sales), `"names": {`, names)
 }
 
+const marked_voicemail = `"voicemail": {"ring": ["sip:{dialed}@10.0.0.3"]}`
+
 // Gives the sample directory one voicemail entry for everyone, which Bob falls back on too.
-pub fn with_mailboxes(sample: Str, voicemail: Str = `sip:{dialed}@10.0.0.3`) -> Text {
+pub fn with_mailboxes(sample: Str, voicemail: Str = marked_voicemail) -> Text {
   inserted_after(sample, `"bob": {`, `"backup": ["voicemail"]`)
-    .replace("sip:mailbox@10.0.0.3", voicemail)
+    .replace(`"voicemail": {"ring": ["sip:mailbox@10.0.0.3"]}`, voicemail)
+}
+
+// Adds a field such as `own_hosts` or `reply_limits` to a file. The value is in JSON.
+pub fn with_setting(file: Str, name: Str, value: Str) -> Text {
+  file.replace(`"names"`, "\"{name}\": {value}, \"names\"")
 }
 
 pub fn inserted_after(file: Str, start: Str, members: Str) -> Text {
   if members.is_empty() { file } else { file.replace(start, "{start}{members}, ") }
 }
 
-// The user and the q-value of each address in a reply, as in "ann 1.000, mobile 0.999".
-pub fn ranking_in(reply: Str) -> Text {
-  contacts = reply.lines().filter_map(line => {
-    user = (try line.strip_prefix("Contact: <sip:")).cut('@').0
-    "{user.replace("+447700900123", "mobile")} {try line.cut_text(";q=").1}"
-  })
-
-  contacts.join(", ")
+// Each address in a reply, with its q-value, as in "sip:ann@10.0.0.11 1.000".
+pub fn contacts_in(reply: Str) -> List<Text> {
+  reply.lines().filter_map(line => (try line.strip_prefix("Contact: <")).replace(">;q=", " "))
 }
 
-// Each whole address in a reply, with its q-value.
-pub fn offered_in(reply: Str) -> List<Text> {
-  reply.lines().filter_map(line => (try line.strip_prefix("Contact: <")).replace(">;q=", " "))
+// The contacts to expect if these addresses are ranked one after another.
+pub fn in_order(addresses: List<Text>) -> List<Text> {
+  List.filled_by(addresses.size, at => "{addresses[at]} {(F64(1000 - at) / 1000.0).to_fixed(3)}")
+}
+
+// Shortens contacts to their users and q-values, as in "ann 1.000, mobile 0.999".
+pub fn in_brief(contacts: [Text]) -> Text {
+  users = contacts.map(contact => {
+    (address, q) = contact.cut(' ')
+    user = address.trim_prefix("sip:").cut('@').0.replace("+447700900123", "mobile")
+    "{user} {q else panic("there's no q-value")}"
+  })
+
+  users.join(", ")
 }
 
 // `names` is what goes between the braces of the file's "names". They can use the hours "days".
@@ -69,10 +82,15 @@ pub fn file_with(names: Str) -> Text {
   "\{{hours}, \"names\": \{{names}}}"
 }
 
-pub const listening_at: Destination = Destination("127.0.0.1", 8090)
+// A file whose only name, `all`, rings these addresses.
+pub fn file_ringing(addresses: List<Text>) -> Text {
+  file_with("\"all\": \{\"ring\": {json.encode(addresses)}}")
+}
 
-pub fn directory_of(names: Str) -> Directory {
-  directory_file.to_directory(json.decode_strict<File>(file_with(names)), listening_at)
+const listening_at: Destination = Destination("127.0.0.1", 8090)
+
+pub fn directory_of(file: Str) -> Directory {
+  directory_file.to_directory(json.decode_strict<File>(file), listening_at)
 }
 
 pub fn local_time(text: Str) -> LocalTime {
