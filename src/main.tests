@@ -3,23 +3,23 @@ import addr
 import tasks
 import time
 import server/scenarios {
-  checkpoint, move_clock, reload_config, wait, write_file, send_sigterm, udp_connect_to,
-  udp_listen_at, write_bytes,
+  checkpoint, move_clock, send_sigterm, udp_connect_to, udp_listen_at, wait, write_bytes,
+  write_file,
 }
 import ./samples {
-  contacts_in, file_ringing, file_with, in_brief, in_order, inserted_after, message, readme,
-  sample_file, sample_request, sample_with, to_tag, via, with_mailboxes, with_setting,
+  bobs_desk, contacts_in, file_ringing, file_with, in_order, message, readme, sample_file,
+  sample_request, sample_with, to_tag, via, with_bob_at, with_mailboxes, with_setting,
 }
 
 with scenarios
 
-const office: Text = file_with(`
+pub const office: Text = file_with(`
   "ann": {"ring": ["sip:ann@10.0.0.11", "sip:ann@10.0.0.21"]},
   "bob": {"ring": ["sip:bob@10.0.0.12"], "away": true},
   "shop": {"ring": ["ann", "bob"], "hours": "days"}
   `)
 
-fn with_directory(file: Str, scenario: fn()) {
+pub fn with_directory(file: Str, scenario: fn()) {
   scenarios.run(
     main,
     settings: ["--listen", "127.0.0.1:8090", "--directory", "office.json"],
@@ -31,13 +31,72 @@ fn with_directory(file: Str, scenario: fn()) {
   )
 }
 
-fn with_server(scenario: fn()) { with_directory(office, scenario) }
+pub fn with_server(scenario: fn()) { with_directory(office, scenario) }
 
 // Sends a datagram, and returns the one that comes back, or "" if none does.
-fn send(phone: Str, datagram: [u8]) -> Text {
+pub fn send(phone: Str, datagram: [u8]) -> Text {
   udp_connect_to(phone, 8090)
   write_bytes(phone, datagram, 1s).bytes().utf8_lossy()
 }
+
+pub fn call(name: Str) -> Text { send("phone", sample_request("INVITE", "sip:{name}@office")) }
+
+pub fn before_startup(scenario: fn()) { scenarios.run(main, autostart: false, scenario) }
+
+// Returns what the server says as it refuses a file, or none if it starts. If `file` is none, it
+// isn't written.
+pub fn refusal_of(file: Text?, listen: Str = "10.0.0.1:5060") -> Text? {
+  if file is some(text) { write_file("office.json", text) }
+  server = scenarios.start_command("--listen {listen} --directory office.json")
+  exit_code = try server.wait_for_exit(1s)
+  expect exit_code == 2
+  server.stderr()
+}
+
+// Runs the server at 10.0.0.1:5060, with the sample directory.
+pub fn on_office_network(scenario: fn()) {
+  before_startup(() => {
+    expect refusal_of(sample_with()) is none
+    scenario()
+  })
+}
+
+// The simulated network numbers its machines in the order that they're first named.
+fn machine_at(address: Str) -> scenarios.TestHost {
+  for number in 2..255 {
+    machine = scenarios.host("machine-{number}")
+    if machine.address() == address { return machine }
+  }
+
+  panic("there's no such machine")
+}
+
+// Sends a datagram from 10.0.0.11:49152, and says which of that phone's ports hear which statuses.
+pub fn heard_after(datagram: [u8]) -> Text {
+  machine_at("10.0.0.11").run_function(() => {
+    ports: List<net.Port> = [49_152, 1, 7, 5060, 5062, 5064, 65_535]
+    sockets = ports.map(port => net.listen_udp("10.0.0.11", port))
+    expect Udp.send(sockets[0], "10.0.0.1", 5060, datagram) is :sent
+    _ = tasks.sleep(1s)
+
+    var heard = List<Text>(), reply = List<u8>()
+    for at, socket in sockets {
+      while Udp.receive_now(socket, edit reply, max_datagram_size) is :ok(_, server) {
+        expect server.endpoint() == addr.parse_endpoint("10.0.0.1:5060")
+        heard.push("{reply.words().list()[1].utf8_lossy()} at {ports[at]}")
+        reply.clear()
+      }
+    }
+
+    heard.join(", ")
+  })
+}
+
+pub fn request_via(hops: Str, method: Str = "INVITE", name: Str = "bob") -> Text {
+  sample_request(method, "sip:{name}@office").replace(via, "Via: {hops}")
+}
+
+pub fn wait_for_reload() { wait(reload_interval * 3) }
 
 test "a phone can ask whether the server is there" {
   with_server(() => {
@@ -73,8 +132,6 @@ test "a call is redirected to a ranked list, and gets the same reply if it's sen
     expect send("phone", invite) == reply
   })
 }
-
-fn call(name: Str) -> Text { send("phone", sample_request("INVITE", "sip:{name}@office")) }
 
 test "an unknown name and an unavailable person get different refusals" {
   with_server(() => {
@@ -200,70 +257,6 @@ test "night shifts and holidays follow the office's calendar, even as its clocks
   })
 }
 
-test "an edit to the directory takes effect without a restart" {
-  with_server(() => {
-    write_file("office.json", office.replace(`"away": true`, `"forward": ["ann"]`))
-    wait(reload_interval * 3)
-    expect contacts_in(call("bob")) == in_order(["sip:ann@10.0.0.11", "sip:ann@10.0.0.21"])
-  })
-}
-
-test "an edit with a mistake is logged, and the last good directory stays in use" {
-  with_server(() => {
-    since = checkpoint()
-    reload_config([("office.json", file_with(`"ann": {"forward": ["zoe"]}`))])
-    expect contacts_in(call("ann")) == in_order(["sip:ann@10.0.0.11", "sip:ann@10.0.0.21"])
-    expect since.was_logged("in ann, zoe isn't a known name")
-  })
-}
-
-test "an edit that mistypes an address is a mistake too" {
-  mistyped = each(
-    "sip:ann@10.0.0,11",
-    "sip:ann@10.0..11",
-    "sip:ann@10.0.0.1l",
-    "sip:ann@1O.0.0.11",
-    "sip:ann@desk&transport=tcp",
-    "sip:ann@desk;lr,sip:bob@desk",
-    "sip:ann@10.0.0.11;",
-    "sip:@10.0.0.11",
-  )
-  with_server(() => {
-    since = checkpoint()
-    reload_config([("office.json", office.replace("sip:ann@10.0.0.11", mistyped))])
-    expect contacts_in(call("ann")) == in_order(["sip:ann@10.0.0.11", "sip:ann@10.0.0.21"])
-    expect since.was_logged("isn't a SIP address")
-  })
-}
-
-test "phones that call during a reload each get their own reply, from one directory or the other" {
-  with_server(() => {
-    simulate(only: [], () => {
-      _ = tasks.map_index(4, at => {
-        if at == 0 {
-          return reload_config([("office.json", office.replace("ann@", "new@"))])
-        }
-
-        invite = sample_request("INVITE", "sip:ann@office").replace("call-1", "call-{at}")
-        udp_listen_at("phone-{at}", net.Port(5070 + at))
-        reply = send("phone-{at}", invite.replace(":5070", ":{5070 + at}"))
-        expect reply.contains("\r\nCall-ID: call-{at}\r\n")
-        expect contacts_in(reply) == in_order(["sip:ann@10.0.0.11", "sip:ann@10.0.0.21"])
-          or contacts_in(reply) == in_order(["sip:new@10.0.0.11", "sip:new@10.0.0.21"])
-      })
-    })
-
-    expect contacts_in(call("ann")) == in_order(["sip:new@10.0.0.11", "sip:new@10.0.0.21"])
-  })
-}
-
-test "the server doesn't start with a directory that's missing or has a mistake" {
-  before_startup(() => {
-    expect refusal_of(none)?.contains("office.json") == true
-    expect refusal_of(office.replace("ring", "rnig"))?.contains("rnig") == true
-  })
-}
-
 test "a phone that doesn't escape a space in the name is told so" {
   with_server(() => {
     expect call("front desk").starts_with("SIP/2.0 400 Bad Request\r\n{via}")
@@ -287,49 +280,6 @@ test "an ACK, a CANCEL, a response, noise and a request with no Via get no reply
     expect send("phone", ping.replace("Via", "Subject")) == ""
     expect send("phone", ping).starts_with("SIP/2.0 200 ")
   })
-}
-
-// Runs the server at 10.0.0.1:5060, with the sample directory.
-fn on_office_network(scenario: fn()) {
-  before_startup(() => {
-    expect refusal_of(sample_with()) is none
-    scenario()
-  })
-}
-
-// The simulated network numbers its machines in the order that they're first named.
-fn machine_at(address: Str) -> scenarios.TestHost {
-  for number in 2..255 {
-    machine = scenarios.host("machine-{number}")
-    if machine.address() == address { return machine }
-  }
-
-  panic("there's no such machine")
-}
-
-// Sends a datagram from 10.0.0.11:49152, and says which of that phone's ports hear which statuses.
-fn heard_after(datagram: [u8]) -> Text {
-  machine_at("10.0.0.11").run_function(() => {
-    ports: List<net.Port> = [49_152, 1, 7, 5060, 5062, 5064, 65_535]
-    sockets = ports.map(port => net.listen_udp("10.0.0.11", port))
-    expect Udp.send(sockets[0], "10.0.0.1", 5060, datagram) is :sent
-    _ = tasks.sleep(1s)
-
-    var heard = List<Text>(), reply = List<u8>()
-    for at, socket in sockets {
-      while Udp.receive_now(socket, edit reply, max_datagram_size) is :ok(_, server) {
-        expect server.endpoint() == addr.parse_endpoint("10.0.0.1:5060")
-        heard.push("{reply.words().list()[1].utf8_lossy()} at {ports[at]}")
-        reply.clear()
-      }
-    }
-
-    heard.join(", ")
-  })
-}
-
-fn request_via(hops: Str, method: Str = "INVITE", name: Str = "bob") -> Text {
-  sample_request(method, "sip:{name}@office").replace(via, "Via: {hops}")
 }
 
 test "a phone that sends from one port hears its replies at the one in its Via" {
@@ -435,245 +385,6 @@ test "each part of a first hop has its effect when nothing else overrules it" {
   })
 }
 
-const loop_through_server: Text = file_with(`
-  "a": {"forward": ["sip:b@10.0.0.1"]},
-  "b": {"forward": ["sip:a@10.0.0.1"]}
-  `)
-
-const loop_problem = `in a, "sip:b@10.0.0.1" points at this server, so list the person by name`
-
-test "the server doesn't start with a directory that forwards by its own address" {
-  before_startup(() => {
-    expect refusal_of(loop_through_server)?.contains(loop_problem) == true
-  })
-}
-
-test "an edit that forwards by the server's own address is logged, and isn't used" {
-  on_office_network(() => {
-    since = checkpoint()
-    write_file("office.json", loop_through_server)
-    wait(reload_interval * 3)
-    expect heard_after(request_via("SIP/2.0/UDP 10.0.0.11;branch=b")) == "302 at 5060"
-    expect since.was_logged(loop_problem)
-  })
-}
-
-// The parts of a directory with one address, for a server at 10.0.0.1.
-table ListedHost | text: Str           | is_own: Bool {
-  own            | "10.0.0.1"          | true
-  mapped         | "[::ffff:10.0.0.1]" | true
-  mapped_in_hex  | "[0::FFFF:a00:1]"   | true
-  longer         | "10.0.0.11"         | false
-  named          | "office.example"    | false
-}
-
-table ListedPort | text: Str | number: Int? {
-  absent         | ""        | none
-  usual          | ":5060"   | 5060
-  padded         | ":05060"  | 5060
-  secure         | ":5061"   | 5061
-}
-
-table ListedUri | text: Str                                       | default_port: Int {
-  bare          | "sip:HOST"                                      | 5060
-  full          | "SIP:b;ext=1:pin@HOST;maddr=10.0.0.2;transport=tcp?Subject=a" | 5060
-  lookalike     | "sip:10.0.0.1;transport=tls@HOST?transport=tls" | 5060
-  no_maddr      | "sip:b;maddr=10.0.0.1@HOST;maddrs=10.0.0.1?maddr=10.0.0.1" | 5060
-  secure        | "sips:b@HOST"                                   | 5061
-  secure_by_tcp | "sips:b@HOST;transport=tcp"                     | 5061
-  by_tls        | "sip:b@HOST;Transport=TL%53"                    | 5061
-}
-
-table Listing     | text: Str {
-  ring            | `"ring": ["URI"]`
-  ring_while_away | `"away": true, "ring": ["URI"]`
-  forward         | `"forward": ["a", "URI"]`
-  backup          | `"backup": ["sip:desk", "URI"]`
-  after_hours     | `"hours": "days", "after_hours": ["URI"]`
-}
-
-data ListedMaddr { host: ListedHost, is_upper_case: Bool, is_escaped: Bool }
-
-fn ListedMaddr.parameter(self) -> Text { ";{@spell("maddr")}={@spell(@host.text)}" }
-
-fn ListedMaddr.spell(self, text: Str) -> Text {
-  cased = if @is_upper_case { text.upper_ascii() } else { text.lower_ascii() }
-  if @is_escaped { cased.bytes.map(c => "%{Int(c).hex(2)}").join("") } else { cased }
-}
-
-test "a directory is refused just if an address has the server's port, and its host or maddr" (
-  host: ListedHost,
-  first_maddr: ListedMaddr?,
-  second_maddr: ListedMaddr?,
-  port: ListedPort,
-  form: ListedUri,
-  listing: Listing,
-  is_on_usual_port: Bool,
-) {
-  maddrs = [first_maddr, second_maddr].filter_map(maddr => maddr)
-  parameters = maddrs.map(maddr => maddr.parameter()).join("")
-  address = form.text.replace("HOST", host.text + port.text + parameters)
-  file = file_with("\"z\": \{}, \"a\": \{{listing.text.replace("URI", address)}}")
-  own_port = if is_on_usual_port { 5060 } else { 5061 }
-  points_here = (host.is_own or maddrs.any(maddr => maddr.host.is_own))
-    and (port.number else form.default_port) == own_port
-  before_startup(() => {
-    refusal = refusal_of(file, listen: "10.0.0.1:{own_port}")
-    expect refusal?.contains("points at this server") == if points_here { true } else { none }
-  })
-}
-
-test "the spelling of --listen doesn't matter either" {
-  (listen, address) = each(
-    ("[0:0::01]:5060", "sip:b@[::1]"),
-    ("[::ffff:10.0.0.1]:5060", "sip:b@10.0.0.1"),
-    ("localhost:5060", "sip:b@LocalHost"),
-    (":5060", "sip:b@0.0.0.0"),
-  )
-  before_startup(() => {
-    expect refusal_of(file_ringing([address]), listen)?.contains("points at this server") == true
-  })
-}
-
-fn before_startup(scenario: fn()) { scenarios.run(main, autostart: false, scenario) }
-
-// Returns what the server says as it refuses a file, or none if it starts. If `file` is none, it
-// isn't written.
-fn refusal_of(file: Text?, listen: Str = "10.0.0.1:5060") -> Text? {
-  if file is some(text) { write_file("office.json", text) }
-  server = scenarios.start_command("--listen {listen} --directory office.json")
-  exit_code = try server.wait_for_exit(1s)
-  expect exit_code == 2
-  server.stderr()
-}
-
-test "a mistake in a style or its shares stops the server from starting, and names the entry" {
-  fields = each(
-    `"style": "Together"`,
-    `"shares": {"ann": 2}`,
-    `"style": "shared", "shares": {"voicemail": 2}`,
-    `"style": "shared", "shares": {"ann": 2, "Ann": 3}`,
-    `"style": "shared", "shares": {"ann": 0}`,
-    `"style": "shared", "shares": {"ann": 11}`,
-  )
-  before_startup(() => {
-    expect refusal_of(sample_with(sales: fields))?.contains("in sales, ") == true
-  })
-}
-
-test "a style or a share of the wrong type, or a repeated key, stops the server from starting" {
-  (fields, problem) = each(
-    (`"style": null`, "sales.style is null"),
-    (`"style": 1`, "sales.style must be a string"),
-    (`"style": "shared", "shares": ["ann"]`, "sales.shares must be an object"),
-    (`"style": "shared", "shares": {"ann": 2, "ann": 3}`, "sales.shares.ann appears twice"),
-    (`"style": "shared", "shares": {"ann": 0.5}`, "sales.shares.ann must be a whole number"),
-    (`"style": "shared", "shares": {"ann": 2.0}`, "sales.shares.ann must be a whole number"),
-    (`"style": "shared", "shares": {"ann": "2"}`, "sales.shares.ann must be a whole number"),
-    (`"style": "shared", "shares": {"ann": 99999999999999999999}`, "sales.shares.ann is out of"),
-  )
-  before_startup(() => {
-    expect refusal_of(sample_with(sales: fields))?.contains(problem) == true
-  })
-}
-
-test "an edit can change a style, and one with a mistake in its shares isn't used" {
-  together = "ann 1.000, bob 1.000, mobile 0.999, mailbox 0.998"
-  with_directory(sample_with(), () => {
-    reload_config([("office.json", sample_with(sales: `"style": "together"`))])
-    expect in_brief(contacts_in(call("sales"))) == together
-    since = checkpoint()
-    reload_config([
-      ("office.json", sample_with(sales: `"style": "shared", "shares": {"ann": 1.5}`)),
-    ])
-    expect in_brief(contacts_in(call("sales"))) == together
-      and since.was_logged("sales.shares.ann must be")
-  })
-}
-
-test "a host's name points at the server once it's listed, and --listen always does" {
-  (entry, needs_listing) = each(
-    (`{"backup": ["sip:bob@OFFICE.example:5060;user=phone"]}`, true),
-    (`{"hours": "days", "after_hours": ["sip:office.example"]}`, true),
-    (`{"away": true, "ring": ["sip:bob@[::ffff:10.0.0.1]"]}`, false),
-  )
-  file = file_with("\"a\": {entry}")
-  before_startup(() => {
-    expect refusal_of(with_setting(file, "own_hosts", `["office.example"]`))
-        ?.contains("points at this server")
-      == true
-    expect (refusal_of(file) is none) == needs_listing
-  })
-}
-
-test "other ports of the server's own hosts are offered" {
-  phones: List<Text> = [
-    "sip:mailbox@10.0.0.1:5080", "sip:bob@office.example:5070", "sips:bob@10.0.0.1",
-  ]
-  file = with_setting(file_ringing(phones), "own_hosts", `["office.example"]`)
-  before_startup(() => {
-    expect refusal_of(file) is none
-    socket = net.listen_udp("10.0.0.1", 49_152)
-    expect Udp.send(socket, "10.0.0.1", 5060, sample_request("INVITE", "sip:all@office")) is :sent
-    var reply = List<u8>()
-    _ = tasks.limit_waits(1s, () => Udp.receive(socket, edit reply, max_datagram_size))
-    expect contacts_in(reply.utf8_lossy()) == in_order(phones)
-  })
-}
-
-test "a mistake in a marked address stops the server from starting, and names the entry" {
-  address = each(
-    `sip:{dialed}`,
-    `sip:m@{dialed}`,
-    `sip:m@pbx;box={dialed}`,
-    `sip:{Dialed}@pbx`,
-    `sip:{dialed@pbx`,
-    `sip:%4{dialed}@pbx`,
-    `sip:{dialed}@10.0.0.1`,
-  )
-  file = with_mailboxes(sample_with()).replace(`sip:{dialed}@10.0.0.3`, address)
-  before_startup(() => { expect refusal_of(file)?.contains("in voicemail, ") == true })
-}
-
-test "a marked address at one of own_hosts stops the server from starting" {
-  file = with_mailboxes(sample_with())
-  problem = `in voicemail, "sip:{dialed}@10.0.0.3" points at this server`
-  before_startup(() => {
-    listed = with_setting(file, "own_hosts", `["10.0.0.3"]`)
-    expect refusal_of(listed)?.contains(problem) == true
-    expect refusal_of(file) is none
-  })
-}
-
-const bobs_desk = "sip:bob@10.0.0.12"
-
-fn with_bob_at(address: Str) -> Text { sample_with().replace(bobs_desk, address) }
-
-test "a malformed address stops the server from starting, and names the entry" {
-  address = each(
-    "sip:bob@10.0.0.12;sip:bob@10.0.0.22",
-    "sip:[dialed]@10.0.0.3",
-    "sip:bob@10.0.0.12;transport==tcp",
-    "sip:bob@h?a=b=c",
-    "sip:bob@h?to=a@b",
-    "sip:a:b:c@h",
-    "sip::bob@10.0.0.12",
-    `sip::{dialed}@10.0.0.3`,
-    "sip:;x@h",
-    "sip:bob@10.0.0.12;=",
-    "sip:bob@h;=tcp",
-    "sip:bob@h?",
-    "sip:bob@h?a=1&",
-    "sip:bob@h?=1",
-    "sip:bob@10.0.0.12:0",
-    "sips:h:00",
-    "sip://bob@10.0.0.12",
-  )
-  before_startup(() => {
-    expect refusal_of(with_bob_at(address))?.contains("in bob, ") == true
-  })
-}
-
 test "an address that's unusual but well formed is offered as it's written" {
   address = each(
     "sip:10.0.0.12",
@@ -694,62 +405,6 @@ test "a dialed URI isn't held to the rules for the directory's addresses" {
   dialed = each("sip:bob@office?", "sip:bob@office;x==1", "sip:bob@office:0;maddr")
   with_directory(sample_with(), () => {
     expect contacts_in(send("phone", sample_request("INVITE", dialed))) == ["{bobs_desk} 1.000"]
-  })
-}
-
-const own_hosts = `["10.0.0.1", "office.example:5061"]`
-
-fn with_bobs_backup(address: Str) -> Text {
-  with_setting(
-    inserted_after(sample_with(), `"bob": {`, "\"backup\": [\"{address}\"]"),
-    "own_hosts",
-    own_hosts,
-  )
-}
-
-test "a maddr that points at the server, or isn't just a host, stops it from starting" {
-  (address, problem) = each(
-    ("sip:b@pbx;maddr=10.0.0.1", "points at this server"),
-    (`sip:{dialed}@pbx:5060;MADDR=%310.0.0.1`, "points at this server"),
-    ("sip:b@pbx;maddr=10.0.0.2;maddr=[::ffff:10.0.0.1]", "points at this server"),
-    ("sips:b@pbx;maddr=Office.Example", "points at this server"),
-    ("sip:b@10.0.0.1;maddr=10.0.0.2", "points at this server"),
-    ("sip:b@pbx;maddr", "isn't a SIP address"),
-    ("sip:b@pbx;maddr=10.0.0.1l", "isn't a SIP address"),
-    ("sip:b@pbx;maddr=10.0.0.2:5060", "isn't a SIP address"),
-  )
-  before_startup(() => {
-    refusal = refusal_of(with_bobs_backup(address), "127.0.0.1:8090") else panic("it started")
-    expect refusal.contains("in bob, ") and refusal.contains(problem)
-  })
-}
-
-test "a maddr that leads elsewhere is offered, and so is what only looks like one" {
-  address = each(
-    "sip:b@pbx;maddr=10.0.0.2",
-    "sip:b@pbx:5080;maddr=10.0.0.1",
-    "sip:b@pbx;maddr=office.example",
-    "sip:b;maddr=10.0.0.1@pbx",
-    "sip:b@pbx?maddr=10.0.0.1",
-  )
-  with_directory(with_bobs_backup(address), () => {
-    expect contacts_in(call("bob")) == ["{bobs_desk} 1.000", "{address} 0.999"]
-  })
-}
-
-test "an edit that joins two addresses, or comes back by maddr, doesn't replace a good one" {
-  with_directory(with_setting(sample_with(), "own_hosts", own_hosts), () => {
-    for (address, is_mistake) in [
-      ("sip:bob@10.0.0.12;sip:bob@10.0.0.22", true),
-      ("sip:bob@pbx;maddr=10.0.0.1", true),
-      ("sip:bob@10.0.0.22", false),
-    ] {
-      since = checkpoint()
-      write_file("office.json", with_setting(with_bob_at(address), "own_hosts", own_hosts))
-      wait(reload_interval * 3)
-      expect contacts_in(call("bob")) == ["{if is_mistake { bobs_desk } else { address }} 1.000"]
-      expect since.was_logged("in bob, ") == is_mistake
-    }
   })
 }
 

@@ -87,6 +87,20 @@ pub fn file_ringing(addresses: List<Text>) -> Text {
   file_with("\"all\": \{\"ring\": {json.encode(addresses)}}")
 }
 
+pub const bobs_desk = "sip:bob@10.0.0.12"
+
+pub fn with_bob_at(address: Str) -> Text { sample_with().replace(bobs_desk, address) }
+
+pub const own_hosts = `["10.0.0.1", "office.example:5061"]`
+
+// For a server at 10.0.0.1:5060.
+pub const loop_through_server: Text = file_with(`
+  "a": {"forward": ["sip:b@10.0.0.1"]},
+  "b": {"forward": ["sip:a@10.0.0.1"]}
+  `)
+
+pub const loop_problem = `in a, "sip:b@10.0.0.1" points at this server, so list the person by name`
+
 const listening_at: Destination = Destination("127.0.0.1", 8090)
 
 pub fn directory_of(file: Str) -> Directory {
