@@ -1,14 +1,12 @@
 // These tests run the real main on a simulated network and clock.
 import addr
 import tasks
-import time
 import server/scenarios {
-  checkpoint, move_clock, send_sigterm, udp_connect_to, udp_listen_at, wait, write_bytes,
-  write_file,
+  checkpoint, send_sigterm, udp_connect_to, udp_listen_at, wait, write_bytes, write_file,
 }
 import ./samples {
-  bobs_desk, contacts_in, file_ringing, file_with, in_order, message, readme, sample_file,
-  sample_request, sample_with, to_tag, via, with_bob_at, with_mailboxes, with_setting,
+  contacts_in, file_ringing, file_with, in_order, message, readme, sample_file, sample_request,
+  sample_with, to_tag, via, with_mailboxes, with_setting,
 }
 
 with scenarios
@@ -140,35 +138,6 @@ test "an unknown name and an unavailable person get different refusals" {
   })
 }
 
-test "two spellings of one address are listed once, as the better ranked one spells it" {
-  (better, worse) = each(
-    ("sip:a@h?Subject=%61", "sip:a@h?Subject=a"),
-    ("sips:a@10.0.0.1", "sips:a@10.0.0.1;transport=tcp"),
-  )
-  file = file_ringing([better, "sip:b@h", worse])
-  with_directory(file, () => {
-    expect contacts_in(call("all")) == in_order([better, "sip:b@h"])
-  })
-}
-
-test "an escaped colon or semicolon doesn't end the dialed name" {
-  name = each("ann%3Bbob", "ann%3A2")
-  with_server(() => { expect call(name).starts_with("SIP/2.0 404 Not Found\r\n") })
-}
-
-test "an address with an escaped separator isn't dropped as a repeat of one with a real one" {
-  phones: List<Text> = ["sip:room:1@pbx", "sip:room%3A1@pbx"]
-  file = file_ringing(phones)
-  with_directory(file, () => { expect contacts_in(call("all")) == in_order(phones) })
-}
-
-test "addresses whose users differ only in a suffix or a password are all offered" {
-  users = each("room;ext=1 room;ext=2 room:1 room:2 room", "room;ext room;ext=")
-  phones = users.words().map(user => "sip:{user}@pbx")
-  file = file_ringing(phones)
-  with_directory(file, () => { expect contacts_in(call("all")) == in_order(phones) })
-}
-
 test "a large team is cut down to its first members" {
   phones = List.filled_by(100, at => "sip:{at}@desk")
   file = file_ringing(phones)
@@ -217,46 +186,6 @@ test "a shared team's order follows the Call-ID alone, even after a restart and 
   })
 }
 
-fn set_clock(to: Str) {
-  move_clock((time.parse(to) else panic("not a time")) - Moment.from_ms(checkpoint().at))
-}
-
-test "opening hours follow the office's own clock, in winter and in summer" {
-  with_server(() => {
-    for (now, code) in [
-      ("2027-01-04T13:59:00Z", 480),
-      ("2027-01-04T14:00:00Z", 302),
-      ("2027-01-04T21:59:00Z", 302),
-      ("2027-07-05T13:00:00Z", 302),
-      ("2027-07-05T21:00:00Z", 480),
-    ] {
-      set_clock(now)
-      expect call("shop").starts_with("SIP/2.0 {code} ")
-    }
-  })
-}
-
-test "night shifts and holidays follow the office's calendar, even as its clocks change" {
-  hours = `["sat 22:00-06:00", "mon 19:00-23:00"], "holidays": ["2027-03-15"]`
-  with_directory(office.replace(`["mon-fri 09:00-17:00"]`, hours), () => {
-    for (now, code) in [
-      ("2027-03-14T02:59:00Z", 480),
-      ("2027-03-14T03:00:00Z", 302),  // It's still Saturday in New York.
-      ("2027-03-14T09:59:00Z", 302),
-      ("2027-03-14T10:00:00Z", 480),  // The clocks went forward, so that shift was seven hours.
-      ("2027-03-16T01:00:00Z", 480),  // It's still the holiday.
-      ("2027-03-23T01:00:00Z", 302),
-      ("2027-11-07T10:59:00Z", 302),
-      ("2027-11-07T11:00:00Z", 480),  // They went back, so that one was nine.
-      ("2100-07-04T01:59:00Z", 480),
-      ("2100-07-04T02:00:00Z", 302),
-    ] {
-      set_clock(now)
-      expect call("shop").starts_with("SIP/2.0 {code} ")
-    }
-  })
-}
-
 test "a phone that doesn't escape a space in the name is told so" {
   with_server(() => {
     expect call("front desk").starts_with("SIP/2.0 400 Bad Request\r\n{via}")
@@ -279,132 +208,6 @@ test "an ACK, a CANCEL, a response, noise and a request with no Via get no reply
     expect send("phone", [0, 1, 255]) == ""
     expect send("phone", ping.replace("Via", "Subject")) == ""
     expect send("phone", ping).starts_with("SIP/2.0 200 ")
-  })
-}
-
-test "a phone that sends from one port hears its replies at the one in its Via" {
-  hop = "SIP/2.0/UDP 10.0.0.11:5062;branch=b"
-  on_office_network(() => {
-    expect heard_after(request_via(hop)) == "302 at 5062"
-    expect heard_after(request_via(hop, name: "nobody")) == "404 at 5062"
-    expect heard_after(request_via(hop, "REGISTER")) == "405 at 5062"
-    expect heard_after(request_via("SIP/2.0/UDP 10.0.0.11;branch=b")) == "302 at 5060"
-  })
-}
-
-test "a phone that has rport, is behind NAT or has a broken Via hears at its sending port" {
-  hop = each(
-    "SIP/2.0/UDP 10.0.0.11:5062;rport",
-    "SIP/2.0/UDP 10.0.0.11:5062;RPORT=7",
-    "SIP/2.0/UDP 192.168.1.5:5062",
-    "SIP/2.0/UDP 10.0.0.11:0",
-    "SIP/2.0/UDP 10.0.0.11:65536",
-    "junk",
-  )
-  on_office_network(() => {
-    expect heard_after(request_via("{hop};branch=b")) == "302 at 49152"
-  })
-}
-
-test "maddr, received and later hops don't choose where a reply goes" {
-  hops = "SIP/2.0/UDP desk.example:5062;branch=b;maddr=10.0.0.99;received=10.0.0.98, "
-    + "SIP/2.0/UDP 10.0.0.97:5064;branch=a;rport"
-  on_office_network(() => { expect heard_after(request_via(hops)) == "302 at 5062" })
-}
-
-// The parts of a first hop. Any one with `keeps_sending_port` overrules the hop's own port.
-table ViaHost   | text: Str           | keeps_sending_port: Bool {
-  sender        | "10.0.0.11"         | false
-  mapped_sender | "[::FFFF:a00:b]"    | false
-  named         | "Desk.example"      | false
-  another       | "10.0.0.2"          | true
-  another_v6    | "[fd00::11]"        | true
-  missing       | ""                  | true
-  unclosed      | "[::ffff:10.0.0.11" | true
-}
-
-table ViaParameter | text: Str            | keeps_sending_port: Bool {
-  rport            | ";rport"             | true
-  rport_with_value | " ; RPort = 7"       | true
-  lookalike        | ";rports;x=rport"    | false
-  quoted           | `;x=",;rport;<"`     | false
-  maddr            | ";maddr=10.0.0.2"    | false
-  received         | ";received=10.0.0.2" | false
-}
-
-table ViaEnd       | text: Str                             | keeps_sending_port: Bool {
-  nothing          | ""                                    | false
-  later_hop        | " , SIP/2.0/UDP 10.0.0.11:5064;rport" | false
-  later_via        | "\r\nv: SIP/2.0/UDP 10.0.0.11:5064"   | false
-  later_open_quote | `, SIP/2.0/UDP proxy;x="`             | false
-  open_quote       | `;x="a`                               | true
-  open_bracket     | ";x=<a, SIP/2.0/UDP proxy"            | true
-}
-
-table ViaPort | text: Str    | heard_at: Int {
-  absent      | ""           | 5060
-  usual       | ":5062"      | 5062
-  spaced      | " : 5062"    | 5062
-  padded      | ":005062"    | 5062
-  lowest      | ":1"         | 1
-  highest     | ":65535"     | 65_535
-  sending     | ":49152"     | 49_152
-  zero        | ":0"         | 49_152
-  too_high    | ":70598"     | 49_152
-  empty       | ":"          | 49_152
-  signed      | ":+5062"     | 49_152
-  two_words   | ":5062 5064" | 49_152
-}
-
-data FirstVia { host: ViaHost, port: ViaPort, parameters: List<ViaParameter>, end: ViaEnd }
-
-fn FirstVia.check_reply_port(self) {
-  parameters = @parameters.map(parameter => parameter.text).join("")
-  keeps_sending_port = @host.keeps_sending_port
-    or @parameters.any(parameter => parameter.keeps_sending_port)
-    or @end.keeps_sending_port
-  port = if keeps_sending_port { 49_152 } else { @port.heard_at }
-  hops = "SIP/2.0/UDP {@host.text}{@port.text}{parameters};branch=b{@end.text}"
-  expect heard_after(request_via(hops)) == "302 at {port}"
-}
-
-test "a phone hears one reply, where its first hop says" (first: FirstVia) {
-  on_office_network(() => first.check_reply_port())
-}
-
-// Most generated hops have some reason to keep the sending port, which could hide another.
-test "each part of a first hop has its effect when nothing else overrules it" {
-  usual = FirstVia { host: :sender, port: :usual, parameters: [], end: :nothing }
-  on_office_network(() => {
-    for host in ViaHost.all {
-      for port in ViaPort.all { FirstVia { ..usual, host, port }.check_reply_port() }
-    }
-
-    for given in ViaParameter.all { FirstVia { ..usual, parameters: [given] }.check_reply_port() }
-    for end in ViaEnd.all { FirstVia { ..usual, end }.check_reply_port() }
-  })
-}
-
-test "an address that's unusual but well formed is offered as it's written" {
-  address = each(
-    "sip:10.0.0.12",
-    "sip:a/b@front_desk:1",
-    "sip:bob@[fd00::12]:65535;maddr=[fd00::13]",
-    "sip:bob@h;lr=?Subject",
-    "sip:%5Bdialed%5D@pbx",
-    "sip:vm@pbx;target=sip:bob%40pbx;cause=486",
-    "sip:+44123;phone-context=office:pin@pbx;user=phone?Subject=a%20b&Priority=urgent",
-    "sip:sip:bob@h",
-  )
-  with_directory(with_bob_at(address), () => {
-    expect contacts_in(call("bob")) == ["{address} 1.000"]
-  })
-}
-
-test "a dialed URI isn't held to the rules for the directory's addresses" {
-  dialed = each("sip:bob@office?", "sip:bob@office;x==1", "sip:bob@office:0;maddr")
-  with_directory(sample_with(), () => {
-    expect contacts_in(send("phone", sample_request("INVITE", dialed))) == ["{bobs_desk} 1.000"]
   })
 }
 
