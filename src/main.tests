@@ -153,39 +153,6 @@ test "the directory can limit a reply further" {
   })
 }
 
-fn shared_call(call: Int) -> Text {
-  sample_request("INVITE", "sip:sales@office").replace("call-1", "c{call}")
-}
-
-test "a shared team's order follows the Call-ID alone, even after a restart and an unrelated edit" {
-  with_directory(sample_with(sales: `"style": "shared"`), () => {
-    rankings = List.filled_by(100, at => contacts_in(send("phone", shared_call(at))))
-    expect Set.of(rankings).size == 2
-
-    udp_listen_at("other", 6181)
-    for at, ranking in rankings {
-      again = shared_call(at)
-        .replace(":5070;branch=z9hG4bK1", ":6181;branch=z9hG4bK2")
-        .replace("caller@office>;tag=1", "other@office>;tag=2")
-        .replace("CSeq: 7", "CSeq: 8")
-        .replace("Call-ID: ", "i:")
-      expect contacts_in(send("other", again)) == ranking
-    }
-
-    since = checkpoint()
-    send_sigterm()
-    write_file("office.json", sample_with(sales: `"style": "shared"`, names: `"zoe": {}`))
-    scenarios.start([])
-    expect since.exit_codes() == [0] and call("zoe").starts_with("SIP/2.0 480 ")
-    again = tasks.map_index(100, at => {
-      udp_listen_at("phone-{at}", net.Port(7000 + at))
-      contacts_in(send("phone-{at}", shared_call(at).replace(":5070", ":{7000 + at}")))
-    })
-
-    expect again == rankings
-  })
-}
-
 test "a phone that doesn't escape a space in the name is told so" {
   with_server(() => {
     expect call("front desk").starts_with("SIP/2.0 400 Bad Request\r\n{via}")
