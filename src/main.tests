@@ -1,13 +1,11 @@
-// These tests run the real main on a simulated network and clock.
+// These tests run the real main on a simulated network and clock. The files in tests/ have one
+// subject each, and share the helpers at the top of this one.
 import addr
 import tasks
 import server/scenarios {
   checkpoint, send_sigterm, udp_connect_to, udp_listen_at, wait, write_bytes, write_file,
 }
-import ./samples {
-  contacts_in, file_ringing, file_with, in_order, message, readme, sample_file, sample_request,
-  sample_with, to_tag, via, with_mailboxes, with_setting,
-}
+import ./samples { contacts_in, file_with, message, sample_request, sample_with, to_tag, via }
 
 with scenarios
 
@@ -138,21 +136,6 @@ test "an unknown name and an unavailable person get different refusals" {
   })
 }
 
-test "a large team is cut down to its first members" {
-  phones = List.filled_by(100, at => "sip:{at}@desk")
-  file = file_ringing(phones)
-  with_directory(file, () => {
-    reply = call("all")
-    expect contacts_in(reply) == in_order(phones[..34]) and 1300 - 32 < reply.size <= 1300
-  })
-}
-
-test "the directory can limit a reply further" {
-  with_directory(with_setting(office, "reply_limits", `{"addresses": 1}`), () => {
-    expect contacts_in(call("ann")) == in_order(["sip:ann@10.0.0.11"])
-  })
-}
-
 test "a phone that doesn't escape a space in the name is told so" {
   with_server(() => {
     expect call("front desk").starts_with("SIP/2.0 400 Bad Request\r\n{via}")
@@ -175,31 +158,6 @@ test "an ACK, a CANCEL, a response, noise and a request with no Via get no reply
     expect send("phone", [0, 1, 255]) == ""
     expect send("phone", ping.replace("Via", "Subject")) == ""
     expect send("phone", ping).starts_with("SIP/2.0 200 ")
-  })
-}
-
-test "phones that dial different names at once each get that name's mailbox" {
-  with_directory(with_mailboxes(sample_with()), () => {
-    names: List<Text> = ["sales", "bob", "cat", "voicemail"]
-    mailboxes = tasks.map_index(names.size, at => {
-      udp_listen_at("phone-{at}", net.Port(7000 + at))
-      invite = sample_request("INVITE", "sip:{names[at]}@office").replace(":5070", ":{7000 + at}")
-      contacts_in(send("phone-{at}", invite)).filter(contact => contact.contains("@10.0.0.3 "))
-    })
-
-    for at, q in ["0.997", "0.999", "0.999", "1.000"] {
-      expect mailboxes[at] == ["sip:{names[at]}@10.0.0.3 {q}"]
-    }
-  })
-}
-
-test "the call in README.md is answered, though bash sends it from any port" {
-  text = readme.utf8_lossy()
-  script = text.cut_text("<<END\n").1 else panic("there's no example")
-  invite = script.cut_text("END\n").0.replace("    ", "")
-  with_directory(sample_file.utf8_lossy(), () => {
-    offered = contacts_in(send("bash", invite))
-    expect offered.size == 4 and offered == contacts_in(text.replace("    ", ""))
   })
 }
 

@@ -1,12 +1,8 @@
-import json
 import random
 import time
-import ./directory { Style }
 import ./request as requests
-import ./response { Limits }
 import ./samples {
-  contacts_in, directory_of, file_with, in_brief, inserted_after, message, readme, sample_request,
-  sample_with, source, to_tag, with_mailboxes, with_setting,
+  contacts_in, directory_of, file_with, in_brief, message, sample_request, source, to_tag,
 }
 
 const monday_noon = "2027-01-04T12:00:00Z"
@@ -33,15 +29,11 @@ pub fn dial(office: Directory, name: Str, now: Str = monday_noon, call_id: Str =
   in_brief(contacts_in(reply_from(office, name, now, call_id)))
 }
 
-const names = `"Ann": {"ring": ["sip:ann@desk"]}, "josé": {"ring": ["sip:jose@desk"]}, "bob": {}`
+const three_people: Text =
+  file_with(`"Ann": {"ring": ["sip:ann@desk"]}, "josé": {"ring": ["sip:jose@desk"]}, "bob": {}`)
 
 fn status_for(datagram: [u8]) -> Status? {
-  answer(
-    directory_of(file_with(names)),
-    try requests.parse(datagram),
-    source,
-    Moment.epoch(),
-  )?.status
+  answer(directory_of(three_people), try requests.parse(datagram), source, Moment.epoch())?.status
 }
 
 fn status_of(method: Str, target: Str) -> Status? { status_for(sample_request(method, target)) }
@@ -74,149 +66,6 @@ test "OPTIONS for a name gets the same list as a call" {
   reply = answer(office, request, source, Moment.epoch()) else panic("there's no reply")
   expect reply.contacts.map(contact => contact.address.text)
     == ["sip:a@desk", "sip:b@desk", "sip:c@desk"]
-}
-
-test "the limit counts addresses, and not ranks" {
-  (limit, ranking) = each((1, "ann 1.000"), (3, "ann 1.000, bob 1.000, mobile 0.999"))
-  file = sample_with(sales: `"style": "together"`)
-  limited = with_setting(file, "reply_limits", "\{\"addresses\": {limit}}")
-  expect dial(directory_of(limited), "sales") == ranking
-}
-
-test "a call to a team ends in the team's mailbox, however it's dialed" {
-  datagram = sample_request(each("INVITE", "OPTIONS"), "sip:{each("sales", "%53ALES;x=1")}@office")
-  request = requests.parse(datagram) else panic("it wasn't read")
-  reply = answer(directory_of(with_mailboxes(sample_with())), request, source, Moment.epoch())
-    else panic("there's no reply")
-  expect in_brief(contacts_in(reply.encode().utf8_lossy()))
-    == "ann 1.000, bob 0.999, mobile 0.998, sales 0.997"
-  expect reply.contacts[3].address.text == "sip:sales@10.0.0.3"
-
-  together = directory_of(with_mailboxes(sample_with(sales: `"style": "together"`)))
-  expect dial(together, "sales") == "ann 1.000, bob 1.000, mobile 0.999, sales 0.998"
-}
-
-test "each name gets its own mailbox, through any teams and forwards" {
-  office = directory_of(with_mailboxes(sample_with()))
-  expect offered_by(office, "bob") == ["sip:bob@10.0.0.12 1.000", "sip:bob@10.0.0.3 0.999"]
-  expect offered_by(office, "cat") == ["sip:bob@10.0.0.12 1.000", "sip:cat@10.0.0.3 0.999"]
-  expect offered_by(office, "reception", monday_night) == ["sip:reception@10.0.0.3 1.000"]
-  expect offered_by(office, "voicemail") == ["sip:voicemail@10.0.0.3 1.000"]
-  expect reply_from(office, "dev").starts_with("SIP/2.0 480 ")
-  expect reply_from(office, "nobody").starts_with("SIP/2.0 404 ")
-}
-
-// The `voicemail` entry that README.md tells an office to copy.
-fn readme_voicemail() -> Text {
-  text = readme.utf8_lossy()
-  text.lines().first_where(line => line.starts_with(`    "voicemail": `))
-    else panic("there's no example")
-}
-
-test "the voicemail in README.md answers after a team's human backup" {
-  file = sample_with(names: `"boss": {"ring": ["sip:boss@10.0.0.20"]}`)
-    .replace(`"backup": ["voicemail"]`, `"backup": ["boss", "voicemail"]`)
-  office = directory_of(with_mailboxes(file, readme_voicemail()))
-  expect offered_by(office, "sales") == [
-    "sip:ann@10.0.0.11 1.000",
-    "sip:bob@10.0.0.12 0.999",
-    "sip:+447700900123@10.0.0.2 0.998",
-    "sip:boss@10.0.0.20 0.997",
-    "sip:sales@10.0.0.3 0.996",
-  ]
-  expect offered_by(office, "bob") == ["sip:bob@10.0.0.12 1.000", "sip:bob@10.0.0.3 0.999"]
-  expect offered_by(office, "reception", monday_night) == ["sip:reception@10.0.0.3 1.000"]
-
-  // This is the limit that README.md gives.
-  with_home = inserted_after(file, `"boss": {`, `"backup": ["sip:home@h"]`)
-  expect dial(directory_of(with_mailboxes(with_home, readme_voicemail())), "sales")
-    .ends_with("boss 0.997, sales 0.996, home 0.995")
-}
-
-// What a list can have. None of these people has a backup, which could come after the mailbox.
-table Cover | item: Str {
-  mailbox   | "voicemail"
-  phone     | "sip:mobile@h"
-  person    | "boss"
-  forwarded | "deputy"
-  team      | "managers"
-}
-
-const covers = `
-  "boss": {"ring": ["sip:boss@h"]},
-  "deputy": {"forward": ["sip:home@h"]},
-  "managers": {"ring": ["boss", "sip:manager@h"], "style": "together"}
-  `
-
-fn list_of(items: [Cover]) -> Text { json.encode(items.map(cover => copy cover.item)) }
-
-test "the voicemail in README.md answers last, whichever backups in a team have it" (
-  member_backups: List<List<Cover>>,
-  team_backup: List<Cover>,
-  style: Style,
-) {
-  members = List.filled_by(member_backups.size, at => "m{at}")
-  var entries = "{covers}, {readme_voicemail()}, \"sales\": \{\"style\": \"{style.name}\", "
-    + "\"ring\": {json.encode(members)}, \"backup\": {list_of(team_backup + [:mailbox])}}"
-  for at, backup in member_backups {
-    entries += ", \"m{at}\": \{\"ring\": [\"sip:m{at}@h\"], \"backup\": {list_of(backup)}}"
-  }
-
-  office = Directory { ..directory_of(file_with(entries)), reply_limits: Limits { bytes: 65_507 } }
-  offered = offered_by(office, "sales")
-  (last, q) = offered[offered.size - 1].cut(' ')
-  expect last == "sip:sales@10.0.0.3" and offered.count(one => one.cut(' ').1 == q) == 1
-}
-
-test "a name is filled in as its key spells it, with escapes" {
-  (key, dialed, user) = each(
-    ("Front Desk", "front%20desk", "Front%20Desk"),
-    ("Zoë", "ZO%C3%8B", "Zo%C3%AB"),
-    ("a@b", "a%40b", "a%40b"),
-    ("50%", "50%25", "50%25"),
-    (`{dialed}`, "%7bdialed%7d", "%7Bdialed%7D"),
-    ("*8+4_1.2-3", "*8+4_1.2-3", "*8+4_1.2-3"),
-    (" Zoe\u{308}", "zo%C3%AB", "%20Zoe%CC%88"),
-  )
-  office =
-    directory_of(with_mailboxes(sample_with(names: "\"{key}\": \{\"ring\": [\"voicemail\"]}")))
-  expect offered_by(office, dialed) == ["sip:{user}@10.0.0.3 1.000"]
-}
-
-test "a name that would be a malformed user or password is escaped" {
-  (key, escaped) = each(("//a", "%2F%2Fa"), ("[b]", "%5Bb%5D"))
-  office =
-    directory_of(sample_with(names: "\"{key}\": " + `{"ring": ["sip:{dialed}:{dialed}@pbx"]}`))
-  expect offered_by(office, escaped) == ["sip:{escaped}:{escaped}@pbx 1.000"]
-}
-
-test "marks are filled in every list, and the rest of an address is sent as it's written" {
-  file = with_mailboxes(sample_with(names: `
-    "help": {
-      "forward": ["sip:vm-{dialed};box={dialed}@PBX:5070;transport=tcp"],
-      "backup": ["sip:%7Bdialed%7D@pbx", "sips:*97{dialed}@pbx"]
-    }
-    `))
-  office = directory_of(
-    file.replace(`"after_hours": ["voicemail"]`, `"after_hours": ["sip:night-{dialed}@pbx"]`)
-  )
-  expect offered_by(office, "help") == [
-    "sip:vm-help;box=help@PBX:5070;transport=tcp 1.000",
-    "sip:%7Bdialed%7D@pbx 0.999",
-    "sips:*97help@pbx 0.998",
-  ]
-  expect offered_by(office, "reception", monday_night) == ["sip:night-reception@pbx 1.000"]
-}
-
-test "the limit on bytes counts an address as it's sent" {
-  name = each("s", "sales-and-marketing")
-  file = with_mailboxes(sample_with(names: `
-    "s": {"ring": ["sales"]}, "sales-and-marketing": {"ring": ["sales"]}
-    `))
-  size = reply_from(directory_of(file), name).size
-  (limit, last) = each((size, ", {name} 0.997"), (size - 1, ""))
-  limited = with_setting(file, "reply_limits", "\{\"bytes\": {limit}}")
-  expect dial(directory_of(limited), name) == "ann 1.000, bob 0.999, mobile 0.998{last}"
 }
 
 data SentHeader { title: Text, short: Text, value: Text }
@@ -267,7 +116,7 @@ test "a valid invitation gets its own headers back, however it's written" (
   lines = headers.map(header => written(header, edit rng)).join("")
   request = requests.parse(concat(["INVITE {dialed} SIP/2.0\r\n{lines}\r\n", body]))
     else panic("it wasn't read")
-  response = answer(directory_of(file_with(names)), request, source, Moment.epoch())
+  response = answer(directory_of(three_people), request, source, Moment.epoch())
     else panic("there's no reply")
   reply = response.encode().utf8_lossy()
   expect reply == message([
@@ -292,7 +141,7 @@ test "a damaged request can't add a line to its reply" (edits: List<(u8, u8, Lis
   }
 
   request = requests.parse(datagram) else return
-  reply = answer(directory_of(file_with(names)), request, source, Moment.epoch()) else return
+  reply = answer(directory_of(three_people), request, source, Moment.epoch()) else return
   for header in reply.routing + reply.identity {
     expect not header.value.has('\r') and not header.value.has('\n')
   }

@@ -30,7 +30,6 @@ pub fn to_tag(reply: Str) -> Text {
   to.cut_last('=').1 else panic("there's no tag")
 }
 
-pub const readme: [u8] = embed "../README.md"
 pub const sample_file: [u8] = embed "../office.json"
 
 // The sample directory, with more fields in `sales`, or more names at the top.
