@@ -1,7 +1,7 @@
-import ./samples { directory_of, file_ringing, file_with, sample_file, with_setting }
+import ./samples { directory_of, file_with, sample_file }
 
 // Returns what the operator is told about a file.
-fn problem_in(file: Str) -> Text {
+pub fn problem_in(file: Str) -> Text {
   _ = directory_of(file) catch e { return "{e}".trim_prefix("--directory: ") }
   "nothing"
 }
@@ -73,49 +73,6 @@ test problem_in {
 test "a reply's limits are checked" {
   limits = each(`{"addresses": 0}`, `{"addresses": 1001}`, `{"bytes": 0}`, `{"bytes": 65508}`)
   expect problem_in("\{\"reply_limits\": {limits}, \"names\": \{}}").contains("must be 1 to")
-}
-
-fn is_refused_with(own_host: Str, address: Str) -> Bool {
-  file = file_ringing([address])
-  expect problem_in(file) == "nothing"
-  hosts: List<Text> = ["first.example", own_host, "last.example"]
-  problem = problem_in(with_setting(file, "own_hosts", json.encode(hosts)))
-  expect problem == "nothing" or problem.contains("points at this server")
-  problem != "nothing"
-}
-
-test is_refused_with {
-  "Office.Example", "sip:a@office.example"                    => true
-  "office.example:5060", "sip:a@office.example;transport=tcp" => true
-  "office.example", "sips:a@office.example:5060"              => true
-  "office.example", "sips:a@office.example"                   => false
-  "office.example", "sip:a@office.example;transport=tls"      => false
-  "office.example:5061", "sips:a@office.example"              => true
-  "office.example:5061", "sip:a@office.example;transport=TLS" => true
-  "office.example", "sip:a@desk.office.example"               => false
-  "office.example", "sip:a@office.example."                   => false
-  "office.example.", "sip:a@office.example."                  => true
-  "10.0.0.1:5070", "sip:a@[::ffff:10.0.0.1]:5070"             => true
-  "10.0.0.1:5070", "sip:a@10.0.0.1"                           => false
-  "[::ffff:a00:1]:65535", "sip:a@10.0.0.1:65535"              => true
-  "[FD00:0::1]", "sip:a@[fd00::01]"                           => true
-}
-
-test "each of own_hosts has to be a host with an optional port" {
-  item = each(
-    "",
-    "sip:office.example",
-    "office.example:0",
-    "10.0.0,1",
-    "office.example:",
-    "office.example:65536",
-    "office.example;lr",
-    "a@office.example",
-    " office.example",
-    "fd00::1",
-  )
-  problem = problem_in(with_setting(file_with(""), "own_hosts", "[\"{item}\"]"))
-  expect problem.starts_with("in own_hosts, ") and problem.contains(item)
 }
 
 expect problem_in(sample_file.utf8_lossy()) == "nothing"

@@ -52,9 +52,49 @@ test status_of {
   "OPTIONS", "sip:office"                      => :ok
   "OPTIONS", "sip:ann@office"                  => :moved
   "OPTIONS", "sip:zoe@office"                  => :not_found
+  "OPTIONS", "sip:bob@office"                  => :unavailable
+  "MESSAGE", "sip:ann@office"                  => :method_not_allowed
+  "SUBSCRIBE", "sip:ann@office"                => :method_not_allowed
   "BYE", "sip:ann@office"                      => :method_not_allowed
   "invite", "sip:ann@office"                   => :method_not_allowed
   "ACK", "sip:ann@office"                      => none
+}
+
+// Returns the status for a good OPTIONS request, once `part` has been replaced in it.
+fn status_with(part: Str, replacement: Str) -> Status? {
+  status_for(sample_request("OPTIONS", "sip:office").replace(part, replacement))
+}
+
+test status_with {
+  "OPTIONS sip:office SIP/2.0", "OPTIONS sip:office SIP/3.0" => :unsupported_version
+  "OPTIONS sip:office SIP/2.0", "OPTIONS sip:office sip/2.0" => :ok
+  "OPTIONS sip:office SIP/2.0", "OPTIONS SIP/2.0 sip:office" => :bad_request
+  "OPTIONS sip:office SIP/2.0", "ACK sip:a b@office SIP/2.0" => none
+  "Call-ID: call-1\r\n", ""                                  => :bad_request
+  "Call-ID: call-1", "Call-ID:"                              => :bad_request
+  "Max-Forwards: 70", "t: <sip:other@office>"                => :bad_request
+  "Max-Forwards: 70", "not a header"                         => :bad_request
+  "Max-Forwards: 70", "Require: 100rel"                      => :ok
+  "Max-Forwards: 70", "Max-Forwards: 0"                      => :ok
+  "7 OPTIONS", "7 INVITE"                                    => :bad_request
+  "7 OPTIONS", "seven OPTIONS"                               => :bad_request
+  "7 OPTIONS", "4294967295 OPTIONS"                          => :ok
+  "7 OPTIONS", "4294967296 OPTIONS"                          => :bad_request
+  "Content-Length: 0\r\n", ""                                => :ok
+  "Content-Length: 0", "Content-Length: -1"                  => :bad_request
+  "Content-Length: 0\r\n\r\n", "l: 4\r\n\r\nv=0\n"           => :ok
+  "Content-Length: 0\r\n\r\n", "l: 2\r\n\r\nv=0\n"           => :ok
+  "Content-Length: 0\r\n\r\n", "l: 5\r\n\r\nv=0\n"           => :bad_request
+  "\r\n\r\n", "\r\n"                                         => :bad_request
+}
+
+test "a request with several faults is refused for its version, headers, method and then scheme" {
+  register = sample_request("REGISTER", "tel:1")
+  no_call_id = register.replace("Call-ID: call-1\r\n", "")
+  expect status_for(no_call_id.replace("tel:1 SIP/2.0", "tel:1 SIP/3.0")) == :unsupported_version
+  expect status_for(no_call_id) == :bad_request
+  expect status_for(register) == :method_not_allowed
+  expect status_of("OPTIONS", "tel:1") == :unsupported_scheme
 }
 
 test "OPTIONS for a name gets the same list as a call" {
@@ -156,32 +196,4 @@ test "an invitation is answered whatever is dialed, with 400 if that isn't one w
   status = status_for(sample_request("INVITE", "URI").bytes.replace("URI SIP/2.0", start))
   expect status is not none
   if has_extra_word or dialed.words().count() != 1 { expect status == :bad_request }
-}
-
-// Returns the status for a good OPTIONS request, once `part` has been replaced in it.
-fn status_with(part: Str, replacement: Str) -> Status? {
-  status_for(sample_request("OPTIONS", "sip:office").replace(part, replacement))
-}
-
-test status_with {
-  "OPTIONS sip:office SIP/2.0", "OPTIONS sip:office SIP/3.0" => :unsupported_version
-  "OPTIONS sip:office SIP/2.0", "OPTIONS sip:office sip/2.0" => :ok
-  "OPTIONS sip:office SIP/2.0", "OPTIONS SIP/2.0 sip:office" => :bad_request
-  "OPTIONS sip:office SIP/2.0", "ACK sip:a b@office SIP/2.0" => none
-  "Call-ID: call-1\r\n", ""                                  => :bad_request
-  "Call-ID: call-1", "Call-ID:"                              => :bad_request
-  "Max-Forwards: 70", "t: <sip:other@office>"                => :bad_request
-  "Max-Forwards: 70", "not a header"                         => :bad_request
-  "Max-Forwards: 70", "Require: 100rel"                      => :ok
-  "Max-Forwards: 70", "Max-Forwards: 0"                      => :ok
-  "7 OPTIONS", "7 INVITE"                                    => :bad_request
-  "7 OPTIONS", "seven OPTIONS"                               => :bad_request
-  "7 OPTIONS", "4294967295 OPTIONS"                          => :ok
-  "7 OPTIONS", "4294967296 OPTIONS"                          => :bad_request
-  "Content-Length: 0\r\n", ""                                => :ok
-  "Content-Length: 0", "Content-Length: -1"                  => :bad_request
-  "Content-Length: 0\r\n\r\n", "l: 4\r\n\r\nv=0\n"           => :ok
-  "Content-Length: 0\r\n\r\n", "l: 2\r\n\r\nv=0\n"           => :ok
-  "Content-Length: 0\r\n\r\n", "l: 5\r\n\r\nv=0\n"           => :bad_request
-  "\r\n\r\n", "\r\n"                                         => :bad_request
 }

@@ -75,3 +75,17 @@ test port_for {
   ", SIP/2.0/UDP desk:5062", "10.0.0.11"                 => 49_152
   "", "10.0.0.11"                                        => 49_152
 }
+
+// What's added to the Via of a phone at 10.0.0.11:49152, and the port that its reply goes to.
+fn stamp_and_port_for(sent_by: Str) -> (Text, u16) {
+  via = "SIP/2.0/UDP {sent_by};branch=b"
+  (stamp(via, "10.0.0.11:49152").trim_prefix(via), port_for(via, "10.0.0.11"))
+}
+
+// Stamping and choosing the port read these hops differently, on purpose.
+test stamp_and_port_for {
+  "[::ffff:10.0.0.11]:5062" => (";received=10.0.0.11", 5062)
+  "10.0.0.11:0"             => ("", 49_152)
+  "[10.0.0.11]:5062"        => ("", 49_152)
+  "10.0.0.11:5062;rport=7"  => ("", 49_152)
+}

@@ -1,11 +1,14 @@
 // Which addresses point at this server, by their host or a `maddr`, and so are refused.
+import json
 import net
 import tasks
 import server/scenarios
+import ../directory_file { problem_in }
 import ../main { before_startup, call, refusal_of, with_directory }
 import ../samples {
   bobs_desk, contacts_in, file_ringing, file_with, in_order, inserted_after, loop_problem,
-  loop_through_server, own_hosts, sample_request, sample_with, with_mailboxes, with_setting,
+  loop_through_server, own_hosts, sample_request, sample_with, with_bob_at, with_mailboxes,
+  with_setting,
 }
 
 with scenarios
@@ -106,6 +109,58 @@ test "a host's name points at the server once it's listed, and --listen always d
       == true
     expect (refusal_of(file) is none) == needs_listing
   })
+}
+
+fn is_refused_with(own_host: Str, address: Str) -> Bool {
+  file = file_ringing([address])
+  expect problem_in(file) == "nothing"
+  hosts: List<Text> = ["first.example", own_host, "last.example"]
+  problem = problem_in(with_setting(file, "own_hosts", json.encode(hosts)))
+  expect problem == "nothing" or problem.contains("points at this server")
+  problem != "nothing"
+}
+
+test is_refused_with {
+  "Office.Example", "sip:a@office.example"                    => true
+  "office.example:5060", "sip:a@office.example;transport=tcp" => true
+  "office.example", "sips:a@office.example:5060"              => true
+  "office.example", "sips:a@office.example"                   => false
+  "office.example", "sip:a@office.example;transport=tls"      => false
+  "office.example:5061", "sips:a@office.example"              => true
+  "office.example:5061", "sip:a@office.example;transport=TLS" => true
+  "office.example", "sip:a@desk.office.example"               => false
+  "office.example", "sip:a@office.example."                   => false
+  "office.example.", "sip:a@office.example."                  => true
+  "10.0.0.1:5070", "sip:a@[::ffff:10.0.0.1]:5070"             => true
+  "10.0.0.1:5070", "sip:a@10.0.0.1"                           => false
+  "[::ffff:a00:1]:65535", "sip:a@10.0.0.1:65535"              => true
+  "[FD00:0::1]", "sip:a@[fd00::01]"                           => true
+}
+
+test "each of own_hosts has to be a host with an optional port" {
+  item = each(
+    "",
+    "sip:office.example",
+    "office.example:0",
+    "10.0.0,1",
+    "office.example:",
+    "office.example:65536",
+    "office.example;lr",
+    "a@office.example",
+    " office.example",
+    "fd00::1",
+  )
+  problem = problem_in(with_setting(file_with(""), "own_hosts", "[\"{item}\"]"))
+  expect problem.starts_with("in own_hosts, ") and problem.contains(item)
+}
+
+test "an address's host comes after its @, even if that seems to be in a header" {
+  file = with_bob_at("sip:pbx?to=a@b")
+  with_directory(with_setting(file, "own_hosts", `["pbx"]`), () => {
+    expect contacts_in(call("bob")) == ["sip:pbx?to=a@b 1.000"]
+  })
+
+  expect problem_in(with_setting(file, "own_hosts", `["b"]`)).contains("points at this server")
 }
 
 test "other ports of the server's own hosts are offered" {

@@ -1,14 +1,14 @@
 // Edits to the directory while the server runs.
 import net
 import tasks
-import server/scenarios { checkpoint, reload_config, udp_listen_at, write_file }
+import server/scenarios { checkpoint, reload_config, remove_file, udp_listen_at, wait, write_file }
 import ../main {
   call, heard_after, office, on_office_network, request_via, send, wait_for_reload, with_directory,
   with_server,
 }
 import ../samples {
-  bobs_desk, contacts_in, file_with, in_brief, in_order, loop_problem, loop_through_server,
-  own_hosts, sample_request, sample_with, with_bob_at, with_setting,
+  bobs_desk, contacts_in, file_with, in_brief, in_order, inserted_after, loop_problem,
+  loop_through_server, own_hosts, sample_request, sample_with, with_bob_at, with_setting,
 }
 
 with scenarios
@@ -86,6 +86,20 @@ test "an edit can change a style, and one with a mistake in its shares isn't use
     ])
     expect in_brief(contacts_in(call("sales"))) == together
       and since.was_logged("sales.shares.ann must be")
+  })
+}
+
+test "a file that's removed is logged, and is read again once it's back" {
+  with_directory(sample_with(), () => {
+    wait(each(0s, 10s))  // The server's first look at the file is a case of its own.
+    since = checkpoint()
+    remove_file("office.json")
+    wait_for_reload()
+    expect since.was_logged("office.json") and contacts_in(call("bob")) == ["{bobs_desk} 1.000"]
+
+    write_file("office.json", inserted_after(sample_with(), `"bob": {`, `"away": true`))
+    wait_for_reload()
+    for name in ["bob", "cat"] { expect call(name).starts_with("SIP/2.0 480 ") }
   })
 }
 

@@ -6,7 +6,19 @@ import tasks
 import server/scenarios { checkpoint, send_sigterm, udp_listen_at, write_file }
 import ../main { call, send, with_directory }
 import ../redirector { dial, reply_from }
-import ../samples { contacts_in, directory_of, sample_request, sample_with }
+import ../samples { contacts_in, directory_of, in_order, sample_request, sample_with }
+
+// The other tests allow any fair draw. This one keeps an upgrade from changing a call's order.
+test "each Call-ID gets the order that it always has" {
+  office = directory_of(sample_with(names: `
+    "all": {"style": "shared", "ring": ["ann", "bob", "sip:{dialed}@pbx"], "shares": {"ann": 2}}
+    `))
+  (ann, bob, pbx) = ("sip:ann@10.0.0.11", "sip:bob@10.0.0.12", "sip:all@pbx")
+  (call_id, first, second, third) =
+    each(("c0", ann, pbx, bob), ("c2", pbx, bob, ann), ("c3", pbx, ann, bob), ("c4", bob, pbx, ann))
+  expect contacts_in(reply_from(office, "all", call_id: call_id))
+    == in_order([first, second, third, "sip:+447700900123@10.0.0.2"])
+}
 
 // How many of 10,000 calls get each ranking.
 type Tally { counts: Map<Text, Int> = Map() }

@@ -47,6 +47,14 @@ test "an address that's unusual but well formed is offered as it's written" {
   })
 }
 
+test "a name's case follows Unicode's default rules, and an extra parameter makes another address" {
+  phones: List<Text> = ["sip:i@h", "sip:i@h;ob", "sip:bob;@pbx"]
+  with_directory(file_ringing(phones).replace(`"all"`, `"İpek"`), () => {
+    expect contacts_in(call("%C4%B0PEK")) == in_order(phones)
+    expect call("ipek").starts_with("SIP/2.0 404 ")
+  })
+}
+
 test "an escaped colon or semicolon doesn't end the dialed name" {
   name = each("ann%3Bbob", "ann%3A2")
   with_server(() => { expect call(name).starts_with("SIP/2.0 404 Not Found\r\n") })

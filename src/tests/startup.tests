@@ -13,6 +13,23 @@ test "the server doesn't start with a directory that's missing or has a mistake"
   })
 }
 
+test "an entry with several mistakes is refused for its ring, style, forward and then hours" {
+  (fields, problem) = each(
+    (
+      `"hours": "nights", "forward": ["sip:"], "style": "Shared", "ring": ["zoe"]`,
+      "in bob, zoe isn't a known name",
+    ),
+    (
+      `"hours": "nights", "forward": ["sip:"], "style": "Shared"`,
+      "in bob, the style Shared isn't in_order, together or shared",
+    ),
+    (`"hours": "nights", "forward": ["sip:"]`, "in bob, sip: isn't a SIP address"),
+    (`"hours": "nights"`, "in bob, the hours nights aren't known"),
+  )
+  file = sample_with().replace(`"ring": ["sip:bob@10.0.0.12"]`, fields)
+  before_startup(() => { expect refusal_of(file)?.contains(problem) == true })
+}
+
 test "a mistake in a style or its shares stops the server from starting, and names the entry" {
   fields = each(
     `"style": "Together"`,
@@ -40,6 +57,13 @@ test "a style or a share of the wrong type, or a repeated key, stops the server 
   )
   before_startup(() => {
     expect refusal_of(sample_with(sales: fields))?.contains(problem) == true
+  })
+}
+
+test "any other field of the wrong type is refused with the file's name and the line" {
+  file = sample_with().replace(`"ring": ["sip:bob@10.0.0.12"]`, `"away": "yes"`)
+  before_startup(() => {
+    expect refusal_of(file) == "error: \"office.json\":8: away must be true or false\n"
   })
 }
 
