@@ -1,12 +1,13 @@
 // SIP URIs, such as `sip:ann@10.0.0.11:5060;transport=tcp` (RFC 3261, section 19.1).
 import addr
+import ./host { Host, is_host, parse_bare_host, parse_host_and_port }
 
 // The parts are in a standard form, so that two spellings of one URI are equal. Each is split off
 // before its escapes are decoded, since an escaped separator doesn't separate anything.
 pub type Uri {
   is_secure: Bool,
   user: User,
-  host: Text,
+  host: Host,
   port: u16?,
   parameters: List<Pair>,
   headers: List<Pair>,  // for the phone to add to its call, as in `?Subject=lunch`
@@ -64,13 +65,13 @@ pub fn parse(text: [u8]) -> Uri? {
   var uri = Uri {
     is_secure,
     user: try parse_user(user),
-    host: host.lower_ascii(),
+    host: Host(host),
     port,
     parameters: parameters.map(in_lower_case).sorted(),
     headers: try parse_headers(headers else ""),
   }
 
-  if addr.parse(host) is some(ip) { uri.set_ip(ip) }
+  if uri.host.is_ip { uri.drop_defaults() }
   uri
 }
 
@@ -153,8 +154,7 @@ fn parse_headers(text: [u8]) -> List<Pair>? {
 
 // With an IP address, the default port and transport mean the same as none. With a host's name they
 // don't, since DNS can give others (RFC 3263).
-fn Uri.set_ip(edit self, ip: addr.Addr) {
-  @host = "{ip.unmapped()}"
+fn Uri.drop_defaults(edit self) {
   if @port == @default_port() { @port = none }
   is_secure = @is_secure
   @parameters.retain(parameter => not is_default_transport(parameter, is_secure))
@@ -175,18 +175,16 @@ fn transport(value: Str) -> Pair { Pair { name: "transport", value: value.bytes 
 // Returns the name that was dialed, without a password or a suffix such as `;phone-context=office`.
 pub fn Uri.name(self) -> [u8] { @user.name }
 
-// Where a request is sent. The host is in the same standard form as a Uri's.
-pub type Destination { host: Text, port: u16 }
+// Where a request is sent.
+pub type Destination { host: Host, port: u16 }
 
 pub fn Destination.new(host: Str, port: u16) -> Destination {
-  ip = addr.parse(host) else return Destination { host: host.lower_ascii(), port }
-  Destination { host: "{ip.unmapped()}", port }
+  Destination { host: Host(host), port }
 }
 
 // Reads a host with an optional port, such as `office.example` or `[fd00::1]:5070`.
 pub fn parse_destination(text: Str) -> Destination? {
-  (host, port) = try addr.split_host_port(text)
-  if not is_host(host) or port == 0 { return none }
+  (host, port) = try parse_host_and_port(text)
   Destination(host, port else 5060)
 }
 
@@ -215,7 +213,7 @@ pub type Address { pub readonly text: Text, pub readonly uri: Uri }
   claim not @text.has('{') and not @text.has('}')
 
   // Its host is one that a phone can send to, or look up.
-  claim @uri.host.host_kind() is some(:v4(_) | :v6(_, _) | :name)
+  claim @uri.host.text.host_kind() is some(:v4(_) | :v6(_, _) | :name)
 
   // Its port is one that a phone can listen on.
   claim @uri.port != 0
@@ -225,7 +223,7 @@ pub type Address { pub readonly text: Text, pub readonly uri: Uri }
 
   // There's no doubt about where a `maddr` leads.
   claim every parameter in @uri.parameters {
-    if parameter.name == "maddr" { parse_host(parameter.value) is not none }
+    if parameter.name == "maddr" { parse_bare_host(parameter.value) is not none }
   }
 
 // Whether its host or any `maddr`, with its port, is one of these.
@@ -235,7 +233,7 @@ pub fn Address.points_at(self, places: Set<Destination>) -> Bool {
   destination = @uri.destination()
   places.has(destination) or @uri.parameters.any(parameter => {
     parameter.name == "maddr"
-      and parse_host(parameter.value) is some(host)
+      and parse_bare_host(parameter.value) is some(host)
       and places.has(Destination(host, destination.port))
   })
 }
@@ -267,7 +265,7 @@ const header_characters = characters_with("[]/?:+$")
 pub fn parse_address(text: Str) -> Address? {
   if not has_only(text, address_characters) or not has_valid_parts(text) { return none }
   uri = try parse(text)
-  if not is_host(uri.host) or uri.port == 0 or uri.parameters.any(is_bad_maddr) { return none }
+  if not is_host(uri.host.text) or uri.port == 0 or uri.parameters.any(is_bad_maddr) { return none }
   Address { text, uri }
 }
 
@@ -282,13 +280,7 @@ pub fn Address.with_user_of(self, text: Str) -> Address? {
 }
 
 fn is_bad_maddr(parameter: Pair) -> Bool {
-  parameter.name == "maddr" and parse_host(parameter.value) is none
-}
-
-// Reads a host with no port. An IPv6 address loses its brackets.
-fn parse_host(text: [u8]) -> Str? {
-  (host, port) = try addr.split_host_port(try text.utf8())
-  if port is none and is_host(host) { host } else { none }
+  parameter.name == "maddr" and parse_bare_host(parameter.value) is none
 }
 
 // Judges what's on each side of the host and port, as it's written.
@@ -320,19 +312,6 @@ fn are_pairs(text: [u8]?, separator: u8, allowed: AsciiSet) -> Bool {
 }
 
 fn has_only(text: [u8], allowed: AsciiSet) -> Bool { text.skip(0, allowed) == text.size }
-
-// A domain's last label begins with a letter (RFC 3261, section 25.1), so `10.0.0.1l` isn't one.
-pub fn is_host(host: Str) -> Bool {
-  kind = Url.host_kind(host) else return false
-  match kind {
-    :v4(_) | :v6(_, _) => true
-    :name => {
-      last_label = host.trim_suffix(".").cut_last('.').1 else return true
-      last_label.get(0) is some(c) and c.is_letter()
-    }
-    :ends_in_number | :unicode => false
-  }
-}
 
 // A scheme has no `@`, so the one that ends the user is the first of all.
 proof fn user_ends_at_sign(text: [u8]) {

@@ -3,8 +3,8 @@
 part proofs/via
 
 import addr
+import ./host { parse_bare_host }
 import ./parameters { has_name, parts_of, separator_in }
-import ./uri
 
 spec fn first_hop(via: [u8]) -> [u8] { via[..separator_in(via, ',')].trim_end() }
 
@@ -114,9 +114,7 @@ fn host_and_port_of(hop: [u8]) -> (Str, u16)? {
     sent_by.cut_last(':')
   }
 
-  (host, second_port) = try addr.split_host_port(try before_port.trim().utf8())
-  if second_port is not none or not uri.is_host(host) { return none }
-
+  host = try parse_bare_host(before_port.trim())
   port = try u16.of(try (digits else "5060").trim().parse_digits(10))
   if port == 0 { none } else { (host, port) }
 }
