@@ -49,6 +49,8 @@ pub fn Template.filled(self, name: Str) -> Address {
   claim @gives(result, name)
 
   text = @marked else return @sample
+  proof name_stays_in_user(self, name)
+  proof name_stays_in_user(self, "x")
   @sample.with_user_of(text.replace(mark, name.percent_encode(unescaped)))
     else panic("an escaped name can go wherever an x can")
 }

@@ -29,6 +29,19 @@ spec fn as_suffix(parameter: Pair) -> [u8] {
   ";" + parameter.name + if parameter.has_equals_sign { "=" + parameter.value } else { "" }
 }
 
+// A URI's text, cut at its separators: `scheme:user@host_and_port;parameters?headers`. A part is
+// none if its separator is missing, and the user includes any password.
+pub data Parts { scheme: [u8], user: [u8]?, host_and_port: [u8], parameters: [u8]?, headers: [u8]? }
+
+pub fn split(text: [u8]) -> Parts? {
+  (scheme, after_scheme) = text.cut(':')
+  (first, after_user) = (try after_scheme).cut('@')
+  (before_headers, headers) = (after_user else first).cut('?')
+  (host_and_port, parameters) = before_headers.cut(';')
+  user = if after_user is none { none } else { some(first) }
+  Parts { scheme, user, host_and_port, parameters, headers }
+}
+
 // Whether this is `sip:user@host`, in which the host may be followed by a port, parameters and
 // headers. It has no escapes.
 pub spec fn is_plain_uri(text: [u8], user: [u8]) -> Bool {
@@ -53,22 +66,18 @@ pub fn parse(text: [u8]) -> Uri? {
     if is_plain_uri(text, user) { result is some(uri) and uri.user.written() == user }
   }
 
-  (scheme, after_scheme) = text.cut(':')
-  is_secure = scheme.equals_no_case_ascii("sips")
-  if not is_secure and not scheme.equals_no_case_ascii("sip") { return none }
+  parts = try split(text)
+  is_secure = parts.scheme.equals_no_case_ascii("sips")
+  if not is_secure and not parts.scheme.equals_no_case_ascii("sip") { return none }
 
-  (user, after_user) = split_user(try after_scheme)
-  (before_headers, headers) = after_user.cut('?')
-  (host_and_port, parameters) = try split_parameters(before_headers)
-  (host, port) = try addr.split_host_port(try host_and_port.utf8())
-
+  (host, port) = try addr.split_host_port(try parts.host_and_port.utf8())
   var uri = Uri {
     is_secure,
-    user: try parse_user(user),
+    user: try parse_user(parts.user else ""),
     host: Host(host),
     port,
-    parameters: parameters.map(in_lower_case).sorted(),
-    headers: try parse_headers(headers else ""),
+    parameters: (try parse_parameters(parts.parameters)).map(in_lower_case).sorted(),
+    headers: try parse_headers(parts.headers else ""),
   }
 
   if uri.host.is_ip { uri.drop_defaults() }
@@ -82,43 +91,39 @@ pub proof fn different_users_stay_apart(a: [u8], a_user: [u8], b: [u8], b_user: 
   claim parse(a) != parse(b)
 }
 
-fn split_user(text: [u8]) -> ([u8], [u8]) {
-  (before, after) = text.cut('@')
-  if after is some(rest) { (before, rest) } else { ("", before) }
-}
-
 fn parse_user(text: [u8]) -> User? {
   claim if not text.has('%') { result is some(user) and user.written() == text }
 
   (before_password, password) = text.cut(':')
-  (name, parameters) = try split_parameters(before_password)
+  (name, parameters) = before_password.cut(';')
   User {
     name: try name.percent_decode(),
-    parameters,
+    parameters: try parse_parameters(parameters),
     password: if password is some(escaped) { try escaped.percent_decode() } else { none },
   }
 }
 
-// Returns what comes before the parameters, as it was written, and each of them.
-fn split_parameters(text: [u8]) -> ([u8], List<Pair>)? {
-  claim if not text.has('%') { result is some((first, _)) and first == text.cut(';').0 }
-  claim if not text.has('%') and result is some((first, rest)) {
-    first + rest.flat_map(as_suffix) == text
+// Reads what follows the first semicolon, if there's one.
+fn parse_parameters(written: [u8]?) -> List<Pair>? {
+  claim if written is none { result is some(parameters) and parameters.is_empty() }
+  claim if written is some(text) and not text.has('%') {
+    result is some(parameters) and parameters.flat_map(as_suffix) == ";" + text
   }
 
-  parts = text.split(';').list()
   var parameters = List<Pair>()
+  text = written else return parameters
+  parts = text.split(';').list()
   proof parts_have_no_escape(text, ';')
-  for at, part in parts[1..] {
+  for at, part in parts {
     invariant if not text.has('%') {
-      parts[0] + parameters.flat_map(as_suffix) == parts[..at + 1].join(";")
+      parameters.flat_map(as_suffix) == if at == 0 { "" } else { ";" + parts[..at].join(";") }
     }
 
     parameters.push(try parse_pair(part))
   }
 
   proof parts_rejoin(text, parts, ";")
-  (parts[0], parameters)
+  parameters
 }
 
 fn parse_pair(text: [u8]) -> Pair? {
@@ -240,12 +245,10 @@ pub fn Address.points_at(self, places: Set<Destination>) -> Bool {
 
 // An address's user has no say in where it's sent.
 pub proof fn user_keeps_destination(a: Address, b: Address) {
-  require a.text.cut(':').0 == b.text.cut(':').0
-  require a.text.has('@'), a.text.cut('@').1 == b.text.cut('@').1
+  require differ_only_in_user(a.text, b.text)
   claim every place: Destination { a.uri.may_go_to(place) == b.uri.may_go_to(place) }
 
-  user_ends_at_sign(a.text)
-  user_ends_at_sign(b.text)
+  other_parts_are_equal(a.text, b.text)
 }
 
 // What any part of an address may have, and these symbols too. `parse` checks the escapes.
@@ -271,12 +274,14 @@ pub fn parse_address(text: Str) -> Address? {
 
 // Reads an address that differs from this one only in its user and password. It's quicker than
 // `parse_address`, since the rest has been read and judged already.
-pub fn Address.with_user_of(self, text: Str) -> Address? {
-  (scheme, after_scheme) = text.bytes.cut(':')
-  (user, after_user) = (try after_scheme).cut('@')
-  if scheme != @text.bytes.cut(':').0 or (try after_user) != @text.bytes.cut('@').1 { return none }
+pub fn Address.with_user_of(self, take text: Text) -> Address? {
+  proved require differ_only_in_user(@text, text)
+
+  user = try split(text)?.user
   if not has_only(text, address_characters) or not is_user(user) { return none }
-  Address { text, uri: Uri { ..@uri, user: try parse_user(user) } }
+  proof other_parts_are_equal(@text, text)
+  uri = Uri { ..@uri, user: try parse_user(user) }
+  Address { text, uri }
 }
 
 fn is_bad_maddr(parameter: Pair) -> Bool {
@@ -285,12 +290,10 @@ fn is_bad_maddr(parameter: Pair) -> Bool {
 
 // Judges what's on each side of the host and port, as it's written.
 fn has_valid_parts(text: [u8]) -> Bool {
-  after_scheme = text.cut(':').1 else return false
-  (user, after_user) = after_scheme.cut('@')
-  (before_headers, headers) = (after_user else after_scheme).cut('?')
-  (after_user is none or is_user(user))
-    and are_pairs(before_headers.cut(';').1, ';', parameter_characters)
-    and are_pairs(headers, '&', header_characters)
+  parts = split(text) else return false
+  if parts.user is some(user) and not is_user(user) { return false }
+  are_pairs(parts.parameters, ';', parameter_characters)
+    and are_pairs(parts.headers, '&', header_characters)
 }
 
 // RFC 3261 lets a user begin with `;` or `//`, but that's a slip, as in `sip://bob@pbx`.
@@ -313,12 +316,29 @@ fn are_pairs(text: [u8]?, separator: u8, allowed: AsciiSet) -> Bool {
 
 fn has_only(text: [u8], allowed: AsciiSet) -> Bool { text.skip(0, allowed) == text.size }
 
+pub spec fn differ_only_in_user(a: [u8], b: [u8]) -> Bool {
+  a.cut(':').0 == b.cut(':').0 and a.has('@') and a.cut('@').1 == b.cut('@').1
+}
+
+pub proof fn other_parts_are_equal(a: [u8], b: [u8]) {
+  require a.size <= Size.max_items(), b.size <= Size.max_items()
+  require differ_only_in_user(a, b), has_sip_scheme(a)
+  claim split(a) is some(of_a)
+    and split(b) is some(of_b)
+    and of_b == Parts { ..of_a, user: of_b.user }
+
+  user_ends_at_sign(a)
+  user_ends_at_sign(b)
+}
+
+pub spec fn has_sip_scheme(text: [u8]) -> Bool {
+  text.cut(':').0.equals_no_case_ascii("sip") or text.cut(':').0.equals_no_case_ascii("sips")
+}
+
 // A scheme has no `@`, so the one that ends the user is the first of all.
 proof fn user_ends_at_sign(text: [u8]) {
-  claim if text.cut(':') is (scheme, some(after_scheme))
-      and (scheme.equals_no_case_ascii("sip") or scheme.equals_no_case_ascii("sips")) {
-    after_scheme.cut('@').1 == text.cut('@').1
-  }
+  require has_sip_scheme(text), text.has('@')
+  claim text.cut(':').1 is some(after_scheme) and after_scheme.cut('@').1 == text.cut('@').1
 }
 
 proof fn parts_have_no_escape(text: [u8], separator: u8) {
