@@ -1,11 +1,11 @@
 // The office's names, and where the calls to each should go.
 import unicode
 import zone { LocalTime, Zone }
+import ./destination { Destination }
 import ./hours { Hours }
 import ./lottery { Draw, Ticket }
 import ./response { Limits }
 import ./template { Template }
-import ./uri { Destination }
 
 // A name is given by its place in the directory's entries.
 pub type Target = name(Size) | address(Template)

@@ -6,12 +6,13 @@ import time { Date }
 import tzdata
 import unicode
 import zone { Zone }
+import ./destination { Destination, parse_destination }
 import ./directory { Directory, Entry, Style, Target }
 import ./hours { Hours, Period, line_includes, parse_periods, periods_include }
 import ./lottery { Share, Ticket }
 import ./response { Limits }
 import ./template { Template }
-import ./uri { Destination, Uri }
+import ./uri { Uri }
 
 data FileEntry is Json {
   ring: List<Text> = [],
@@ -113,7 +114,7 @@ pub fn to_directory(file: File, listening_at: Destination) -> Directory fails se
   claim if succeeds { result.reply_limits == file.reply_limits }
   claim if succeeds {
     result.own_hosts.has(listening_at) and every text in file.own_hosts {
-      uri.parse_destination(text) is some(own) and result.own_hosts.has(own)
+      parse_destination(text) is some(own) and result.own_hosts.has(own)
     }
   }
 
@@ -180,14 +181,13 @@ fn to_entry(
 
 fn own_hosts_of(file: File, listening_at: Destination) -> Set<Destination> {
   claim if succeeds {
-    result.has(listening_at) and every text in file.own_hosts {
-      uri.parse_destination(text) is some(own) and result.has(own)
-    }
+    result.has(listening_at)
+      and every text in file.own_hosts { parse_destination(text) is some(own) and result.has(own) }
   }
 
   var hosts = Set.of([listening_at])
   for text in file.own_hosts {
-    host = uri.parse_destination(text)
+    host = parse_destination(text)
       else fail invalid("in own_hosts, {text} isn't a host with an optional port from 1 to 65535")
     hosts.add(host)
   }

@@ -10,11 +10,11 @@ import net
 import serving
 import settings
 import tasks
+import ./destination { Destination }
 import ./directory { Directory }
 import ./directory_file
 import ./redirector
 import ./request
-import ./uri { Destination }
 import ./via
 
 // Replies are all that's ever sent.

@@ -1,5 +1,6 @@
 // Decides how to answer a request. Nothing is remembered from one request to the next.
 import addr
+import ./destination { may_go_to }
 import ./directory { Directory }
 import ./lottery { Draw }
 import ./request { Request }
@@ -38,7 +39,7 @@ pub fn answer(
   // No phone is sent back to this server, by a host or by a `maddr`.
   claim if result is some(reply) {
     every contact in reply.contacts {
-      every own in directory.own_hosts { not contact.address.uri.may_go_to(own) }
+      every own in directory.own_hosts { not may_go_to(contact.address.uri, own) }
     }
   }
 

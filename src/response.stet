@@ -3,10 +3,10 @@ import addr
 import codec
 import json { Json }
 import xxh
+import ./address { Address }
 import ./header { Field, Header, identifying_fields }
 import ./parameters
 import ./request { Request }
-import ./uri { Address }
 import ./via
 
 pub table Status      | code: Int | reason: Str {

@@ -1,3 +1,4 @@
+import ./address { parse_address }
 import ./request as requests
 import ./samples { message, sample_request, source, to_tag }
 
@@ -58,7 +59,7 @@ test "routing headers come back in their order, however they're written" (kinds:
 }
 
 fn address_of_size(size: Size) -> Address {
-  uri.parse_address("sip:{"a".repeat(size)}@desk") else panic("not an address")
+  parse_address("sip:{"a".repeat(size)}@desk") else panic("not an address")
 }
 
 fn in_order(sizes: [Size]) -> List<Contact> {

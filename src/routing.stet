@@ -2,11 +2,13 @@
 part proofs/first_round, proofs/order, proofs/routing, proofs/ties, proofs/two_calls
 
 import zone { LocalTime }
+import ./address { Address }
+import ./destination { Destination, may_go_to }
 import ./directory { Directory, Entry, Target }
 import ./lottery { Draw }
 import ./response { Contact }
 import ./template { Template }
-import ./uri { Address, Destination, Uri }
+import ./uri { Uri }
 
 pub spec data Call { directory: Directory, start: Size, now: LocalTime, draw: Draw }
 spec data Hops { count: Int }
@@ -203,7 +205,7 @@ pub fn ranked_addresses(
   }
 
   claim every listed in result {
-    every own in directory.own_hosts { not listed.address.uri.may_go_to(own) }
+    every own in directory.own_hosts { not may_go_to(listed.address.uri, own) }
   } by {
     is_elsewhere(call, listed.address)
   }

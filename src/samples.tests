@@ -2,9 +2,9 @@
 import addr
 import json
 import zone { LocalTime }
+import ./destination { Destination }
 import ./directory { Directory }
 import ./directory_file { File }
-import ./uri { Destination }
 
 // Ends each line as SIP does, and adds the blank line that follows the headers.
 pub fn message(lines: [Str]) -> Text { lines.join("\r\n") + "\r\n\r\n" }

@@ -1,7 +1,9 @@
 // An address as the directory lists it, in which `{dialed}` stands for the name that was dialed.
 part proofs/template
 
-import ./uri { Address, Destination, Uri }
+import ./address { Address, parse_address, user_keeps_destination }
+import ./destination { Destination, may_go_to }
+import ./uri { Uri }
 
 const mark = `{dialed}`
 
@@ -35,7 +37,7 @@ pub fn parse(text: Str) -> Template fails Mistake {
   claim if succeeds { result.written() == text }
 
   if has_misplaced_mark(text) { fail :misplaced_mark }
-  sample = uri.parse_address(text.replace(mark, "x")) else fail :not_an_address
+  sample = parse_address(text.replace(mark, "x")) else fail :not_an_address
   Template { marked: if text.contains(mark) { text } else { none }, sample: Frozen.of(sample) }
 }
 
@@ -72,20 +74,20 @@ pub proof fn name_stays_in_user(template: Template, name: [u8]) {
 
 pub proof fn name_keeps_destination(template: Template, address: Address, name: [u8]) {
   require template.gives(address, name)
-  claim every place: Destination { address.uri.may_go_to(place) == template.may_go_to(place) }
+  claim every place: Destination { may_go_to(address.uri, place) == template.may_go_to(place) }
 
   name_stays_in_user(template, name)
   name_stays_in_user(template, "x")
-  if template.marked is not none { uri.user_keeps_destination(address, template.sample) }
+  if template.marked is not none { user_keeps_destination(address, template.sample) }
 }
 
 // This is the same whatever is dialed.
-pub spec fn Template.may_go_to(self, place: Destination) -> Bool { @sample.uri.may_go_to(place) }
+pub spec fn Template.may_go_to(self, place: Destination) -> Bool { may_go_to(@sample.uri, place) }
 
 pub fn Template.points_at(self, places: Set<Destination>) -> Bool {
   claim result == any place in places { @may_go_to(place) }
 
-  @sample.points_at(places)
+  destination.points_at(@sample.uri, places)
 }
 
 // Two templates have the same key if they give the same address whatever is dialed. It takes two

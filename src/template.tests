@@ -70,14 +70,14 @@ type Name = Text where not it.is_empty()
 test "any name can be filled in wherever an x can, and changes only the user" (name: Name) {
   for user in users_of([mark, "4", "%", ";", "=", ":", "?", "/"], 3) {
     text = "sips:{user}@PBX:5070;lr?To=a%40b"
-    is_address = uri.parse_address(text.replace(mark, "x")) is not none
+    is_address = parse_address(text.replace(mark, "x")) is not none
     expect (mistake_in(text) is none) == is_address
     if not is_address { continue }
 
     address = parse(text).filled(name)
     expect address.text == "sips:{user.split_text(mark).join(escaped(name))}@PBX:5070;lr?To=a%40b"
-    expect uri.parse_address(address.text) == address
-    expect address.uri.destination() == Destination("pbx", 5070)
+    expect parse_address(address.text) == address
+    expect address.uri.host.text == "pbx" and address.uri.port == 5070
   }
 }
 

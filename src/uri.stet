@@ -1,15 +1,15 @@
-// SIP URIs, such as `sip:ann@10.0.0.11:5060;transport=tcp` (RFC 3261, section 19.1).
+// Reads and compares SIP URIs, such as `sip:ann@10.0.0.11;transport=tcp` (RFC 3261, section 19.1).
 import addr
-import ./host { Host, is_host, parse_bare_host, parse_host_and_port }
+import ./host { Host }
 
 // The parts are in a standard form, so that two spellings of one URI are equal. Each is split off
 // before its escapes are decoded, since an escaped separator doesn't separate anything.
 pub type Uri {
   is_secure: Bool,
   user: User,
-  host: Host,
-  port: u16?,
-  parameters: List<Pair>,
+  pub readonly host: Host,
+  pub readonly port: u16?,
+  pub readonly parameters: List<Pair>,
   headers: List<Pair>,  // for the phone to add to its call, as in `?Subject=lunch`
 }
 
@@ -18,7 +18,7 @@ data User { name: List<u8>, parameters: List<Pair>, password: List<u8>? }
 
 // A parameter or a header. Its value is empty if it has none. Only a user's parameters keep
 // `has_equals_sign`, since after the host, `;lr=` means the same as `;lr`.
-data Pair is Ordered { name: List<u8>, value: List<u8>, has_equals_sign: Bool = false }
+pub data Pair is Ordered { name: List<u8>, value: List<u8>, has_equals_sign: Bool = false }
 
 // The user as it's written, if it has no escapes.
 spec fn User.written(self) -> [u8] {
@@ -180,166 +180,10 @@ fn transport(value: Str) -> Pair { Pair { name: "transport", value: value.bytes 
 // Returns the name that was dialed, without a password or a suffix such as `;phone-context=office`.
 pub fn Uri.name(self) -> [u8] { @user.name }
 
-// Where a request is sent.
-pub type Destination { host: Host, port: u16 }
+pub fn Uri.port_or_default(self) -> u16 { @port else @default_port() }
 
-pub fn Destination.new(host: Str, port: u16) -> Destination {
-  Destination { host: Host(host), port }
-}
-
-// Reads a host with an optional port, such as `office.example` or `[fd00::1]:5070`.
-pub fn parse_destination(text: Str) -> Destination? {
-  (host, port) = try parse_host_and_port(text)
-  Destination(host, port else 5060)
-}
-
-pub fn Uri.destination(self) -> Destination {
-  Destination { host: @host, port: @port else @default_port() }
-}
-
-// Whether a phone could send its call there. It may take any `maddr` in place of the host, and keep
-// the port (RFC 3261, section 19.1.1).
-pub spec fn Uri.may_go_to(self, place: Destination) -> Bool {
-  place == @destination() or any parameter in @parameters {
-    parameter.name == "maddr"
-      and parameter.value.utf8() is some(value)
-      and addr.split_host_port(value) is some((host, _))
-      and place == Destination(host, @destination().port)
-  }
-}
-
-// Somewhere that a call can be tried. `text` is how the directory spells it.
-pub type Address { pub readonly text: Text, pub readonly uri: Uri }
-  // What's compared for repeats is the URI that's sent, and it can't break out of its header.
-  claim parse(@text) == @uri
-  claim every c in @text.bytes { c > ' ' and c is not '<' | '>' | '"' }
-
-  // It has no `{dialed}` mark, or any other brace.
-  claim not @text.has('{') and not @text.has('}')
-
-  // Its host is one that a phone can send to, or look up.
-  claim @uri.host.text.host_kind() is some(:v4(_) | :v6(_, _) | :name)
-
-  // Its port is one that a phone can listen on.
-  claim @uri.port != 0
-
-  // Any user, password, parameters and headers are well formed.
-  claim has_valid_parts(@text)
-
-  // There's no doubt about where a `maddr` leads.
-  claim every parameter in @uri.parameters {
-    if parameter.name == "maddr" { parse_bare_host(parameter.value) is not none }
-  }
-
-// Whether its host or any `maddr`, with its port, is one of these.
-pub fn Address.points_at(self, places: Set<Destination>) -> Bool {
-  claim result == any place in places { @uri.may_go_to(place) }
-
-  destination = @uri.destination()
-  places.has(destination) or @uri.parameters.any(parameter => {
-    parameter.name == "maddr"
-      and parse_bare_host(parameter.value) is some(host)
-      and places.has(Destination(host, destination.port))
-  })
-}
-
-// An address's user has no say in where it's sent.
-pub proof fn user_keeps_destination(a: Address, b: Address) {
-  require differ_only_in_user(a.text, b.text)
-  claim every place: Destination { a.uri.may_go_to(place) == b.uri.may_go_to(place) }
-
-  other_parts_are_equal(a.text, b.text)
-}
-
-// What any part of an address may have, and these symbols too. `parse` checks the escapes.
-fn characters_with(symbols: Str) -> AsciiSet {
-  ascii_set_where(c => c.is_letter() or c.is_digit() or ("-_.!~*'()%" + symbols).bytes.has(c))
-}
-
-// None of these could end the angle brackets or the line of a Contact header.
-const address_characters = characters_with(";/?:@&=+$,[]")
-
-const user_characters = characters_with("&=+$,;?/")
-const password_characters = characters_with("&=+$,")
-const parameter_characters = characters_with("[]/:&+$")
-const header_characters = characters_with("[]/?:+$")
-
-// This is stricter than `parse`, since a phone has to be able to call the result.
-pub fn parse_address(text: Str) -> Address? {
-  if not has_only(text, address_characters) or not has_valid_parts(text) { return none }
-  uri = try parse(text)
-  if not is_host(uri.host.text) or uri.port == 0 or uri.parameters.any(is_bad_maddr) { return none }
-  Address { text, uri }
-}
-
-// Reads an address that differs from this one only in its user and password. It's quicker than
-// `parse_address`, since the rest has been read and judged already.
-pub fn Address.with_user_of(self, take text: Text) -> Address? {
-  proved require differ_only_in_user(@text, text)
-
-  user = try split(text)?.user
-  if not has_only(text, address_characters) or not is_user(user) { return none }
-  proof other_parts_are_equal(@text, text)
-  uri = Uri { ..@uri, user: try parse_user(user) }
-  Address { text, uri }
-}
-
-fn is_bad_maddr(parameter: Pair) -> Bool {
-  parameter.name == "maddr" and parse_bare_host(parameter.value) is none
-}
-
-// Judges what's on each side of the host and port, as it's written.
-fn has_valid_parts(text: [u8]) -> Bool {
-  parts = split(text) else return false
-  if parts.user is some(user) and not is_user(user) { return false }
-  are_pairs(parts.parameters, ';', parameter_characters)
-    and are_pairs(parts.headers, '&', header_characters)
-}
-
-// RFC 3261 lets a user begin with `;` or `//`, but that's a slip, as in `sip://bob@pbx`.
-fn is_user(text: [u8]) -> Bool {
-  (user, password) = text.cut(':')
-  if user.is_empty() or user.starts_with(";") or user.starts_with("//") { return false }
-  if not has_only(user, user_characters) { return false }
-  word = password else return true
-  not word.is_empty() and has_only(word, password_characters)
-}
-
-// Judges the parameters or the headers, if there are any. Each needs a name, but needs no value.
-fn are_pairs(text: [u8]?, separator: u8, allowed: AsciiSet) -> Bool {
-  pairs = text else return true
-  pairs.split(separator).all(pair => {
-    (name, value) = pair.cut('=')
-    not name.is_empty() and has_only(name, allowed) and has_only(value else "", allowed)
-  })
-}
-
-fn has_only(text: [u8], allowed: AsciiSet) -> Bool { text.skip(0, allowed) == text.size }
-
-pub spec fn differ_only_in_user(a: [u8], b: [u8]) -> Bool {
-  a.cut(':').0 == b.cut(':').0 and a.has('@') and a.cut('@').1 == b.cut('@').1
-}
-
-pub proof fn other_parts_are_equal(a: [u8], b: [u8]) {
-  require a.size <= Size.max_items(), b.size <= Size.max_items()
-  require differ_only_in_user(a, b), has_sip_scheme(a)
-  claim split(a) is some(of_a)
-    and split(b) is some(of_b)
-    and of_b == Parts { ..of_a, user: of_b.user }
-
-  user_ends_at_sign(a)
-  user_ends_at_sign(b)
-}
-
-pub spec fn has_sip_scheme(text: [u8]) -> Bool {
-  text.cut(':').0.equals_no_case_ascii("sip") or text.cut(':').0.equals_no_case_ascii("sips")
-}
-
-// A scheme has no `@`, so the one that ends the user is the first of all.
-proof fn user_ends_at_sign(text: [u8]) {
-  require has_sip_scheme(text), text.has('@')
-  claim text.cut(':').1 is some(after_scheme) and after_scheme.cut('@').1 == text.cut('@').1
-}
+// The same URI with another user and password, which are read from this text.
+pub fn Uri.with_user(self, text: [u8]) -> Uri? { Uri { ..self, user: try parse_user(text) } }
 
 proof fn parts_have_no_escape(text: [u8], separator: u8) {
   claim if not text.has('%') {

@@ -100,7 +100,7 @@ proof fn all_are_done(call: Call, found: [Found], is_expanded: [Bool]) {
 // An address that a call reaches is in one of the directory's lists.
 proof fn is_elsewhere(call: Call, address: Address) {
   claim if call.reaches_address(address) {
-    every own in call.directory.own_hosts { not address.uri.may_go_to(own) }
+    every own in call.directory.own_hosts { not may_go_to(address.uri, own) }
   }
 
   prove every listed: Template {
@@ -109,7 +109,7 @@ proof fn is_elsewhere(call: Call, address: Address) {
 
   prove every listed: Template {
     if listed.gives(address, call.name()) {
-      every place: Destination { address.uri.may_go_to(place) == listed.may_go_to(place) }
+      every place: Destination { may_go_to(address.uri, place) == listed.may_go_to(place) }
     }
   } by {
     template.name_keeps_destination(listed, address, call.name())
