@@ -1,5 +1,15 @@
 // Chooses the port for a reply, and tells the caller where its request came from, which a phone
 // behind NAT can't know otherwise (RFC 3261, section 18.2, and RFC 3581).
+//
+// The two jobs ask different questions of the first hop. `stamped` asks whether it lacks anything
+// that the phone should be told, and `reply_port` asks whether its port can be trusted. So for a
+// sender at 10.0.0.11:
+//
+//   The hop                   Is stamped   Is answered at
+//   [::ffff:10.0.0.11]:5062   yes          5062
+//   10.0.0.11:0               no           the sending port
+//   [10.0.0.11]:5062          no           the sending port
+//   10.0.0.11:5062;rport=7    no           the sending port
 part proofs/via
 
 import addr
@@ -26,31 +36,42 @@ pub spec fn has_same_hops(echoed: [u8], sent: [u8]) -> Bool {
     and later_hops(echoed) == later_hops(sent)
 }
 
-// Adds `received` and fills in `rport`, if they're needed. A Via header can list several hops, and
-// only the first is the sender's.
+// As in `SIP/2.0/UDP 10.0.0.5:5060;branch=b`. `head` is all that comes before the parameters.
+data Hop { text: [u8], head: [u8], parameters: List<[u8]> }
+
+// Returns the first hop, which is the sender's, and the rest of the Via from its comma on.
+fn split_first_hop(via: [u8]) -> (Hop, [u8]) {
+  end = parameters.find_separator(via, ',')
+  text = via[..end].trim_end()
+  (head, given) = parameters.split(text)
+  (Hop { text, head, parameters: given }, via[end..])
+}
+
+// As in `UDP 10.0.0.5:5060`. There may be spaces around each slash.
+fn Hop.transport_and_host(self) -> [u8]? { (try @head.cut_last('/').1).trim() }
+
+fn is_rport(parameter: [u8]) -> Bool { parameters.is_named(parameter, "rport") }
+
+// Adds `received` and fills in `rport`, if they're needed.
 pub fn stamped(via: [u8], source: addr.Endpoint) -> List<u8> {
   claim has_same_hops(result, via)
 
-  // The other hops stay as they were, and stay last.
-  claim result.ends_with(via[parameters.find_separator(via, ',')..])
-
-  end = parameters.find_separator(via, ',')
-  first = via[..end].trim_end()
-  (hop, given) = parameters.split(first)
-  if not given.any(asks_for_port) and address_of(hop) == source.address { return via }
+  (hop, later) = split_first_hop(via)
+  if not hop.parameters.any(is_empty_rport) and hop.stated_ip() == source.address { return via }
 
   // A stamp would land inside the open quote, and replacing one could take the other hops with it.
-  if parameters.is_left_open(first) { return via }
+  if parameters.is_left_open(hop.text) { return via }
 
-  proof parameters.cut_short(via, first.size, ',')
-  proof parameters.each_is_one_part(first)
-  prove parts_of(first)[0] == hop and parts_of(first)[1..] == given
-  var value = copy hop
-  for at, parameter in given {
+  proof parameters.cut_short(via, hop.text.size, ',')
+  proof parameters.each_is_one_part(hop.text)
+  prove parts_of(hop.text)[0] == hop.head and parts_of(hop.text)[1..] == hop.parameters
+  var value = copy hop.head
+  for at, parameter in hop.parameters {
     invariant parameters.is_one_item(value, ',')
-    invariant unstamped(value) == [hop] + given[..at].filter(done => not is_stamp(done))
+    invariant unstamped(value)
+      == [hop.head] + hop.parameters[..at].filter(done => not is_stamp(done))
 
-    if asks_for_port(parameter) {
+    if is_empty_rport(parameter) {
       port = "rport={source.port}"
       proof port_is_a_stamp(source.port)
       add_parameter(edit value, port)
@@ -62,8 +83,8 @@ pub fn stamped(via: [u8], source: addr.Endpoint) -> List<u8> {
   received = "received={source.address}"
   proof address_is_a_stamp(source.address)
   add_parameter(edit value, received)
-  proof hops_read_back(value, via[end..])
-  concat([value, via[end..]])
+  proof hops_read_back(value, later)
+  concat([value, later])
 }
 
 fn add_parameter(edit hop: List<u8>, parameter: [u8]) {
@@ -76,13 +97,13 @@ fn add_parameter(edit hop: List<u8>, parameter: [u8]) {
   hop.extend(parameter)
 }
 
-fn asks_for_port(parameter: [u8]) -> Bool {
-  parameters.is_named(parameter, "rport") and not parameter.has('=')
-}
+// Only an `rport` with no value asks to be told the port.
+fn is_empty_rport(parameter: [u8]) -> Bool { is_rport(parameter) and not parameter.has('=') }
 
-// A hop looks like `SIP/2.0/UDP 10.0.0.5:5060`. Returns none if it has a name for its host.
-fn address_of(hop: [u8]) -> addr.Addr? {
-  sent_by = try (try hop.cut_last('/').1).words().get(1)
+// The IP address that the hop gives, however broken its port or its brackets are. An IPv4 address
+// that's written as IPv6 counts as another, so that phone is told the usual spelling.
+fn Hop.stated_ip(self) -> addr.Addr? {
+  sent_by = try (try @transport_and_host()).words().get(1)
   addr.parse(if sent_by.strip_prefix("[") is some(v6) { v6.cut(']').0 } else { sent_by.cut(':').0 })
 }
 
@@ -92,22 +113,19 @@ pub fn reply_port(via: [u8], source: addr.Endpoint) -> u16 {
     result == source.port
   }
 
-  first = via[..parameters.find_separator(via, ',')].trim_end()
-  (hop, given) = parameters.split(first)
-  has_rport = given.any(parameter => parameters.is_named(parameter, "rport"))
-  if has_rport or parameters.is_left_open(first) { return source.port }
+  (hop, _) = split_first_hop(via)
+  if hop.parameters.any(is_rport) or parameters.is_left_open(hop.text) { return source.port }
 
-  (host, port) = host_and_port_of(hop) else return source.port
+  (host, port) = hop.valid_host_and_port() else return source.port
   is_behind_nat = addr.parse(host) is some(ip) and ip.unmapped() != source.address
   if is_behind_nat { source.port } else { port }
 }
 
 const blanks = ascii_set(" \t")
 
-// Returns none unless both are valid. There may be spaces around the colon, as around the slashes.
-fn host_and_port_of(hop: [u8]) -> (Str, u16)? {
-  from_transport = (try hop.cut_last('/').1).trim()
-  sent_by = (try from_transport.cut_in(blanks).1).trim()
+// Returns none unless both are valid. There may be spaces around the colon.
+fn Hop.valid_host_and_port(self) -> (Str, u16)? {
+  sent_by = (try (try @transport_and_host()).cut_in(blanks).1).trim()
   (before_port, digits) = if sent_by.ends_with("]") {
     (sent_by, none)
   } else {
