@@ -9,10 +9,10 @@ import zone { Zone }
 import ./destination { Destination, parse_destination }
 import ./directory { Directory, Entry, Style, Target }
 import ./hours { Hours, Period, line_includes, parse_periods, periods_include }
-import ./lottery { Share, Ticket }
+import ./lottery { Share }
 import ./response { Limits }
+import ./sharing { tickets_for }
 import ./template { Template }
-import ./uri { Uri }
 
 data FileEntry is Json {
   ring: List<Text> = [],
@@ -236,30 +236,6 @@ fn style_of(owner: Str, entry: FileEntry) -> Style {
   }
 
   style
-}
-
-// A name or an address, whatever its spelling.
-type Item = name(Size) | address((Uri, Uri?))
-
-fn item_of(target: Target) -> Item {
-  match target {
-    :name(position) => :name(position)
-    :address(address) => :address(address.key())
-  }
-}
-
-// An item that's listed again gets the same ticket, so it counts once. A ticket mustn't depend on a
-// name's position in the directory, which an unrelated edit can change.
-fn tickets_for(owner: Str, ring: [Target], shares: Map<Size, Share>) -> List<Ticket> {
-  team = unicode.name_key(owner)
-  var first_places = Map<Item, Size>(), tickets = List<Ticket>()
-  for at, target in ring {
-    place = first_places.get_or_insert(item_of(target), at)
-    share = if target is :name(position) { shares.get(position) else 1 } else { 1 }
-    tickets.push(Ticket(team, place, share))
-  }
-
-  tickets
 }
 
 // Returns the shares that are given, each under its name's position.
