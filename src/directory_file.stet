@@ -81,19 +81,32 @@ spec fn are_positions_of(positions: Map<Text, Size>, names: [Text]) -> Bool {
 }
 
 pub fn load(path: Path, listening_at: Destination) -> Directory fails settings.Invalid {
-  file = settings.json_file<File>(path) catch mistake { fail (style_mistake_in(path) else mistake) }
-  to_directory(file, listening_at)
+  to_directory(read_file(path), listening_at)
 }
 
-// `json_file` gives a mistake's line but not its entry, so the file is read again to find that. If
-// it can't be, as a pipe can't, the first message has to do.
-fn style_mistake_in(path: Path) -> settings.Invalid? {
-  if (io.stat(path) catch _ { none })?.kind != :file { return none }
-  _ = json.decode_strict<File>(io.read(path) catch _ { return none }) catch e {
-    place = try e.path.strip_prefix("names.")
-    if place.ends_with(".style") or place.ends_with(".shares") or place.contains(".shares.") {
-      return invalid("the field {place} {e.reason}")
+fn read_file(path: Path) -> File fails settings.Invalid {
+  settings.json_file<File>(path) catch by_line {
+    if bad_field_in(path) is some((field, error)) and must_name_its_entry(field) {
+      fail invalid("the field {field} {error.reason}")
     }
+
+    fail by_line
+  }
+}
+
+// NOTES.md promises that every mistake in a style or its shares names the entry, even one that the
+// JSON reader finds, such as a share of 1.5. For other fields, it promises the line.
+fn must_name_its_entry(field: Str) -> Bool {
+  field.ends_with(".style") or field.ends_with(".shares") or field.contains(".shares.")
+}
+
+// Finds the entry's field that `json_file` refused, such as `sales.shares.ann`. That takes a second
+// reading of the file, which a pipe doesn't allow.
+fn bad_field_in(path: Path) -> (Text, json.Error)? {
+  if (io.stat(path) catch _ { none })?.kind != :file { return none }
+  _ = json.decode_strict<File>(io.read(path) catch _ { return none }) catch error {
+    field: Text = try error.path.strip_prefix("names.")
+    return (field, error)
   }
 
   none
@@ -160,16 +173,17 @@ fn to_entry(
     result.only_names_below(positions.size) and result.avoids(own_hosts)
   }
 
-  ring = to_targets(name, entry.ring, positions, own_hosts)
+  reader = ListReader { owner: name, positions, own_hosts }
+  ring = reader.to_targets(entry.ring)
   style = style_of(name, entry)
   Entry {
     name,
     ring,
-    forward: to_targets(name, entry.forward, positions, own_hosts),
-    backup: to_targets(name, entry.backup, positions, own_hosts),
+    forward: reader.to_targets(entry.forward),
+    backup: reader.to_targets(entry.backup),
     is_away: entry.away,
     hours: hours_of(name, entry, schedules),
-    after_hours: to_targets(name, entry.after_hours, positions, own_hosts),
+    after_hours: reader.to_targets(entry.after_hours),
     style,
     tickets: if style is :shared {
       tickets_for(name, ring, shares_of(name, entry, ring, positions))
@@ -286,42 +300,42 @@ fn number_names(names: [Text]) -> Map<Text, Size> {
   positions
 }
 
+// Reads the lists of one entry. A mistake in any of them names `owner`.
+data ListReader { owner: Str, positions: read Map<Text, Size>, own_hosts: read Set<Destination> }
+
 // An address has a colon, and a name never does.
-fn to_targets(
-  owner: Str,
-  texts: [Text],
-  positions: Map<Text, Size>,
-  own_hosts: Set<Destination>,
-) -> List<Target> {
-  proved require every _, position in positions { position < positions.size }
+fn ListReader.to_targets(self, texts: [Text]) -> List<Target> {
+  proved require every _, position in @positions { position < @positions.size }
   claim if succeeds {
-    every target in result { target.is_below(positions.size) and target.avoids(own_hosts) }
+    every target in result {
+      target.is_below(@positions.size) and target.avoids(@own_hosts)
+    }
   }
 
-  claim if succeeds { are_targets_of(result, texts, positions) }
+  claim if succeeds { are_targets_of(result, texts, @positions) }
 
   texts.map(text => {
     if text.has(':') {
-      :address(to_address(owner, text, own_hosts))
+      :address(@to_address(text))
     } else {
-      position = positions.get(unicode.name_key(text))
-      :name(position else fail invalid("in {owner}, {text} isn't a known name"))
+      position = @positions.get(unicode.name_key(text))
+      :name(position else fail invalid("in {@owner}, {text} isn't a known name"))
     }
   })
 }
 
 // A loop through this server's own address would never end, since each request starts afresh.
-fn to_address(owner: Str, text: Str, own_hosts: Set<Destination>) -> Template {
+fn ListReader.to_address(self, text: Str) -> Template {
   address = template.parse(text) catch mistake {
     fail match mistake {
       :misplaced_mark =>
-        invalid("in {owner}, {text} can only have \{dialed} between its scheme's colon and an @")
-      :not_an_address => invalid("in {owner}, {text} isn't a SIP address")
+        invalid("in {@owner}, {text} can only have \{dialed} between its scheme's colon and an @")
+      :not_an_address => invalid("in {@owner}, {text} isn't a SIP address")
     }
   }
 
-  if address.points_at(own_hosts) {
-    fail invalid("in {owner}, {text} points at this server, so list the person by name")
+  if address.points_at(@own_hosts) {
+    fail invalid("in {@owner}, {text} points at this server, so list the person by name")
   }
 
   address
