@@ -7,8 +7,8 @@ import ./lottery { Draw, Ticket }
 import ./response { Limits }
 import ./template { Template }
 
-// A name is given by its place in the directory's entries.
-pub type Target = name(Size) | address(Template)
+// An item of one of an entry's lists. A name is given by its place in the directory's entries.
+pub type Target = name(Size) | template(Template)
 
 // How the items of a `ring` are ranked.
 pub type Style = in_order | together | shared
@@ -92,7 +92,7 @@ pub fn Entry.only_names_below(self, name_count: Size) -> Bool {
 }
 
 pub fn Target.avoids(self, hosts: Set<Destination>) -> Bool {
-  if self is :address(address) { not address.points_at(hosts) } else { true }
+  if self is :template(template) { not template.points_at(hosts) } else { true }
 }
 
 pub fn Entry.avoids(self, hosts: Set<Destination>) -> Bool {

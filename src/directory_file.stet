@@ -49,7 +49,7 @@ spec fn are_hours_of(hours: Hours, written: FileHours) -> Bool {
 spec fn are_targets_of(targets: [Target], written: [Text], positions: Map<Text, Size>) -> Bool {
   targets.size == written.size and every at in 0..written.size {
     match targets[at] {
-      :address(address) => address.written() == written[at]
+      :template(template) => template.written() == written[at]
       :name(position) => positions.get(unicode.name_key(written[at])) == position
     }
   }
@@ -316,7 +316,7 @@ fn ListReader.to_targets(self, texts: [Text]) -> List<Target> {
 
   texts.map(text => {
     if text.has(':') {
-      :address(@to_address(text))
+      :template(@to_template(text))
     } else {
       position = @positions.get(unicode.name_key(text))
       :name(position else fail invalid("in {@owner}, {text} isn't a known name"))
@@ -325,8 +325,8 @@ fn ListReader.to_targets(self, texts: [Text]) -> List<Target> {
 }
 
 // A loop through this server's own address would never end, since each request starts afresh.
-fn ListReader.to_address(self, text: Str) -> Template {
-  address = template.parse(text) catch mistake {
+fn ListReader.to_template(self, text: Str) -> Template {
+  listed = template.parse(text) catch mistake {
     fail match mistake {
       :misplaced_mark =>
         invalid("in {@owner}, {text} can only have \{dialed} between its scheme's colon and an @")
@@ -334,9 +334,9 @@ fn ListReader.to_address(self, text: Str) -> Template {
     }
   }
 
-  if address.points_at(@own_hosts) {
+  if listed.points_at(@own_hosts) {
     fail invalid("in {@owner}, {text} points at this server, so list the person by name")
   }
 
-  address
+  listed
 }

@@ -52,29 +52,31 @@ spec fn Call.name(self) -> [u8] {
 // Whether the call reaches something that becomes this address once the dialed name is filled in.
 pub spec fn Call.reaches_address(self, address: Address) -> Bool {
   any listed: Template {
-    @reaches(:address(listed)) and listed.gives(address, @name())
+    @reaches(:template(listed)) and listed.gives(address, @name())
   }
 }
 
 pub spec fn Call.rings_address_first(self, address: Address) -> Bool {
   any listed: Template {
-    @rings_first(:address(listed)) and listed.gives(address, @name())
+    @rings_first(:template(listed)) and listed.gives(address, @name())
   }
 }
 
-// `team` is the outermost `together` name whose `ring` led to this address, if there's one.
-data Found { address: Template, team: Size? }
+// A tie group is all that the `ring` of one `together` team leads to, and it shares one rank. It's
+// known by the position of the outermost such team. Other teams have no tie group.
+data Found { template: Template, tie_group: Size? }
 
 // The same, with the dialed name filled in.
-data Offer { address: Address, team: Size? }
+data Offer { address: Address, tie_group: Size? }
 
 spec fn are_offers_of(offers: [Offer], found: [Found], name: [u8]) -> Bool {
   offers.size == found.size and every at in 0..found.size {
-    found[at].address.gives(offers[at].address, name) and offers[at].team == found[at].team
+    found[at].template.gives(offers[at].address, name)
+      and offers[at].tie_group == found[at].tie_group
   }
 }
 
-// How far the ranking has got. `next_round` has the fallbacks that it has put off.
+// How far the expansion has got. `next_round` has the fallbacks that it has put off.
 spec data Progress { found: List<Found>, is_expanded: List<Bool>, next_round: List<Target> }
 
 spec fn Progress.names_left(self) -> Int { @is_expanded.count(is_done => not is_done) }
@@ -84,8 +86,8 @@ spec fn Call.choices(self, entry: Entry) -> [Target] {
   if entry.rings_as(:shared, @now) { entry.drawn_ring(@draw) } else { entry.first_choices(@now) }
 }
 
-// The team whose rank this name's first choices have, if it was met inside `outer`.
-spec fn Call.team_under(self, position: Size, outer: Size?) -> Size? {
+// The tie group of this name's first choices, if it was met inside `outer`.
+spec fn Call.tie_group_under(self, position: Size, outer: Size?) -> Size? {
   if outer is not none { return outer }
   entry = @directory.entries.get(position) else return none
   if entry.rings_as(:together, @now) { position } else { none }
@@ -93,23 +95,26 @@ spec fn Call.team_under(self, position: Size, outer: Size?) -> Size? {
 
 // Takes the targets in order. A name that's new is expanded where it stands, and its fallbacks are
 // put off until after those of its members.
-spec fn Call.visit(self, targets: [Target], team: Size?, before: Progress) -> Progress {
+spec fn Call.visit(self, targets: [Target], tie_group: Size?, before: Progress) -> Progress {
   decreases (before.names_left(), targets.size)
   claim result.names_left() < before.names_left()
     or (result.is_expanded == before.is_expanded and result.next_round == before.next_round)
 
   target = targets.first() else return before
   match target {
-    :address(address) => @visit(targets[1..], team, Progress {
+    :template(template) => @visit(targets[1..], tie_group, Progress {
       ..before,
-      found: before.found + [Found { address, team }],
+      found: before.found + [Found { template, tie_group }],
     })
     :name(position) => {
-      if before.is_expanded.get(position) != false { return @visit(targets[1..], team, before) }
-      entry = @directory.entries.get(position) else return @visit(targets[1..], team, before)
+      if before.is_expanded.get(position) != false {
+        return @visit(targets[1..], tie_group, before)
+      }
+
+      entry = @directory.entries.get(position) else return @visit(targets[1..], tie_group, before)
       marked = Progress { ..before, is_expanded: before.is_expanded.with_item_at(position, true) }
-      members = @visit(@choices(entry), @team_under(position, team), marked)
-      @visit(targets[1..], team, Progress {
+      members = @visit(@choices(entry), @tie_group_under(position, tie_group), marked)
+      @visit(targets[1..], tie_group, Progress {
         ..members,
         next_round: members.next_round + entry.fallbacks(@now),
       })
@@ -132,8 +137,8 @@ spec fn Call.at_start(self) -> Progress {
   }
 }
 
-// The addresses in the order that README.md's "Ranking" gives, with their repeats.
-spec fn Call.ranking(self) -> [Found] { @finish(@at_start()) }
+// The templates in the order that README.md's "Ranking" gives, with their repeats.
+spec fn Call.expansion(self) -> [Found] { @finish(@at_start()) }
 
 pub spec fn has_no_repeats(contacts: [Contact]) -> Bool {
   every i in 0..contacts.size {
@@ -141,41 +146,43 @@ pub spec fn has_no_repeats(contacts: [Contact]) -> Bool {
   }
 }
 
-spec fn best_place(ranking: [Offer], uri: Uri) -> Int {
-  ranking.find_where(offer => offer.address.uri == uri) else ranking.size
+spec fn best_place(offers: [Offer], uri: Uri) -> Int {
+  offers.find_where(offer => offer.address.uri == uri) else offers.size
 }
 
-// Whether each address is spelled as it is in its best place in the ranking, and they're in the
+// Whether each address is spelled as it is in its best place among the offers, and they're in the
 // order of those places.
-spec fn keeps_best_places(kept: [Contact], ranking: [Offer]) -> Bool {
+spec fn keeps_best_places(kept: [Contact], offers: [Offer]) -> Bool {
   every i in 0..kept.size {
-    ranking.get(best_place(ranking, kept[i].address.uri))?.address == kept[i].address
+    offers.get(best_place(offers, kept[i].address.uri))?.address == kept[i].address
       and every j in 0..i {
-        best_place(ranking, kept[j].address.uri) < best_place(ranking, kept[i].address.uri)
+        best_place(offers, kept[j].address.uri) < best_place(offers, kept[i].address.uri)
       }
   }
 }
 
-spec fn team_of(contact: Contact, ranking: [Offer]) -> Size? {
-  (try ranking.get(best_place(ranking, contact.address.uri))).team
+spec fn tie_group_of(contact: Contact, offers: [Offer]) -> Size? {
+  (try offers.get(best_place(offers, contact.address.uri))).tie_group
 }
 
-// Whether the ranks count up from 0 with no gaps, and neighbors tie just if one team has them both.
-spec fn has_ranks_of(kept: [Contact], ranking: [Offer]) -> Bool {
+// Whether the ranks count up from 0 with no gaps, and neighbors tie just if they're in one group.
+spec fn has_ranks_of(kept: [Contact], offers: [Offer]) -> Bool {
   (kept.is_empty() or kept[0].rank == 0) and every i in 1..kept.size {
-    team = team_of(kept[i], ranking)
-    is_tied = team is not none and team == team_of(kept[i - 1], ranking)
+    tie_group = tie_group_of(kept[i], offers)
+    is_tied = tie_group is not none and tie_group == tie_group_of(kept[i - 1], offers)
     kept[i].rank == kept[i - 1].rank + if is_tied { 0 } else { 1 }
   }
 }
 
-// Whether the ranks never go back, and only addresses of one team ever share one.
-spec fn ties_only_teams(kept: [Contact], ranking: [Offer]) -> Bool {
+// Whether the ranks never go back, and only addresses of one tie group ever share one.
+spec fn ties_only_in_groups(kept: [Contact], offers: [Offer]) -> Bool {
   every i in 0..kept.size {
     every j in 0..i {
-      team = team_of(kept[i], ranking)
+      tie_group = tie_group_of(kept[i], offers)
       kept[j].rank < kept[i].rank
-        or (kept[j].rank == kept[i].rank and team is not none and team == team_of(kept[j], ranking))
+        or (kept[j].rank == kept[i].rank
+          and tie_group is not none
+          and tie_group == tie_group_of(kept[j], offers))
     }
   }
 }
@@ -193,10 +200,10 @@ pub fn ranked_addresses(
   claim terminates
   spec call = Call { directory, start, now, draw }
   claim has_no_repeats(result)
-  claim any ranking: List<Offer> {
-    are_offers_of(ranking, call.ranking(), call.name())
-      and keeps_best_places(result, ranking)
-      and has_ranks_of(result, ranking)
+  claim any offers: List<Offer> {
+    are_offers_of(offers, call.expansion(), call.name())
+      and keeps_best_places(result, offers)
+      and has_ranks_of(result, offers)
   }
 
   claim every at, listed in result { listed.rank <= at }
@@ -263,7 +270,7 @@ pub fn ranked_addresses(
     outranks_fallback(call, offers, contacts, first, later)
   }
 
-  proof no_teams_no_ties(call, offers, contacts)
+  proof no_groups_no_ties(call, offers, contacts)
   contacts
 }
 
@@ -306,7 +313,7 @@ pub proof fn same_call_same_ranking(call: Call, later: LocalTime, dialed: Uri) {
 }
 
 // A deferred target goes to the back of the queue when its turn comes.
-data Step { target: Target, is_deferred: Bool, team: Size? = none }
+data Step { target: Target, is_deferred: Bool, tie_group: Size? = none }
 
 // Goes depth first through the first choices, then through the fallbacks of all the names that it
 // met, then through those names' fallbacks, and so on. A team's fallbacks follow its members' own.
@@ -315,11 +322,11 @@ fn expand(directory: Directory, start: Size, now: LocalTime, draw: Draw) -> List
   require start < directory.entries.size
   claim terminates
   spec call = Call { directory, start, now, draw }
-  claim every address: Template {
-    has_address(result, address) == call.reaches(:address(address))
+  claim every template: Template {
+    has_template(result, template) == call.reaches(:template(template))
   }
 
-  claim result == call.ranking()
+  claim result == call.expansion()
 
   proof reaches_start(call)
   var found = List<Found>(), is_expanded = List.filled(directory.entries.size, false)
@@ -327,10 +334,10 @@ fn expand(directory: Directory, start: Size, now: LocalTime, draw: Draw) -> List
   queue.push_back(Step { target: :name(start), is_deferred: false })
   spec var plan = Plan { steps: [], progress: call.at_start() }
   while queue.pop_front() is some(step) {
-    invariant plan.queue() == queue.items() and call.outcome(plan) == call.ranking()
+    invariant plan.queue() == queue.items() and call.outcome(plan) == call.expansion()
     invariant plan.progress.found == found and plan.progress.is_expanded == is_expanded
     invariant is_expanded.size == directory.entries.size
-    invariant every one in found { call.reaches(:address(one.address)) }
+    invariant every one in found { call.reaches(:template(one.template)) }
     invariant every waiting in queue { call.reaches(waiting.target) }
     invariant every waiting in queue { waiting.target.is_below(directory.entries.size) }
     invariant is_covered(:name(start), found, is_expanded, queue.items())
@@ -360,18 +367,23 @@ fn expand(directory: Directory, start: Size, now: LocalTime, draw: Draw) -> List
     }
 
     match step.target {
-      :address(address) => found.push(Found { address, team: step.team })
+      :template(template) => found.push(Found { template, tie_group: step.tie_group })
       :name(position) => if not is_expanded[position] {
         is_expanded[position] = true
         entry = directory.entries[position]
         route = entry.route(now)
         proof reaches_next(call, position)
-        push_in_front(edit queue, route.fallbacks, is_deferred: true, team: none)
-        team = if step.team is none and route.style is :together { position } else { step.team }
-        if route.style is :shared {
-          push_in_front(edit queue, entry.drawn_ring(draw), is_deferred: false, team)
+        push_in_front(edit queue, route.fallbacks, is_deferred: true, tie_group: none)
+        tie_group = if step.tie_group is none and route.style is :together {
+          position
         } else {
-          push_in_front(edit queue, route.first, is_deferred: false, team)
+          step.tie_group
+        }
+
+        if route.style is :shared {
+          push_in_front(edit queue, entry.drawn_ring(draw), is_deferred: false, tie_group)
+        } else {
+          push_in_front(edit queue, route.first, is_deferred: false, tie_group)
         }
       }
     }
@@ -381,12 +393,14 @@ fn expand(directory: Directory, start: Size, now: LocalTime, draw: Draw) -> List
   found
 }
 
-fn push_in_front(edit queue: Deque<Step>, targets: [Target], is_deferred: Bool, team: Size?) {
-  claim queue.items() == steps_for(targets, is_deferred, team) + (old queue).items()
+fn push_in_front(edit queue: Deque<Step>, targets: [Target], is_deferred: Bool, tie_group: Size?) {
+  claim queue.items() == steps_for(targets, is_deferred, tie_group) + (old queue).items()
   claim every step: Step {
     queue.items().has(step)
       == ((old queue).items().has(step)
-        or (step.is_deferred == is_deferred and step.team == team and targets.has(step.target)))
+        or (step.is_deferred == is_deferred
+          and step.tie_group == tie_group
+          and targets.has(step.target)))
   }
 
   claim every target: Target {
@@ -394,44 +408,44 @@ fn push_in_front(edit queue: Deque<Step>, targets: [Target], is_deferred: Bool, 
       == (is_waiting(target, (old queue).items()) or targets.has(target))
   }
 
-  for target in reverse targets { queue.push_front(Step { target, is_deferred, team }) }
+  for target in reverse targets { queue.push_front(Step { target, is_deferred, tie_group }) }
 }
 
 fn filled_in(found: [Found], name: Str) -> List<Offer> {
   claim are_offers_of(result, found, name)
 
-  found.map(one => Offer { address: one.address.filled(name), team: one.team })
+  found.map(one => Offer { address: one.template.filled(name), tie_group: one.tie_group })
 }
 
 // Ranks are given as the repeats are dropped, so that those leave no gaps.
-fn without_repeats(ranking: [Offer], dialed: Uri) -> List<Contact> {
+fn without_repeats(offers: [Offer], dialed: Uri) -> List<Contact> {
   claim has_no_repeats(result)
-  claim keeps_best_places(result, ranking) and has_ranks_of(result, ranking)
-  claim ties_only_teams(result, ranking)
+  claim keeps_best_places(result, offers) and has_ranks_of(result, offers)
+  claim ties_only_in_groups(result, offers)
   claim every kept in result {
-    kept.address.uri != dialed and any offer in ranking { offer.address == kept.address }
+    kept.address.uri != dialed and any offer in offers { offer.address == kept.address }
   }
 
-  claim every offer in ranking {
+  claim every offer in offers {
     offer.address.uri == dialed or any kept in result { kept.address.uri == offer.address.uri }
   }
 
-  var seen = Set<Uri>(), kept = List<Contact>(), last_team: Size? = none
-  for at, offer in ranking {
-    invariant every earlier in kept { best_place(ranking, earlier.address.uri) < at }
+  var seen = Set<Uri>(), kept = List<Contact>(), last_group: Size? = none
+  for at, offer in offers {
+    invariant every earlier in kept { best_place(offers, earlier.address.uri) < at }
     invariant every i in 0..at {
-      ranking[i].address.uri == dialed or seen.has(ranking[i].address.uri)
+      offers[i].address.uri == dialed or seen.has(offers[i].address.uri)
     }
 
     invariant every uri in seen {
       any earlier in kept { earlier.address.uri == uri }
     }
 
-    invariant has_ranks_of(kept, ranking) and ties_only_teams(kept, ranking)
-    invariant if kept.last() is some(last) { last_team == team_of(last, ranking) }
+    invariant has_ranks_of(kept, offers) and ties_only_in_groups(kept, offers)
+    invariant if kept.last() is some(last) { last_group == tie_group_of(last, offers) }
 
     if offer.address.uri == dialed or not seen.add(offer.address.uri) { continue }
-    is_tied = offer.team is not none and offer.team == last_team
+    is_tied = offer.tie_group is not none and offer.tie_group == last_group
     rank = if kept.last() is some(last) {
       last.rank + if is_tied { 0 } else { 1 }
     } else {
@@ -439,7 +453,7 @@ fn without_repeats(ranking: [Offer], dialed: Uri) -> List<Contact> {
     }
 
     kept.push(Contact { address: offer.address, rank })
-    last_team = offer.team
+    last_group = offer.tie_group
   }
 
   kept

@@ -153,7 +153,7 @@ test "a filled address has the rank of its place, even in a team that rings toge
   expect dial(names) == "x y+a@h z a@g"
 }
 
-fn address_of(text: Str) -> Target { :address(template.parse(text)) }
+fn target_of(text: Str) -> Target { :template(template.parse(text)) }
 
 test "a long chain in which every name is reached twice is followed to its end" {
   count = 20_000
@@ -162,7 +162,7 @@ test "a long chain in which every name is reached twice is followed to its end" 
     ring: [:name(at + 1), :name(at + 1), :name(0)],
   })
 
-  entries.push(Entry { name: "last", ring: [address_of("sip:last")] })
+  entries.push(Entry { name: "last", ring: [target_of("sip:last")] })
   expect dial_first(entries) == "last"
 }
 
@@ -218,7 +218,7 @@ fn Model.visit(edit self, entries: [SmallEntry], target: Int) {
 }
 
 fn to_targets(targets: [SmallTarget]) -> List<Target> {
-  targets.map(n => if n < 5 { :name(n) } else { address_of("sip:phone{n}") })
+  targets.map(n => if n < 5 { :name(n) } else { target_of("sip:phone{n}") })
 }
 
 fn SmallEntry.to_entry(self, name: Int) -> Entry {

@@ -4,13 +4,13 @@ import ./directory { Target }
 import ./lottery { Share, Ticket }
 import ./uri { Uri }
 
-// A name or an address, whatever its spelling.
-type Item = name(Size) | address((Uri, Uri?))
+// A name or a template, whatever its spelling.
+type Item = name(Size) | template((Uri, Uri?))
 
 fn item_of(target: Target) -> Item {
   match target {
     :name(position) => :name(position)
-    :address(address) => :address(address.key())
+    :template(template) => :template(template.key())
   }
 }
 

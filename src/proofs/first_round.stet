@@ -1,4 +1,4 @@
-// Why the ranking begins with all the addresses that need no fallback, and no others.
+// Why the expansion begins with all the templates that need no fallback, and no others.
 part of routing
 
 spec fn Progress.has(self, target: Target) -> Bool { is_done(target, @found, @is_expanded) }
@@ -17,44 +17,44 @@ spec fn Call.is_continued(self, before: Progress, after: Progress) -> Bool {
     }
 }
 
-proof fn visit_misses_nothing(call: Call, targets: [Target], team: Size?, before: Progress) {
+proof fn visit_misses_nothing(call: Call, targets: [Target], tie_group: Size?, before: Progress) {
   require before.is_expanded.size == call.directory.entries.size
   require every target in targets { target.is_below(call.directory.entries.size) }
   decreases (before.names_left(), targets.size)
-  claim call.is_continued(before, call.visit(targets, team, before))
-  claim every target in targets { call.visit(targets, team, before).has(target) }
+  claim call.is_continued(before, call.visit(targets, tie_group, before))
+  claim every target in targets { call.visit(targets, tie_group, before).has(target) }
 
   if targets.first() is some(target) {
-    visit_first(call, targets, team, before)
-    middle = call.visit([target], team, before)
+    visit_first(call, targets, tie_group, before)
+    middle = call.visit([target], tie_group, before)
     if target is :name(position) and not before.is_expanded[position] {
       marked = Progress { ..before, is_expanded: before.is_expanded.with_item_at(position, true) }
       visit_misses_nothing(
         call,
         call.choices(call.directory.entries[position]),
-        call.team_under(position, team),
+        call.tie_group_under(position, tie_group),
         marked,
       )
       prove every other: Target { marked.has(other) == (before.has(other) or other == target) }
     }
 
     prove call.is_continued(before, middle) and middle.has(target)
-    visit_misses_nothing(call, targets[1..], team, middle)
+    visit_misses_nothing(call, targets[1..], tie_group, middle)
   }
 }
 
 proof fn visit_adds_no_fallback(
   call: Call,
   targets: [Target],
-  team: Size?,
+  tie_group: Size?,
   before: Progress,
   hops: Hops,
 ) {
   require every target in targets { call.rings_within(target, hops.count) }
-  require every one in before.found { call.rings_first(:address(one.address)) }
+  require every one in before.found { call.rings_first(:template(one.template)) }
   decreases (before.names_left(), targets.size)
-  claim every one in call.visit(targets, team, before).found {
-    call.rings_first(:address(one.address))
+  claim every one in call.visit(targets, tie_group, before).found {
+    call.rings_first(:template(one.template))
   }
 
   if targets.first() is some(target) {
@@ -67,29 +67,40 @@ proof fn visit_adds_no_fallback(
       visit_adds_no_fallback(
         call,
         call.choices(entry),
-        call.team_under(position, team),
+        call.tie_group_under(position, tie_group),
         marked,
         further,
       )
     }
 
-    visit_adds_no_fallback(call, targets[1..], team, call.visit([target], team, before), hops)
+    visit_adds_no_fallback(
+      call,
+      targets[1..],
+      tie_group,
+      call.visit([target], tie_group, before),
+      hops,
+    )
   }
 }
 
-proof fn visit_keeps_found(call: Call, targets: [Target], team: Size?, before: Progress) {
+proof fn visit_keeps_found(call: Call, targets: [Target], tie_group: Size?, before: Progress) {
   decreases (before.names_left(), targets.size)
-  claim before.found.is_prefix_of(call.visit(targets, team, before).found)
+  claim before.found.is_prefix_of(call.visit(targets, tie_group, before).found)
 
   if targets.first() is some(target) {
     if target is :name(position)
         and before.is_expanded.get(position) == false
         and call.directory.entries.get(position) is some(entry) {
       marked = Progress { ..before, is_expanded: before.is_expanded.with_item_at(position, true) }
-      visit_keeps_found(call, call.choices(entry), call.team_under(position, team), marked)
+      visit_keeps_found(
+        call,
+        call.choices(entry),
+        call.tie_group_under(position, tie_group),
+        marked,
+      )
     }
 
-    visit_keeps_found(call, targets[1..], team, call.visit([target], team, before))
+    visit_keeps_found(call, targets[1..], tie_group, call.visit([target], tie_group, before))
   }
 }
 
@@ -125,9 +136,9 @@ proof fn first_round_has(call: Call, hops: Int) {
 
 proof fn first_round_comes_first(call: Call) {
   require call.start < call.directory.entries.size
-  claim call.first_round().found.is_prefix_of(call.ranking())
-  claim every address: Template {
-    call.first_round().has(:address(address)) == call.rings_first(:address(address))
+  claim call.first_round().found.is_prefix_of(call.expansion())
+  claim every template: Template {
+    call.first_round().has(:template(template)) == call.rings_first(:template(template))
   }
 
   finish_keeps_found(call, call.first_round())
@@ -150,7 +161,7 @@ proof fn first_round_comes_first(call: Call) {
 // An address needs no fallback just if its best place is in the first round.
 proof fn first_choice_comes_early(call: Call, offers: [Offer], address: Address) {
   require call.start < call.directory.entries.size
-  require are_offers_of(offers, call.ranking(), call.name())
+  require are_offers_of(offers, call.expansion(), call.name())
 
   spec place = best_place(offers, address.uri)
   claim if call.rings_address_first(address) { place < call.first_round().found.size }
@@ -161,18 +172,18 @@ proof fn first_choice_comes_early(call: Call, offers: [Offer], address: Address)
   first_round_comes_first(call)
   early = call.first_round().found
   prove every at in 0..early.size {
-    early[at].address.gives(offers[at].address, call.name())
-      and call.rings_first(:address(early[at].address))
+    early[at].template.gives(offers[at].address, call.name())
+      and call.rings_first(:template(early[at].template))
   }
 
   prove every at in 0..early.size {
-    if early[at].address.gives(address, call.name()) { offers[at].address.uri == address.uri }
+    if early[at].template.gives(address, call.name()) { offers[at].address.uri == address.uri }
   }
 }
 
 proof fn precedes_fallback(call: Call, offers: [Offer], first: Address, later: Address) {
   require call.start < call.directory.entries.size
-  require are_offers_of(offers, call.ranking(), call.name())
+  require are_offers_of(offers, call.expansion(), call.name())
   require offers.get(best_place(offers, later.uri))?.address == later
   require call.rings_address_first(first), not call.rings_address_first(later)
   claim best_place(offers, first.uri) < best_place(offers, later.uri)

@@ -1,8 +1,8 @@
-// Why `expand`'s one queue gives the same order as the rounds of `Call.ranking`.
+// Why `expand`'s one queue gives the same order as the rounds of `Call.expansion`.
 part of routing
 
-spec fn steps_for(targets: [Target], is_deferred: Bool, team: Size?) -> [Step] {
-  targets.map(target => Step { target, is_deferred, team })
+spec fn steps_for(targets: [Target], is_deferred: Bool, tie_group: Size?) -> [Step] {
+  targets.map(target => Step { target, is_deferred, tie_group })
 }
 
 // The progress once these steps are done, if they're all that's left of a round.
@@ -11,7 +11,7 @@ spec fn Call.run(self, steps: [Step], before: Progress) -> Progress {
   if step.is_deferred {
     @run(steps[1..], Progress { ..before, next_round: before.next_round + [step.target] })
   } else {
-    @run(steps[1..], @visit([step.target], step.team, before))
+    @run(steps[1..], @visit([step.target], step.tie_group, before))
   }
 }
 
@@ -42,15 +42,18 @@ spec fn Call.after_step(self, plan: Plan) -> Plan {
   }
 
   match step.target {
-    :address(address) => Plan {
+    :template(template) => Plan {
       steps: rest,
-      progress: Progress { ..before, found: before.found + [Found { address, team: step.team }] },
+      progress: Progress {
+        ..before,
+        found: before.found + [Found { template, tie_group: step.tie_group }],
+      },
     }
     :name(position) => {
       if before.is_expanded.get(position) != false { return Plan { steps: rest, progress: before } }
       entry = @directory.entries.get(position) else return Plan { steps: rest, progress: before }
       Plan {
-        steps: steps_for(@choices(entry), false, @team_under(position, step.team))
+        steps: steps_for(@choices(entry), false, @tie_group_under(position, step.tie_group))
           + (steps_for(entry.fallbacks(@now), true, none) + rest),
         progress: Progress {
           ..before,
@@ -61,28 +64,34 @@ spec fn Call.after_step(self, plan: Plan) -> Plan {
   }
 }
 
-proof fn visit_first(call: Call, targets: [Target], team: Size?, before: Progress) {
+proof fn visit_first(call: Call, targets: [Target], tie_group: Size?, before: Progress) {
   require not targets.is_empty()
-  claim call.visit(targets, team, before)
-    == call.visit(targets[1..], team, call.visit([targets[0]], team, before))
+  claim call.visit(targets, tie_group, before)
+    == call.visit(targets[1..], tie_group, call.visit([targets[0]], tie_group, before))
 }
 
 proof fn run_first_choices(
   call: Call,
   targets: [Target],
-  team: Size?,
+  tie_group: Size?,
   rest: [Step],
   before: Progress,
 ) {
   decreases targets.size
-  claim call.run(steps_for(targets, false, team) + rest, before)
-    == call.run(rest, call.visit(targets, team, before))
+  claim call.run(steps_for(targets, false, tie_group) + rest, before)
+    == call.run(rest, call.visit(targets, tie_group, before))
 
   if not targets.is_empty() {
-    visit_first(call, targets, team, before)
-    run_first_choices(call, targets[1..], team, rest, call.visit([targets[0]], team, before))
-    prove (steps_for(targets, false, team) + rest)[1..]
-      == steps_for(targets[1..], false, team) + rest
+    visit_first(call, targets, tie_group, before)
+    run_first_choices(
+      call,
+      targets[1..],
+      tie_group,
+      rest,
+      call.visit([targets[0]], tie_group, before),
+    )
+    prove (steps_for(targets, false, tie_group) + rest)[1..]
+      == steps_for(targets[1..], false, tie_group) + rest
   }
 }
 
@@ -111,12 +120,12 @@ proof fn refill_keeps_outcome(call: Call, plan: Plan) {
 proof fn step_keeps_outcome(call: Call, plan: Plan) {
   claim call.outcome(call.after_step(plan)) == call.outcome(plan)
 
-  if plan.steps.first() is some(Step { target: :name(position), is_deferred: false, team })
+  if plan.steps.first() is some(Step { target: :name(position), is_deferred: false, tie_group })
       and plan.progress.is_expanded.get(position) == false
       and call.directory.entries.get(position) is some(entry) {
     marked = call.after_step(plan).progress
     (first, fallbacks) = (call.choices(entry), entry.fallbacks(call.now))
-    inner = call.team_under(position, team)
+    inner = call.tie_group_under(position, tie_group)
     run_first_choices(
       call,
       first,

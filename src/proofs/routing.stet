@@ -1,13 +1,13 @@
 // Why `expand` finds all that a call reaches, and nothing else.
 part of routing
 
-spec fn has_address(found: [Found], address: Template) -> Bool {
-  any one in found { one.address == address }
+spec fn has_template(found: [Found], template: Template) -> Bool {
+  any one in found { one.template == template }
 }
 
 spec fn is_done(target: Target, found: [Found], is_expanded: [Bool]) -> Bool {
   match target {
-    :address(address) => has_address(found, address)
+    :template(template) => has_template(found, template)
     :name(position) => position < is_expanded.size and is_expanded[position]
   }
 }
@@ -104,7 +104,7 @@ proof fn is_elsewhere(call: Call, address: Address) {
   }
 
   prove every listed: Template {
-    if call.reaches(:address(listed)) { not listed.points_at(call.directory.own_hosts) }
+    if call.reaches(:template(listed)) { not listed.points_at(call.directory.own_hosts) }
   }
 
   prove every listed: Template {

@@ -1,70 +1,77 @@
-// Why no fallback ties with a first choice: a team's rank belongs to the round that expands it.
+// Why no fallback ties with a first choice: a tie group belongs to the round that expands it.
 part of routing
 
-// Whether each address that's been added has this team, or one that's been expanded meanwhile.
-spec fn Call.adds_new_teams(self, before: Progress, after: Progress, team: Size?) -> Bool {
+// Whether each template that's been added is in this tie group, or one that was expanded meanwhile.
+spec fn Call.adds_new_groups(self, before: Progress, after: Progress, tie_group: Size?) -> Bool {
   before.found.is_prefix_of(after.found)
     and (every position: Size {
       if before.has(:name(position)) { after.has(:name(position)) }
     })
     and every at in before.found.size..after.found.size {
-      after.found[at].team == team
-        or (after.found[at].team is some(position)
-          and @is_new_team(position, before)
+      after.found[at].tie_group == tie_group
+        or (after.found[at].tie_group is some(position)
+          and @is_new_group(position, before)
           and after.has(:name(position)))
     }
 }
 
-spec fn Call.is_new_team(self, position: Size, before: Progress) -> Bool {
+spec fn Call.is_new_group(self, position: Size, before: Progress) -> Bool {
   not before.has(:name(position)) and @directory.entries.get(position)?.style == :together
 }
 
-proof fn visit_adds_new_teams(call: Call, targets: [Target], team: Size?, before: Progress) {
+proof fn visit_adds_new_groups(call: Call, targets: [Target], tie_group: Size?, before: Progress) {
   decreases (before.names_left(), targets.size)
-  claim call.adds_new_teams(before, call.visit(targets, team, before), team)
+  claim call.adds_new_groups(before, call.visit(targets, tie_group, before), tie_group)
 
   if targets.first() is some(target) {
-    middle = call.visit([target], team, before)
+    middle = call.visit([target], tie_group, before)
     if target is :name(position)
         and before.is_expanded.get(position) == false
         and call.directory.entries.get(position) is some(entry) {
       marked = Progress { ..before, is_expanded: before.is_expanded.with_item_at(position, true) }
-      visit_adds_new_teams(call, call.choices(entry), call.team_under(position, team), marked)
+      visit_adds_new_groups(
+        call,
+        call.choices(entry),
+        call.tie_group_under(position, tie_group),
+        marked,
+      )
     }
 
-    prove call.adds_new_teams(before, middle, team)
-    visit_adds_new_teams(call, targets[1..], team, middle)
+    prove call.adds_new_groups(before, middle, tie_group)
+    visit_adds_new_groups(call, targets[1..], tie_group, middle)
   }
 }
 
-proof fn finish_adds_new_teams(call: Call, progress: Progress) {
+proof fn finish_adds_new_groups(call: Call, progress: Progress) {
   decreases (progress.names_left(), progress.next_round.size)
   claim every at in progress.found.size..call.finish(progress).size {
-    if call.finish(progress)[at].team is some(position) { call.is_new_team(position, progress) }
+    if call.finish(progress)[at].tie_group is some(position) {
+      call.is_new_group(position, progress)
+    }
   }
 
   if not progress.next_round.is_empty() {
     emptied = Progress { ..progress, next_round: [] }
     next = call.visit(progress.next_round, none, emptied)
-    visit_adds_new_teams(call, progress.next_round, none, emptied)
+    visit_adds_new_groups(call, progress.next_round, none, emptied)
     finish_keeps_found(call, next)
-    finish_adds_new_teams(call, next)
+    finish_adds_new_groups(call, next)
   }
 }
 
-proof fn rounds_share_no_team(call: Call, early: Int, late: Int) {
+proof fn rounds_share_no_group(call: Call, early: Int, late: Int) {
   require call.start < call.directory.entries.size
-  require 0 <= early < call.first_round().found.size <= late < call.ranking().size
-  claim call.ranking()[early].team is none
-    or call.ranking()[early].team != call.ranking()[late].team
+  require 0 <= early < call.first_round().found.size <= late < call.expansion().size
+  claim call.expansion()[early].tie_group is none
+    or call.expansion()[early].tie_group != call.expansion()[late].tie_group
 
   first_round_comes_first(call)
-  visit_adds_new_teams(call, [:name(call.start)], none, Progress {
+  visit_adds_new_groups(call, [:name(call.start)], none, Progress {
     ..call.at_start(),
     next_round: [],
   })
 
-  finish_adds_new_teams(call, call.first_round())
+  finish_adds_new_groups(call, call.first_round())
 }
 
 proof fn outranks_fallback(
@@ -75,8 +82,8 @@ proof fn outranks_fallback(
   later: Contact,
 ) {
   require call.start < call.directory.entries.size
-  require are_offers_of(offers, call.ranking(), call.name())
-  require keeps_best_places(kept, offers), ties_only_teams(kept, offers)
+  require are_offers_of(offers, call.expansion(), call.name())
+  require keeps_best_places(kept, offers), ties_only_in_groups(kept, offers)
   require kept.has(first), kept.has(later)
   require call.rings_address_first(first.address), not call.rings_address_first(later.address)
   claim first.rank < later.rank
@@ -88,16 +95,16 @@ proof fn outranks_fallback(
 
   // The first round ends between the two.
   prove early < call.first_round().found.size <= late
-  rounds_share_no_team(call, early, late)
+  rounds_share_no_group(call, early, late)
 }
 
-proof fn no_teams_no_ties(call: Call, offers: [Offer], kept: [Contact]) {
-  require are_offers_of(offers, call.ranking(), call.name()), has_ranks_of(kept, offers)
+proof fn no_groups_no_ties(call: Call, offers: [Offer], kept: [Contact]) {
+  require are_offers_of(offers, call.expansion(), call.name()), has_ranks_of(kept, offers)
   decreases kept.size
   claim if every entry in call.directory.entries { entry.style is not :together } {
     every at, listed in kept { listed.rank == at }
   }
 
-  finish_adds_new_teams(call, call.at_start())
-  if not kept.is_empty() { no_teams_no_ties(call, offers, kept[..kept.size - 1]) }
+  finish_adds_new_groups(call, call.at_start())
+  if not kept.is_empty() { no_groups_no_ties(call, offers, kept[..kept.size - 1]) }
 }

@@ -30,25 +30,31 @@ proof fn visit_is_alike(
   call: Call,
   later: LocalTime,
   targets: [Target],
-  team: Size?,
+  tie_group: Size?,
   before: Progress,
 ) {
   require call.is_alike_at(later)
   decreases (before.names_left(), targets.size)
-  claim call.visit(targets, team, before)
-    == Call { ..call, now: later }.visit(targets, team, before)
+  claim call.visit(targets, tie_group, before)
+    == Call { ..call, now: later }.visit(targets, tie_group, before)
 
   if targets.first() is some(target) {
-    visit_first(call, targets, team, before)
-    visit_first(Call { ..call, now: later }, targets, team, before)
+    visit_first(call, targets, tie_group, before)
+    visit_first(Call { ..call, now: later }, targets, tie_group, before)
     if target is :name(position)
         and before.is_expanded.get(position) == false
         and call.directory.entries.get(position) is some(entry) {
       marked = Progress { ..before, is_expanded: before.is_expanded.with_item_at(position, true) }
-      visit_is_alike(call, later, call.choices(entry), call.team_under(position, team), marked)
+      visit_is_alike(
+        call,
+        later,
+        call.choices(entry),
+        call.tie_group_under(position, tie_group),
+        marked,
+      )
     }
 
-    visit_is_alike(call, later, targets[1..], team, call.visit([target], team, before))
+    visit_is_alike(call, later, targets[1..], tie_group, call.visit([target], tie_group, before))
   }
 }
 
