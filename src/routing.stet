@@ -146,6 +146,12 @@ pub spec fn has_no_repeats(contacts: [Contact]) -> Bool {
   }
 }
 
+spec fn loses_no_offer(kept: [Contact], offers: [Offer], dialed: Uri) -> Bool {
+  every offer in offers {
+    offer.address.uri == dialed or any listed in kept { listed.address.uri == offer.address.uri }
+  }
+}
+
 spec fn best_place(offers: [Offer], uri: Uri) -> Int {
   offers.find_where(offer => offer.address.uri == uri) else offers.size
 }
@@ -187,6 +193,43 @@ spec fn ties_only_in_groups(kept: [Contact], offers: [Offer]) -> Bool {
   }
 }
 
+// Whether `offers` is the call's expansion once it's filled in, and `kept` is ranked from that.
+spec fn Call.ranks_as(self, kept: [Contact], offers: [Offer], dialed: Uri) -> Bool {
+  are_offers_of(offers, @expansion(), @name())
+    and loses_no_offer(kept, offers, dialed)
+    and keeps_best_places(kept, offers)
+    and has_ranks_of(kept, offers)
+    and ties_only_in_groups(kept, offers)
+}
+
+// Whether these are all the addresses that the call reaches, apart from the dialed URI.
+spec fn Call.reaches_just(self, kept: [Contact], dialed: Uri) -> Bool {
+  (every listed in kept {
+    listed.address.uri != dialed and @reaches_address(listed.address)
+  })
+    and every address: Address {
+      if address.uri != dialed and @reaches_address(address) {
+        any listed in kept { listed.address.uri == address.uri }
+      }
+    }
+}
+
+// Whether each address that needs a fallback is listed after, and ranked below, all that need none.
+spec fn Call.puts_fallbacks_last(self, kept: [Contact], dialed: Uri) -> Bool {
+  every at, later in kept {
+    if not @rings_address_first(later.address) {
+      (every first in kept {
+        if @rings_address_first(first.address) { first.rank < later.rank }
+      })
+        and every address: Address {
+          if address.uri != dialed and @rings_address_first(address) {
+            any better in 0..at { kept[better].address.uri == address.uri }
+          }
+        }
+    }
+  }
+}
+
 // Leaves out the URI that was dialed, since the phone would only come back here with the same
 // request (RFC 3261, section 8.3).
 pub fn ranked_addresses(
@@ -199,79 +242,60 @@ pub fn ranked_addresses(
   require start < directory.entries.size
   claim terminates
   spec call = Call { directory, start, now, draw }
-  claim has_no_repeats(result)
-  claim any offers: List<Offer> {
-    are_offers_of(offers, call.expansion(), call.name())
-      and keeps_best_places(result, offers)
-      and has_ranks_of(result, offers)
-  }
 
+  // It has all the addresses that the rules lead to, once each, and no others.
+  claim call.reaches_just(result, dialed) and has_no_repeats(result)
+
+  // They have the order and the ranks that README.md's "Ranking" gives.
+  claim any offers: List<Offer> { call.ranks_as(result, offers, dialed) }
+
+  // No rank is skipped, so there are enough q-values for any reply.
   claim every at, listed in result { listed.rank <= at }
-  claim every listed in result {
-    listed.address.uri != dialed and call.reaches_address(listed.address)
-  }
 
+  // No phone is sent back to this server.
   claim every listed in result {
     every own in directory.own_hosts { not may_go_to(listed.address.uri, own) }
   } by {
     is_elsewhere(call, listed.address)
   }
 
-  claim every address: Address {
-    if address.uri != dialed and call.reaches_address(address) {
-      any listed in result { listed.address.uri == address.uri }
-    }
-  }
-
-  // Nobody's voicemail is tried before the rest of the team has rung.
-  claim every at, listed in result {
-    every address: Address {
-      if address.uri != dialed
-          and call.rings_address_first(address)
-          and not call.rings_address_first(listed.address) {
-        any better in 0..at { result[better].address.uri == address.uri }
-      }
-    }
-  }
-
-  // Nor does it ring at the same time.
-  claim every first in result {
-    every later in result {
-      if call.rings_address_first(first.address) and not call.rings_address_first(later.address) {
-        first.rank < later.rank
-      }
-    }
-  }
-
-  // Nothing ties unless the directory asks for it.
-  claim if every entry in directory.entries { entry.style is not :together } {
-    every at, listed in result { listed.rank == at }
-  }
-
   offers = filled_in(expand(directory, start, now, draw), directory.entries[start].name)
-  contacts = without_repeats(offers, dialed)
-  prove every later in contacts {
-    every address: Address {
-      if call.rings_address_first(address) and not call.rings_address_first(later.address) {
-        best_place(offers, address.uri) < best_place(offers, later.address.uri)
+  without_repeats(offers, dialed)
+}
+
+// Nobody's voicemail is tried before the rest of the team has rung, or at the same time.
+pub proof fn fallbacks_come_last(call: Call, dialed: Uri) {
+  require call.start < call.directory.entries.size
+  claim if ranked_addresses(call.directory, call.start, call.now, call.draw, dialed) returns kept {
+    call.puts_fallbacks_last(kept, dialed)
+  }
+
+  prove every kept: List<Contact> {
+    every offers: List<Offer> {
+      if call.ranks_as(kept, offers, dialed) { call.puts_fallbacks_last(kept, dialed) }
+    }
+  } by {
+    ranking_puts_fallbacks_last(call, offers, kept, dialed)
+  }
+}
+
+// Nothing ties unless the directory asks for it.
+pub proof fn only_together_makes_ties(call: Call, dialed: Uri) {
+  require call.start < call.directory.entries.size
+  require every entry in call.directory.entries { entry.style is not :together }
+  claim if ranked_addresses(call.directory, call.start, call.now, call.draw, dialed) returns kept {
+    every at, listed in kept { listed.rank == at }
+  }
+
+  prove every kept: List<Contact> {
+    every offers: List<Offer> {
+      if call.ranks_as(kept, offers, dialed) {
+        every at, listed in kept { listed.rank == at }
       }
     }
   } by {
-    precedes_fallback(call, offers, address, later.address)
+    no_groups_no_ties(call, offers, kept)
   }
-
-  prove every first in contacts {
-    every later in contacts {
-      if call.rings_address_first(first.address) and not call.rings_address_first(later.address) {
-        first.rank < later.rank
-      }
-    }
-  } by {
-    outranks_fallback(call, offers, contacts, first, later)
-  }
-
-  proof no_groups_no_ties(call, offers, contacts)
-  contacts
 }
 
 spec fn differ_only_in_styles(a: Directory, b: Directory) -> Bool {
@@ -419,15 +443,11 @@ fn filled_in(found: [Found], name: Str) -> List<Offer> {
 
 // Ranks are given as the repeats are dropped, so that those leave no gaps.
 fn without_repeats(offers: [Offer], dialed: Uri) -> List<Contact> {
-  claim has_no_repeats(result)
+  claim has_no_repeats(result) and loses_no_offer(result, offers, dialed)
   claim keeps_best_places(result, offers) and has_ranks_of(result, offers)
   claim ties_only_in_groups(result, offers)
   claim every kept in result {
     kept.address.uri != dialed and any offer in offers { offer.address == kept.address }
-  }
-
-  claim every offer in offers {
-    offer.address.uri == dialed or any kept in result { kept.address.uri == offer.address.uri }
   }
 
   var seen = Set<Uri>(), kept = List<Contact>(), last_group: Size? = none

@@ -98,6 +98,32 @@ proof fn outranks_fallback(
   rounds_share_no_group(call, early, late)
 }
 
+proof fn ranking_puts_fallbacks_last(call: Call, offers: [Offer], kept: [Contact], dialed: Uri) {
+  require call.start < call.directory.entries.size
+  require call.ranks_as(kept, offers, dialed)
+  claim call.puts_fallbacks_last(kept, dialed)
+
+  prove every later in kept {
+    every address: Address {
+      if call.rings_address_first(address) and not call.rings_address_first(later.address) {
+        best_place(offers, address.uri) < best_place(offers, later.address.uri)
+      }
+    }
+  } by {
+    precedes_fallback(call, offers, address, later.address)
+  }
+
+  prove every first in kept {
+    every later in kept {
+      if call.rings_address_first(first.address) and not call.rings_address_first(later.address) {
+        first.rank < later.rank
+      }
+    }
+  } by {
+    outranks_fallback(call, offers, kept, first, later)
+  }
+}
+
 proof fn no_groups_no_ties(call: Call, offers: [Offer], kept: [Contact]) {
   require are_offers_of(offers, call.expansion(), call.name()), has_ranks_of(kept, offers)
   decreases kept.size

@@ -13,8 +13,8 @@ proof fn reach_the_same_within(a: Call, b: Call, hops: Int) {
 
 proof fn reach_the_same(a: Call, b: Call) {
   require differ_only_in_styles(a.directory, b.directory), a.start == b.start, a.now == b.now
-  claim every target: Target {
-    if a.reaches(target) { b.reaches(target) }
+  claim every address: Address {
+    if a.reaches_address(address) { b.reaches_address(address) }
   }
 
   prove every hops: Hops {
