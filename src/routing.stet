@@ -81,6 +81,12 @@ spec data Progress { found: List<Found>, is_expanded: List<Bool>, next_round: Li
 
 spec fn Progress.names_left(self) -> Int { @is_expanded.count(is_done => not is_done) }
 
+spec fn Progress.with_expanded(self, position: Size) -> Progress {
+  require position < @is_expanded.size
+
+  Progress { ..self, is_expanded: @is_expanded.with_item_at(position, true) }
+}
+
 // An entry's first choices, in their order for this call.
 spec fn Call.choices(self, entry: Entry) -> [Target] {
   if entry.rings_as(:shared, @now) { entry.drawn_ring(@draw) } else { entry.first_choices(@now) }
@@ -112,7 +118,7 @@ spec fn Call.visit(self, targets: [Target], tie_group: Size?, before: Progress) 
       }
 
       entry = @directory.entries.get(position) else return @visit(targets[1..], tie_group, before)
-      marked = Progress { ..before, is_expanded: before.is_expanded.with_item_at(position, true) }
+      marked = before.with_expanded(position)
       members = @visit(@choices(entry), @tie_group_under(position, tie_group), marked)
       @visit(targets[1..], tie_group, Progress {
         ..members,

@@ -27,15 +27,11 @@ proof fn visit_misses_nothing(call: Call, targets: [Target], tie_group: Size?, b
   if targets.first() is some(target) {
     visit_first(call, targets, tie_group, before)
     middle = call.visit([target], tie_group, before)
-    if target is :name(position) and not before.is_expanded[position] {
-      marked = Progress { ..before, is_expanded: before.is_expanded.with_item_at(position, true) }
-      visit_misses_nothing(
-        call,
-        call.choices(call.directory.entries[position]),
-        call.tie_group_under(position, tie_group),
-        marked,
-      )
-      prove every other: Target { marked.has(other) == (before.has(other) or other == target) }
+    if call.inner_visit(target, tie_group, before) is some(inner) {
+      visit_misses_nothing(call, inner.targets, inner.tie_group, inner.before)
+      prove every other: Target {
+        inner.before.has(other) == (before.has(other) or other == target)
+      }
     }
 
     prove call.is_continued(before, middle) and middle.has(target)
@@ -58,19 +54,9 @@ proof fn visit_adds_no_fallback(
   }
 
   if targets.first() is some(target) {
-    if target is :name(position)
-        and before.is_expanded.get(position) == false
-        and call.directory.entries.get(position) is some(entry) {
-      marked = Progress { ..before, is_expanded: before.is_expanded.with_item_at(position, true) }
+    if call.inner_visit(target, tie_group, before) is some(inner) {
       further = Hops { count: max(hops.count, 0) + 1 }
-
-      visit_adds_no_fallback(
-        call,
-        call.choices(entry),
-        call.tie_group_under(position, tie_group),
-        marked,
-        further,
-      )
+      visit_adds_no_fallback(call, inner.targets, inner.tie_group, inner.before, further)
     }
 
     visit_adds_no_fallback(
@@ -88,16 +74,8 @@ proof fn visit_keeps_found(call: Call, targets: [Target], tie_group: Size?, befo
   claim before.found.is_prefix_of(call.visit(targets, tie_group, before).found)
 
   if targets.first() is some(target) {
-    if target is :name(position)
-        and before.is_expanded.get(position) == false
-        and call.directory.entries.get(position) is some(entry) {
-      marked = Progress { ..before, is_expanded: before.is_expanded.with_item_at(position, true) }
-      visit_keeps_found(
-        call,
-        call.choices(entry),
-        call.tie_group_under(position, tie_group),
-        marked,
-      )
+    if call.inner_visit(target, tie_group, before) is some(inner) {
+      visit_keeps_found(call, inner.targets, inner.tie_group, inner.before)
     }
 
     visit_keeps_found(call, targets[1..], tie_group, call.visit([target], tie_group, before))

@@ -55,12 +55,25 @@ spec fn Call.after_step(self, plan: Plan) -> Plan {
       Plan {
         steps: steps_for(@choices(entry), false, @tie_group_under(position, step.tie_group))
           + (steps_for(entry.fallbacks(@now), true, none) + rest),
-        progress: Progress {
-          ..before,
-          is_expanded: before.is_expanded.with_item_at(position, true),
-        },
+        progress: before.with_expanded(position),
       }
     }
+  }
+}
+
+// The arguments of one `Call.visit`.
+spec data Visit { targets: List<Target>, tie_group: Size?, before: Progress }
+
+// The visit to a target's members, if it's a name that's still to be expanded. A proof about
+// `Call.visit` follows it there, and then on to the later targets.
+spec fn Call.inner_visit(self, target: Target, tie_group: Size?, before: Progress) -> Visit? {
+  :name(position) = target else return none
+  if before.is_expanded.get(position) != false { return none }
+  entry = @directory.entries.get(position) else return none
+  Visit {
+    targets: @choices(entry),
+    tie_group: @tie_group_under(position, tie_group),
+    before: before.with_expanded(position),
   }
 }
 

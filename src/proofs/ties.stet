@@ -25,16 +25,8 @@ proof fn visit_adds_new_groups(call: Call, targets: [Target], tie_group: Size?, 
 
   if targets.first() is some(target) {
     middle = call.visit([target], tie_group, before)
-    if target is :name(position)
-        and before.is_expanded.get(position) == false
-        and call.directory.entries.get(position) is some(entry) {
-      marked = Progress { ..before, is_expanded: before.is_expanded.with_item_at(position, true) }
-      visit_adds_new_groups(
-        call,
-        call.choices(entry),
-        call.tie_group_under(position, tie_group),
-        marked,
-      )
+    if call.inner_visit(target, tie_group, before) is some(inner) {
+      visit_adds_new_groups(call, inner.targets, inner.tie_group, inner.before)
     }
 
     prove call.adds_new_groups(before, middle, tie_group)

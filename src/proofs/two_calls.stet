@@ -41,17 +41,8 @@ proof fn visit_is_alike(
   if targets.first() is some(target) {
     visit_first(call, targets, tie_group, before)
     visit_first(Call { ..call, now: later }, targets, tie_group, before)
-    if target is :name(position)
-        and before.is_expanded.get(position) == false
-        and call.directory.entries.get(position) is some(entry) {
-      marked = Progress { ..before, is_expanded: before.is_expanded.with_item_at(position, true) }
-      visit_is_alike(
-        call,
-        later,
-        call.choices(entry),
-        call.tie_group_under(position, tie_group),
-        marked,
-      )
+    if call.inner_visit(target, tie_group, before) is some(inner) {
+      visit_is_alike(call, later, inner.targets, inner.tie_group, inner.before)
     }
 
     visit_is_alike(call, later, targets[1..], tie_group, call.visit([target], tie_group, before))
