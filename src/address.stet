@@ -42,7 +42,7 @@ const parameter_characters = characters_with("[]/:&+$")
 const header_characters = characters_with("[]/?:+$")
 
 // A phone has to be able to call the result.
-pub fn parse_address(text: Str) -> Address? {
+pub fn parse_address(take text: Text) -> Address? {
   if not has_only(text, address_characters) or not has_valid_parts(text) { return none }
   parsed = try uri.parse(text)
   if not is_host(parsed.host.text) or parsed.port == 0 or not has_valid_maddrs(parsed) {

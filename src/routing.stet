@@ -456,7 +456,7 @@ fn without_repeats(offers: [Offer], dialed: Uri) -> List<Contact> {
     kept.address.uri != dialed and any offer in offers { offer.address == kept.address }
   }
 
-  var seen = Set<Uri>(), kept = List<Contact>(), last_group: Size? = none
+  var seen = Set<read Uri>(), kept = List<Contact>(), last_group: Size? = none
   for at, offer in offers {
     invariant every earlier in kept { best_place(offers, earlier.address.uri) < at }
     invariant every i in 0..at {
