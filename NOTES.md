@@ -99,5 +99,3 @@ this one doesn't know as its own.
   other field of the wrong JSON type, the message gives the file and the line.
 - Nothing warns of a list that's shortened, of a forwarding loop, or of hours that look mistaken,
   such as `09:00-05:30` or the zone `EST`.
-- An edit that keeps the file's size and modification time needs SIGHUP. A SIGHUP while the
-  directory is first being read ends the server.

@@ -1,17 +1,18 @@
 # Office call redirector
 
-A stateless SIP server on UDP, which tells phones where to try a call. It expands the dialed name
-through teams, forwarding and opening hours, and replies with a ranked list of addresses. It never
-carries the call.
+This server lets a small office's desk phones find the right person without a telephone exchange. A
+phone sends it a SIP invitation over UDP. It expands the dialed name through teams, forwarding and
+opening hours, and replies with a ranked list of addresses for the phone to try. It never carries
+the call, and it remembers nothing from one request to the next.
+
+## Running it
+
+Build the server, and start it with the sample directory:
 
     stet build
     tmp/main --listen 127.0.0.1:5060 --directory office.json
 
-For real use, listen on the office network's address, and make that the phones' SIP server, with
-registration turned off and no outbound proxy. Keep the port away from the internet: nobody signs
-in, so anyone who can reach it can look up addresses, or aim its replies at a forged sender.
-
-To call the sales team from bash:
+Once it prints `listening on`, call the sales team from bash in another terminal:
 
     exec 3<>/dev/udp/127.0.0.1/5060
     cat >&3 <<END
@@ -35,16 +36,36 @@ The reply is `302 Moved Temporarily`, with Ann's desk, Bob's desk, Ann's mobile 
 An unknown name gets `404 Not Found`. A name that leads to no address at the moment, such as `dev`,
 gets `480 Temporarily Unavailable`.
 
-A reply leaves from the listening port, for the IP address that the request came from. It goes to
-the port in the first hop of the first Via, or 5060 if that has none. But it goes to the sending
-port if the hop has `rport`, as above, or another IP address, as it does behind NAT, or is broken.
-On a machine with several addresses, listen on the one that the phones call. With `0.0.0.0` or
-`[::]`, a reply that isn't for the sending port leaves from whichever the system picks.
+For real use, listen on the office network's address, and make that the phones' SIP server, with
+registration turned off and no outbound proxy. Keep the port away from the internet: nobody signs
+in, so anyone who can reach it can look up addresses, or aim its replies at a forged sender.
 
 ## The directory
 
-[office.json](office.json) is a sample. People, teams and extensions all go in `names`, and each of
-their fields is optional. The lists hold SIP addresses and other names.
+The directory is one JSON file. This is the sample, [office.json](office.json):
+
+    {
+      "time_zone": "Europe/London",
+      "hours": {
+        "office": {"open": ["mon-fri 09:00-17:30", "sat 10:00-13:00"], "holidays": ["2027-12-25"]}
+      },
+      "names": {
+        "ann": {"ring": ["sip:ann@10.0.0.11"], "backup": ["sip:+447700900123@10.0.0.2"]},
+        "bob": {"ring": ["sip:bob@10.0.0.12"]},
+        "cat": {"ring": ["sip:cat@10.0.0.13"], "forward": ["bob"]},
+        "dev": {"ring": ["sip:dev@10.0.0.14"], "away": true},
+        "101": {"ring": ["ann"]},
+        "sales": {"ring": ["ann", "bob", "cat", "dev"], "backup": ["voicemail"]},
+        "reception": {"ring": ["sales"], "hours": "office", "after_hours": ["voicemail"]},
+        "voicemail": {"ring": ["sip:mailbox@10.0.0.3"]}
+      }
+    }
+
+**If you copy the sample, move its mailbox from `ring` to `backup`.** Otherwise it can answer before
+a person whom you add as a backup, as [Voicemail](#voicemail) explains.
+
+People, teams and extensions all go in `names`, and each of their fields is optional. The four lists
+hold SIP addresses and other names.
 
 | Field | Meaning |
 |-|-|
@@ -60,23 +81,34 @@ their fields is optional. The lists hold SIP addresses and other names.
 **List other people by name,** as `bob`. An address is handed to the phone as it stands, so it skips
 its owner's hours, absence and forwarding, and the server can't end a loop that goes through it.
 
-**A malformed address is a mistake.** Its host has to be an IP address or a name, and any port is
-from 1 to 65535. Besides ASCII letters, digits, `%` escapes, `-_.!~*'()` and the marks below, its
-other parts may have only these:
+### Ranking
 
-| Part | Also allowed |
-|-|-|
-| User, up to any colon | `&=+$,;?/` |
-| Password, after that colon | `&=+$,` |
-| A parameter's name or value, after the host | `[]/:&+$` |
-| A header's name or value | `[]/?:+$` |
+First come the `ring` and `forward` lists, in order, with each name expanded where it stands. Then
+come the backups of all the names that were met, a team's after its members', then the backups' own
+backups, and so on. So one member's voicemail doesn't answer before the rest of the team has rung. A
+name or an address that comes up again keeps its first place and rank. The first rank has a q of
+1.000, and each later one has 0.001 less.
 
-A user or a password can be left out, but can't be empty, and a user can't begin, as written, with
-`;` or `//`. Every parameter and header needs a name, but needs no value. A slip that fits these
-rules isn't caught: `sip:sip:bob@h` has the user `sip` and the password `bob`.
+### Hours
 
-**One `voicemail` entry can serve everyone.** An address in any of the four lists can have the mark
-`{dialed}`, once or more, between its scheme's colon and its `@`:
+Each of the file's `hours` has `open` lines, such as `mon-fri 09:00-17:30` or
+`tue,sat-sun 22:00-06:00`, and may have `holidays`. They're in the file's `time_zone`, whose rules
+are built into the program, so build it again with a newer toolchain if your country changes its
+clocks.
+
+### Edits
+
+An edit normally takes effect within a few seconds, and SIGHUP makes the server read the file at
+once. An edit in place that keeps the file's size and modification time, as `cp -p` can, needs
+SIGHUP. Wait for `listening on` before you send one, since an earlier SIGHUP can end the server.
+
+If an edit has a mistake, or the file is removed, that's logged, and the last good directory stays
+in use. At startup, a mistake makes the server exit with code 2.
+
+### Voicemail
+
+One `voicemail` entry can serve everyone, since the mark `{dialed}` stands for the name that the
+caller dialed:
 
     "voicemail": {"backup": ["sip:{dialed}@10.0.0.3"]}
 
@@ -84,40 +116,15 @@ Put the mailbox in `backup`, as here. It always answers, so nobody who's ranked 
 and the server can't tell which address does that. Say that Bob's backup is `["voicemail"]`, and his
 team's is `["boss", "voicemail"]`. A call to the team meets Bob's backup first, so a mailbox in
 `ring` would answer before the boss. In `backup`, it comes after the boss's phones. That only goes
-one step: the boss's own backup can still come after the mailbox.
+one step: the boss's own backup can still come after the mailbox, and so can the boss's
+`after_hours` while the boss is closed.
 
-Each mark is replaced by the name that the caller dialed, however many teams and forwards the call
-goes through. So a call to `sales` gets `sip:sales@10.0.0.3`, even through Bob's backup. The name is
-spelled as its key in `names` is, with a `%` escape for each byte but ASCII letters, digits and
-`-_.+*`, as in `Front%20Desk`. The address has the rank of its place, and the limit on bytes counts
-it as it's sent.
+Each mark is filled in with that same name, however many teams and forwards the call goes through.
+So a call to `sales` gets `sip:sales@10.0.0.3`, even through Bob's backup.
 
-The mark is a mistake anywhere else, or in an address with no `@`. So is an address that would be a
-mistake with `x` in each mark's place, and so are other braces, as in `{Dialed}`. `%7Bdialed%7D`
-isn't a mark.
+### Teams that ring together or share their calls
 
-**An address that points at this server is a mistake,** in any of the four lists. It points here if
-its host and port are those of `--listen`, or of an item in an optional list at the top of the file:
-
-    "own_hosts": ["office.example", "10.0.0.1:5070"]
-
-An item with no port means 5060. A host's case and an IP address's spelling don't matter. Nor do an
-address's user and headers. An address with no port means 5060, or 5061 with `sips:` or
-`transport=tls`. Nothing is looked up, so host names, and the addresses behind `0.0.0.0` or `[::]`,
-count only if they're listed.
-
-An address also points here if it would with the value of any of its `maddr` parameters in its
-host's place, as in `sip:bob@pbx;maddr=office.example`. Only parameters after the host count, and
-their case and escapes don't matter. A `maddr` whose value isn't just a host is a mistake. An
-address whose own host points here is refused whatever its `maddr`.
-
-**Ranking.** First come the `ring` and `forward` lists, in order, with each name expanded where it
-stands. Then come the backups of all the names that were met, a team's after its members', then the
-backups' own backups, and so on. So one member's voicemail doesn't answer before the rest of the
-team has rung. A name or an address that comes up again keeps its first place and rank. The
-first rank has a q of 1.000, and each later one has 0.001 less.
-
-**A style** governs its name's `ring` alone. To use one in `forward`, `backup` or `after_hours`,
+A `style` governs its name's `ring` alone. To use one in `forward`, `backup` or `after_hours`,
 list a team there. It changes only order and rank, and never who's reached.
 
 - **`together`** gives one rank to all the addresses that the `ring` leads to, through any depth of
@@ -138,35 +145,83 @@ one that's listed twice counts once.
 Any other `style` is a mistake. So are `shares` without `"style": "shared"`, unless they're empty, a
 key that isn't a name in that `ring`, two keys for one name, and a share outside 1 to 10.
 
-**Hours** have `open` lines, such as `mon-fri 09:00-17:30` or `tue,sat-sun 22:00-06:00`, and may
-have `holidays`. They're in the file's `time_zone`, whose rules are built into the program, so build
-it again with a newer toolchain if your country changes its clocks.
+### Long lists
 
-**Long lists** lose their last addresses, even in the middle of a rank, until the reply fits in
-1,300 bytes, but always keep the first one. To change that, add
-`"reply_limits": {"bytes": 4000, "addresses": 5}`, or just one of the two. They can be up to 65,507
-and 1,000.
+A long list loses its last addresses, even in the middle of a rank, until the reply fits in 1,300
+bytes, but it always keeps the first one. To change that, add
+`"reply_limits": {"bytes": 4000, "addresses": 5}` at the top of the file, or just one of the two
+limits. They can be up to 65,507 and 1,000.
 
-**Edits** take effect within a few seconds, or at once on SIGHUP. If one has a mistake, that's
-logged, and the last good directory stays in use. At startup, a mistake means exit code 2.
+## Details
+
+### Malformed addresses
+
+A malformed address is a mistake. An address's host has to be an IP address or a name, and any port
+is from 1 to 65535. Besides ASCII letters, digits, `%` escapes, `-_.!~*'()` and `{dialed}` marks,
+its other parts may have only these:
+
+| Part | Also allowed |
+|-|-|
+| User, up to any colon | `&=+$,;?/` |
+| Password, after that colon | `&=+$,` |
+| A parameter's name or value, after the host | `[]/:&+$` |
+| A header's name or value | `[]/?:+$` |
+
+A user or a password can be left out, but can't be empty, and a user can't begin, as written, with
+`;` or `//`. Every parameter and header needs a name, but needs no value. A slip that fits these
+rules isn't caught: `sip:sip:bob@h` has the user `sip` and the password `bob`.
+
+### The `{dialed}` mark
+
+An address in any of the four lists can have the mark, once or more, between its scheme's colon and
+its `@`. The name is filled in as its key in `names` spells it, with a `%` escape for each byte but
+ASCII letters, digits and `-_.+*`, as in `Front%20Desk`. The address has the rank of its place, and
+the limit on bytes counts it as it's sent. If filling it in makes it a repeat, or the dialed URI,
+it's left out and takes no rank.
+
+The mark is a mistake anywhere else, or in an address with no `@`. So is an address that would be a
+mistake with `x` in each mark's place, and so are other braces, as in `{Dialed}`. `%7Bdialed%7D`
+isn't a mark.
+
+### Addresses that point at this server
+
+An address that points at this server is a mistake, in any of the four lists. It points here if its
+host and port are those of `--listen`, or of an item in an optional list at the top of the file:
+
+    "own_hosts": ["office.example", "10.0.0.1:5070"]
+
+An item with no port means 5060. A host's case and an IP address's spelling don't matter. Nor do an
+address's user and headers. An address with no port means 5060, or 5061 with `sips:` or
+`transport=tls`. Nothing is looked up, so host names, and the addresses behind `0.0.0.0` or `[::]`,
+count only if they're listed.
+
+An address also points here if it would with the value of any of its `maddr` parameters in its
+host's place, as in `sip:bob@pbx;maddr=office.example`. Only parameters after the host count, and
+their case and escapes don't matter. A `maddr` whose value isn't just a host is a mistake. An
+address whose own host points here is refused whatever its `maddr`.
+
+### Where a reply goes
+
+A reply leaves from the listening port, for the IP address that the request came from. It goes to
+the port in the first hop of the first Via, or 5060 if that has none. But it goes to the sending
+port if the hop has `rport`, or has another IP address, as it does behind NAT, or is broken.
+
+On a machine with several addresses, listen on the one that the phones call. With `0.0.0.0` or
+`[::]`, a reply that isn't for the sending port leaves from whichever the system picks.
 
 ## What's proved
 
-These hold for every directory, time and request, once the file's JSON and the datagram's headers
-have been read. Some jobs that they rely on are only tested:
-- That reading, and deciding which files are accepted and which datagrams are requests.
-- Matching the dialed name to one in the directory.
-- Turning the clock into the office's time.
-- Deciding which spellings count as one address, or as one host.
-- Choosing the status and the list for any method but INVITE, such as OPTIONS.
+`stet prove --thorough` proves these rules for every directory, time and request. The proofs start
+from the file's JSON and the datagram's headers as they've been read. They also take a few other
+jobs as given, such as matching the dialed name, and [the next section](#whats-only-tested) lists
+those.
 
 **Who is rung**
 - Working out an answer always ends, whatever loops the directory has.
 - Each name has the spelling, the lists, the absence, the style, the hours and the holidays that the
-  file gives it. Its shares are only tested.
+  file gives it.
 - The host of every address has the form of an IP address or a name, and its port isn't 0. Its other
-  parts have passed the check for a malformed address. That this check follows the rules above, and
-  refuses nothing else, is only tested.
+  parts have passed the server's check for a malformed address.
 - Hours are open for just the minutes that their lines name, including overnight and past the end of
   the week, and never on a holiday.
 - The ranked list has every address that the rules lead to from the dialed name, apart from the URI
@@ -174,30 +229,26 @@ have been read. Some jobs that they rely on are only tested:
   or forwarded.
 - Before shortening, the list has the same addresses whatever the styles, the shares and the
   Call-ID.
-- No reply offers an address whose host or any `maddr`, with its port, is among the server's own,
-  which include every item of `own_hosts`. That they include `--listen`, how an item and an
-  address's parameters are read, and the default ports, are only tested.
+- No reply offers an address whose host or any `maddr`, with its port, is on the server's list of
+  its own. That list has every item of `own_hosts`.
 
 **Filling in `{dialed}`**
 - Each offered address is as the file writes it, with the dialed name's key, escaped, in each mark's
-  place. One without a mark is unchanged. Exactly which bytes are escaped is only tested.
+  place. One without a mark is unchanged.
 - Whatever is in a name, filling it in never changes an address's scheme or anything after its `@`,
   and leaves no mark.
 - The other rules here are about the filled addresses, including those on repeats, on the server's
   own address and on the limit on bytes.
-- On every call, each filled user and password is checked as the file's are. If one failed, the call
-  would get no reply. That none ever fails is only tested.
 
 **In what order**
-- The list is in the order that "Ranking" gives above, with each `shared` ring in the order that's
-  drawn for the call. That draw neither loses nor adds an item. That it's fair, and follows the
-  shares, is only tested.
+- The list is in the order that [Ranking](#ranking) gives, with each `shared` ring in the order
+  that's drawn for the call. That draw neither loses nor adds an item.
 - The q-values go down from 1.000 with no gaps. Neighbors have the same q just if they're first met
   under the `ring` of one `together` team, so a directory with no such team has no ties.
 - An address that can only be reached through a `backup` or `after_hours` always has a lower q than
   one that can be reached without.
 - While the directory and who's open stay the same, the same Call-ID and dialed URI get the same
-  ranking. That an unrelated edit doesn't change it is only tested.
+  ranking.
 - No address appears twice in a reply, and a repeated one keeps its best place and the spelling that
   it has there.
 - Two `sip:user@host` addresses with no escapes never count as one if their users differ, even if
@@ -213,22 +264,19 @@ have been read. Some jobs that they rely on are only tested:
   value in a header that the server uses.
 - `sip:user@host` can always be read if it's ASCII with no escapes, and its host and any port are
   valid. It may have parameters and headers. The dialed name is its user, up to any colon or
-  semicolon. Reading other URIs is only tested.
+  semicolon.
 
 **What comes back**
 - Via and Record-Route headers come back in their order, and unchanged apart from the first Via.
   That one keeps its host, its branch and its other parameters, and the later hops on its line, all
-  in order. Only its first hop's `received` and `rport` may differ. Their values are only tested.
-- From, To, Call-ID and CSeq come back unchanged, except that a To with no tag is given one. That a
-  repeated request gets the same tag is only tested.
-- The bytes of a reply are those headers and addresses, in that order. No header that's read, and no
-  address, has a line break in it. The fixed words are only tested: each status's number, the
-  headers' names and the closing lines.
+  in order. Only its first hop's `received` and `rport` may differ.
+- From, To, Call-ID and CSeq come back unchanged, except that a To with no tag is given one.
+- Between its status line and its closing lines, a reply has just those headers and addresses, in
+  that order. No header that's read, and no address, has a line break in it.
 - Each answer is worked out from its own datagram, with the current directory and time, and is
   handed to the socket once, for the IP address that the datagram came from. The socket refuses one
   that's too large for a datagram. No request changes the directory, and nothing else is ever sent.
-- If the first hop has `rport`, the reply goes to the sending port. Finding the first Via, and the
-  other rules for choosing the port, are only tested.
+- If the first hop has `rport`, the reply goes to the sending port.
 
 It's also proved that reading a datagram ends, and that no index or sum in this project's code can
 fail. That doesn't cover the libraries, so each datagram is handled separately, and a crash there
@@ -236,25 +284,45 @@ would lose only its own reply.
 
 ## What's only tested
 
-- **Reading a datagram into its headers,** and keeping their order. Generated invitations are
-  shuffled, shortened and folded, and their whole replies are checked. Others are damaged.
-- **Spellings.** 8,192 different addresses are spelled at random, and no two may count as one. Nor
-  may any two short users, with escaped separators or real ones. Generated spellings of the same
-  address have to.
-- **Malformed addresses.** Every one-key slip in each part of an address, and 66,000 short
+`stet test --thorough --scripts` tests the rest. None of it is proved, and the proofs above take it
+as given wherever they rely on it.
+
+- **Reading a request.** This covers which datagrams are requests, their headers and the order of
+  those, URIs other than the plain ones above, and matching the dialed name to one in the directory.
+  Besides examples, generated invitations are shuffled, shortened and folded, and their whole
+  replies are checked. Others are damaged.
+- **Reading the file.** Examples cover its JSON, which files are accepted, and each name's shares.
+- **Which spellings count as one address, or as one host.** 8,192 different addresses are spelled at
+  random, and no two may count as one. Nor may any two short users, with escaped separators or real
+  ones. Generated spellings of the same address have to.
+- **Which addresses are malformed.** Every one-key slip in each part of an address, and 66,000 short
   addresses, have to be accepted just if a plain version of the rules accepts them.
-- **Sharing.** Over 10,000 calls, each item has to come first within 3 percentage points of its due,
-  for generated teams and shares. Examples cover random Call-IDs, later places, repeated items,
-  teams inside teams, and the mistakes in `style` and `shares`.
-- **Marks.** Generated names are filled into short users of every shape, and compared with a plain
-  version. Examples cover the mistakes, and marks in a `shared` ring.
-- **A reply's port, and the server's own address.** Generated Vias are sent over a simulated
-  network, and the server is started with generated spellings of its address, as a host or a
-  `maddr`, in each list.
-- **The file's JSON, time zones, reloading and the socket,** with examples and a simulated network.
+- **Which addresses are the server's own.** This covers putting `--listen` on that list, reading an
+  item of `own_hosts` and an address's parameters, and the default ports. The server is started with
+  generated spellings of its address, as a host or a `maddr`, in each list.
+- **Which bytes of a name are escaped.** Generated names are filled into short users of every shape,
+  and compared with a plain version. Each filled user and password is also checked on every call, as
+  the file's are, and the call would get no reply if one failed. Only tests show that none does.
+- **That a draw is fair, follows the shares, and isn't changed by an unrelated edit.** Over 10,000
+  calls, each item has to come first within 3 percentage points of its due, for generated teams and
+  shares, even if the Call-IDs only count upwards. Examples cover random Call-IDs, later places,
+  repeated items, marks, and teams inside teams.
+- **The rest of a reply.** This covers the values of `received` and `rport`, that a repeated request
+  gets the same tag, each status's number, the headers' names and the closing lines. It also covers
+  the status and the list for any method but INVITE, such as OPTIONS.
+- **Finding the first Via, and choosing the port when it has no `rport`.** Generated Vias are sent
+  over a simulated network.
+- **Turning the clock into the office's time, reloading and the socket.** The real server is run on
+  a simulated clock and network.
 - **Size.** A script runs the built server with 10,000 people, 100 phones at once, and the largest
   datagrams and addresses. A team of 10,000 has to be answered within half a second, whether it's
   `together`, is `shared` or has a mark in every address.
 
 The ranking and the hours are also compared with plain versions. The server hasn't been tried with a
 real phone.
+
+## Reading the code
+
+Start with src/redirector.stet, which decides each answer, and then src/routing.stet, which ranks
+the addresses. The longer proofs are in src/proofs/. A module's own tests are beside it, those that
+span several modules are in src/tests/ by subject, and test/run.stet runs the built server.

@@ -37,7 +37,7 @@ test fill {
   `sip:{dialed}-{dialed}@h`, `{dialed}%41` => "sip:%7Bdialed%7D%2541-%7Bdialed%7D%2541@h"
 }
 
-// A plain version of the escaping, from the ticket's words.
+// A plain version of the escaping, from README.md's words.
 fn escaped(name: Str) -> Text {
   name.bytes
     .map(c => {

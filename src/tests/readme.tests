@@ -21,6 +21,10 @@ test "the call in README.md is answered, though bash sends it from any port" wit
   })
 }
 
+test "the directory in README.md is the sample" {
+  expect readme.contains(sample_with().lines().map(line => "    {line}\n").join(""))
+}
+
 // The `voicemail` entry that README.md tells an office to copy.
 fn readme_voicemail() -> Text {
   text = readme.utf8_lossy()
@@ -46,6 +50,19 @@ test "the voicemail in README.md answers after a team's human backup" {
   with_home = inserted_after(file, `"boss": {`, `"backup": ["sip:home@h"]`)
   expect dial(directory_of(with_mailboxes(with_home, readme_voicemail())), "sales")
     .ends_with("boss 0.997, sales 0.996, home 0.995")
+}
+
+test "a closed boss's after_hours can come after the voicemail in README.md" {
+  boss = `"boss": {"ring": ["sip:boss@h"], "hours": "never", "after_hours": ["sip:home@h"]}`
+  file = inserted_after(sample_with(names: boss), `"hours": {`, `"never": {"open": []}`)
+    .replace(`"backup": ["voicemail"]`, `"backup": ["boss", "voicemail"]`)
+  expect offered_by(directory_of(with_mailboxes(file, readme_voicemail())), "sales") == [
+    "sip:ann@10.0.0.11 1.000",
+    "sip:bob@10.0.0.12 0.999",
+    "sip:+447700900123@10.0.0.2 0.998",
+    "sip:sales@10.0.0.3 0.997",
+    "sip:home@h 0.996",
+  ]
 }
 
 // What a list can have. None of these people has a backup, which could come after the mailbox.
