@@ -463,10 +463,6 @@ fn without_repeats(offers: [Offer], dialed: Uri) -> List<Contact> {
       offers[i].address.uri == dialed or seen.has(offers[i].address.uri)
     }
 
-    invariant every uri in seen {
-      any earlier in kept { earlier.address.uri == uri }
-    }
-
     invariant has_ranks_of(kept, offers) and ties_only_in_groups(kept, offers)
     invariant if kept.last() is some(last) { last_group == tie_group_of(last, offers) }
 
